@@ -1,0 +1,30 @@
+// What the kernel tells the outside world.
+import ./registry { Id, Tag }
+
+// The kinds of kernel object. Each outlives the process that created it.
+pub table Kind | title: Str {
+  shm          | "shared memory"
+  sem          | "semaphore"
+  msgq         | "message queue"
+  key          | "key"
+  tmp          | "temporary file"
+}
+
+pub type Lineage = child_of(Id) | orphaned | detached
+
+// A process or an object, as it was at one moment.
+pub data Item { id: Id, details: Details }
+pub type Details = process(Lineage) | object(Kind)
+
+pub data Event { at: Duration, tag: Tag, change: Change }
+pub type Change = logged_in(leader: Id)
+
+// Why the kernel refused a call. A refused call changes nothing.
+pub type Refusal =
+  | no_process(Id)
+  | no_object(Id)
+  | name_in_use(Id)
+  | other_session(Id)
+  | not_older(Id)
+  | permanent
+  | seat_in_use

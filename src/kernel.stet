@@ -1,0 +1,158 @@
+// A simulated kernel, whose processes and objects each carry the tag of a session.
+//
+// It uses no ports. Each call either takes effect or fails with a Refusal, and what's worth
+// reporting is left in `events`.
+import ./events { Change, Event, Item, Kind, Lineage, Refusal }
+import ./process { Process }
+import ./registry { Id, Registry, Tag }
+
+// The system is a session too. It's there from the start with one process, and never ends.
+pub const system_seat = "system"
+pub const system_tag = Tag(0)
+pub const init: Id = 0
+
+// `born` counts up from entry to entry, which tells an id's uses apart.
+type Entry { born: Int, body: Body }
+type Body = process(Process) | object(Kind)
+
+pub type Session { pub readonly seat: Text }
+
+pub type Kernel {
+  pub readonly now: Duration = 0s,
+  pub readonly events: List<Event> = [],
+  registry: Registry = Registry.new(),
+  entries: List<Entry> = [],      // By id. An entry is stale unless the registry has its id.
+  sessions: List<Session> = [],   // By tag.
+  seats: Map<Text, Tag> = Map(),  // The latest session at each seat.
+  births: Int = 0,
+}
+
+pub fn Kernel.new() -> Kernel {
+  var kernel = Kernel {}
+  tag = kernel.open_session(system_seat)
+  kernel.admit(init, tag, :process(Process.new(none)))
+  kernel
+}
+
+// Starts a session at a seat, with one process, which is a child of init.
+pub fn Kernel.login(edit self, seat: Str, leader: Id) {
+  if @seats.has(seat) { fail Refusal.seat_in_use }
+  @check_unused(leader)
+  tag = @open_session(seat)
+  @admit(leader, tag, :process(Process.new(init)))
+  @report(tag, :logged_in(leader))
+}
+
+pub fn Kernel.spawn(edit self, parent: Id, child: Id) {
+  tag = @caller_tag(parent)
+  @check_unused(child)
+  @admit(child, tag, :process(Process.new(parent)))
+}
+
+pub fn Kernel.detach(edit self, id: Id) {
+  _ = @caller_tag(id)
+  @process(id).parent = none
+}
+
+// Gives a process a new parent, in any session. As with a subreaper, that has to be an older
+// process, which rules out cycles without a walk up the tree.
+pub fn Kernel.reparent(edit self, id: Id, parent: Id) {
+  _ = @caller_tag(id)
+  if not @is_process(parent) { fail Refusal.no_process(parent) }
+  if not @is_older(parent, id) { fail Refusal.not_older(parent) }
+  @process(id).parent = parent
+}
+
+// Ends a process. Its children and its objects stay behind.
+pub fn Kernel.exit(edit self, id: Id) {
+  _ = @caller_tag(id)
+  if id == init { fail Refusal.permanent }
+  _ = @registry.remove(id)
+}
+
+pub fn Kernel.create(edit self, creator: Id, kind: Kind, id: Id) {
+  tag = @caller_tag(creator)
+  @check_unused(id)
+  @admit(id, tag, :object(kind))
+}
+
+// Destroys an object, which any process of the same session may do.
+pub fn Kernel.remove(edit self, caller: Id, id: Id) {
+  tag = @caller_tag(caller)
+  if not @registry.is_in(id, :objects) { fail Refusal.no_object(id) }
+  if @registry.tag_of(id) != tag { fail Refusal.other_session(id) }
+  _ = @registry.remove(id)
+}
+
+pub fn Kernel.clear_events(edit self) { @events.clear() }
+
+pub fn Kernel.session(self, tag: Tag) -> read Session { @sessions[u32(tag)] }
+
+// Returns the latest session at a seat, or none if nobody has logged in there.
+pub fn Kernel.tag_at(self, seat: Str) -> Tag? { try @seats.get(seat) }
+
+// Lists all that a session owns.
+pub fn Kernel.inventory(self, tag: Tag) -> List<Item> {
+  var items = List<Item>()
+  for queue in registry.Queue.all {
+    var cursor = @registry.first(tag, queue)
+    while cursor is some(id) {
+      items.push(@describe(id))
+      cursor = @registry.next(id)
+    }
+  }
+
+  items
+}
+
+fn Kernel.describe(self, id: Id) -> Item {
+  match @entries[id].body {
+    :process(process) => Item { id, details: :process(@lineage(id, process.parent)) }
+    :object(kind) => Item { id, details: :object(kind) }
+  }
+}
+
+// An exit doesn't visit the children, who may be in other sessions. Instead, a child can tell that
+// its parent has gone, since anything that took over the parent's id is younger than the child.
+fn Kernel.lineage(self, id: Id, recorded_parent: Id?) -> Lineage {
+  parent = recorded_parent else return :detached
+  if @is_process(parent) and @is_older(parent, id) { :child_of(parent) } else { :orphaned }
+}
+
+fn Kernel.is_process(self, id: Id) -> Bool { @registry.is_in(id, :running) }
+
+fn Kernel.is_older(self, id: Id, other: Id) -> Bool { @entries[id].born < @entries[other].born }
+
+fn Kernel.process(self, id: Id) -> edit Process {
+  if edit @entries[id].body is :process(process) { return process }
+  panic("only processes are in a running queue")
+}
+
+// Returns the session of a process that's making a call, or fails if it can't make one.
+fn Kernel.caller_tag(self, id: Id) -> Tag {
+  if not @is_process(id) { fail Refusal.no_process(id) }
+  @registry.tag_of(id) else panic("every entry in a queue has a tag")
+}
+
+fn Kernel.check_unused(self, id: Id) {
+  if @registry.tag_of(id) is not none { fail Refusal.name_in_use(id) }
+}
+
+fn Kernel.open_session(edit self, seat: Str) -> Tag {
+  tag = @registry.new_tag()
+  @sessions.push(Session { seat })
+  @seats[seat] = tag
+  tag
+}
+
+fn Kernel.admit(edit self, id: Id, tag: Tag, body: Body) {
+  entry = Entry { born: @births, body }
+  @births += 1
+  @entries.grow_to(Int(id) + 1, entry)
+  @entries[id] = entry
+  @registry.add(id, tag, if body is :process(_) { :running } else { :objects })
+}
+
+fn Kernel.report(edit self, tag: Tag, change: Change) {
+  @events.push(Event { at: @now, tag, change })
+}
