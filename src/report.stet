@@ -1,0 +1,60 @@
+// Words the kernel's events and refusals as lines of the report.
+import ./events { Event, Item, Refusal }
+import ./kernel { Kernel }
+import ./names { Names }
+
+pub fn add_event(edit out: Text, event: Event, kernel: Kernel, names: Names) {
+  begin_line(edit out, event.at, kernel.session(event.tag).seat)
+  match event.change {
+    :logged_in(leader) => out.add("session {u32(event.tag)} began with {names.text(leader)}")
+  }
+
+  out.push('\n')
+}
+
+pub fn add_refusal(edit out: Text, at: Duration, line_number: Int, refusal: Refusal, names: Names) {
+  begin_line(edit out, at, "line {line_number}")
+  reason = match refusal {
+    :no_process(id) => "no process named {names.text(id)} is running"
+    :no_object(id) => "there's no object named {names.text(id)}"
+    :name_in_use(id) => "the name {names.text(id)} is in use"
+    :other_session(id) => "{names.text(id)} belongs to another session"
+    :not_older(id) => "{names.text(id)} can only adopt a younger process"
+    :permanent => "the system never ends"
+    :seat_in_use => "the seat is in use"
+  }
+
+  out.add("refused: {reason}\n")
+}
+
+// Adds a line for each thing that a seat's latest session owns.
+pub fn add_inventory(edit out: Text, seat: Str, kernel: Kernel, names: Names) {
+  items = if kernel.tag_at(seat) is some(tag) { kernel.inventory(tag) } else { [] }
+  if items.is_empty() {
+    begin_line(edit out, kernel.now, seat)
+    out.add("owns nothing\n")
+  }
+
+  for item in items {
+    begin_line(edit out, kernel.now, seat)
+    out.add("owns ")
+    add_item(edit out, item, names)
+    out.push('\n')
+  }
+}
+
+fn add_item(edit out: Text, item: Item, names: Names) {
+  name = names.text(item.id)
+  match item.details {
+    :object(kind) => out.add("{kind.title} {name}")
+    :process(:child_of(parent)) => out.add("process {name} (child of {names.text(parent)})")
+    :process(:orphaned) => out.add("process {name} (orphaned)")
+    :process(:detached) => out.add("process {name} (detached)")
+  }
+}
+
+// As in a kernel's log, a line begins with the seconds since the start.
+fn begin_line(edit out: Text, at: Duration, subject: Str) {
+  seconds = "{at.seconds()}"
+  out.add("[{seconds.pad_start(5)}.{(at.micros() % 1_000_000).zero_pad(6)}] {subject}: ")
+}

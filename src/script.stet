@@ -1,0 +1,59 @@
+// Runs a script on a kernel, a line at a time.
+import ./events { Kind, Refusal }
+import ./kernel { Kernel }
+import ./names { Names }
+import ./report
+
+// A line that makes no sense, which ends the run. A Refusal is only reported.
+pub table Mistake | message: Str {
+  not_text        | "the line isn't printable UTF-8"
+  bad_command     | "unknown command, or the wrong number of words after it"
+  bad_kind        | "expected shm, sem, msgq, key or tmp"
+}
+
+pub type Runner { kernel: Kernel, names: Names, pub readonly line_number: Int = 0 }
+
+pub fn Runner.new() -> Runner { Runner { kernel: Kernel.new(), names: Names.new() } }
+
+// Runs the script's next line, and adds whatever it has to report to `out`.
+pub fn Runner.run_line(edit self, line: [u8], edit out: Text) fails Mistake {
+  @line_number += 1
+  @run_command(words_of(line), edit out) catch Refusal(refusal) {
+    report.add_refusal(edit out, @kernel.now, @line_number, refusal, @names)
+  }
+
+  @report_events(edit out)
+}
+
+fn Runner.run_command(edit self, words: [Str], edit out: Text) {
+  match words {
+    [] => {}
+    ["login", seat, leader] => @kernel.login(seat, @names.id(leader))
+    ["spawn", parent, child] => @kernel.spawn(@names.id(parent), @names.id(child))
+    ["detach", process] => @kernel.detach(@names.id(process))
+    ["reparent", process, parent] => @kernel.reparent(@names.id(process), @names.id(parent))
+    ["exit", process] => @kernel.exit(@names.id(process))
+    ["create", process, kind, object] =>
+      @kernel.create(@names.id(process), parse_kind(kind), @names.id(object))
+    ["remove", process, object] => @kernel.remove(@names.id(process), @names.id(object))
+    ["show", seat] => report.add_inventory(edit out, seat, @kernel, @names)
+    else => fail Mistake.bad_command
+  }
+}
+
+fn Runner.report_events(edit self, edit out: Text) {
+  for event in @kernel.events { report.add_event(edit out, event, @kernel, @names) }
+  @kernel.clear_events()
+}
+
+// Names are printed in the report, so one that could control a terminal is a mistake.
+fn words_of(line: [u8]) -> List<Str> {
+  text = line[..line.find_or_end('#')].utf8() else fail Mistake.not_text
+  for character in text.chars {
+    if character != '\t' and character.is_unsafe_to_print() { fail Mistake.not_text }
+  }
+
+  text.words().list()
+}
+
+fn parse_kind(word: Str) -> Kind { Kind.from_name(word) else fail Mistake.bad_kind }
