@@ -17,7 +17,16 @@ pub data Item { id: Id, details: Details }
 pub type Details = process(Lineage) | object(Kind)
 
 pub data Event { at: Duration, tag: Tag, change: Change }
-pub type Change = logged_in(leader: Id)
+
+pub type Change =
+  | logged_in(leader: Id)
+  | logged_out
+  | exited(Id)
+  | lingered(Item)  // A process was forced, or an object was destroyed.
+  | ready(after: Duration, tally: Tally)
+
+// What became of a session's processes and objects after its logout.
+pub data Tally { exited: Int = 0, forced: Int = 0, destroyed: Int = 0 }
 
 // Why the kernel refused a call. A refused call changes nothing.
 pub type Refusal =
@@ -28,3 +37,6 @@ pub type Refusal =
   | not_older(Id)
   | permanent
   | seat_in_use
+  | seat_not_ready
+  | not_logged_in
+  | closing(Id)

@@ -2,7 +2,10 @@
 //
 // It uses no ports. Each call either takes effect or fails with a Refusal, and what's worth
 // reporting is left in `events`.
-import ./events { Change, Event, Item, Kind, Lineage, Refusal }
+part logout
+
+import ./countdown { Countdown, Policy, Span }
+import ./events { Change, Event, Item, Kind, Lineage, Refusal, Tally }
 import ./process { Process }
 import ./registry { Id, Registry, Tag }
 
@@ -15,20 +18,29 @@ pub const init: Id = 0
 type Entry { born: Int, body: Body }
 type Body = process(Process) | object(Kind)
 
-pub type Session { pub readonly seat: Text }
+pub type Stage = open | closing | ready
+
+pub type Session {
+  pub readonly seat: Text,
+  pub readonly stage: Stage = :open,
+  logout_time: Duration = 0s,
+  tally: Tally = Tally {},
+}
 
 pub type Kernel {
+  policy: Policy,
   pub readonly now: Duration = 0s,
   pub readonly events: List<Event> = [],
   registry: Registry = Registry.new(),
   entries: List<Entry> = [],      // By id. An entry is stale unless the registry has its id.
   sessions: List<Session> = [],   // By tag.
   seats: Map<Text, Tag> = Map(),  // The latest session at each seat.
+  timers: Heap<Timer> = Heap(),   // At most one for each closing session.
   births: Int = 0,
 }
 
-pub fn Kernel.new() -> Kernel {
-  var kernel = Kernel {}
+pub fn Kernel.new(policy: Policy) -> Kernel {
+  var kernel = Kernel { policy }
   tag = kernel.open_session(system_seat)
   kernel.admit(init, tag, :process(Process.new(none)))
   kernel
@@ -36,15 +48,24 @@ pub fn Kernel.new() -> Kernel {
 
 // Starts a session at a seat, with one process, which is a child of init.
 pub fn Kernel.login(edit self, seat: Str, leader: Id) {
-  if @seats.has(seat) { fail Refusal.seat_in_use }
+  if @tag_at(seat) is some(previous) {
+    match @session(previous).stage {
+      :open => fail Refusal.seat_in_use
+      :closing => fail Refusal.seat_not_ready
+      :ready => {}
+    }
+  }
+
   @check_unused(leader)
   tag = @open_session(seat)
   @admit(leader, tag, :process(Process.new(init)))
   @report(tag, :logged_in(leader))
 }
 
+// A closing session can't start processes, so none can get away from its countdown by forking.
 pub fn Kernel.spawn(edit self, parent: Id, child: Id) {
   tag = @caller_tag(parent)
+  if @session(tag).stage != :open { fail Refusal.closing(parent) }
   @check_unused(child)
   @admit(child, tag, :process(Process.new(parent)))
 }
@@ -63,11 +84,18 @@ pub fn Kernel.reparent(edit self, id: Id, parent: Id) {
   @process(id).parent = parent
 }
 
+// Makes a process stay when it's asked to exit, until it exits by itself or is forced.
+pub fn Kernel.trap(edit self, id: Id) {
+  _ = @caller_tag(id)
+  @process(id).traps_exit_request = true
+}
+
 // Ends a process. Its children and its objects stay behind.
 pub fn Kernel.exit(edit self, id: Id) {
-  _ = @caller_tag(id)
+  tag = @caller_tag(id)
   if id == init { fail Refusal.permanent }
-  _ = @registry.remove(id)
+  @end_process(id)
+  @settle(tag)
 }
 
 pub fn Kernel.create(edit self, creator: Id, kind: Kind, id: Id) {

@@ -6,7 +6,7 @@ const ann = Tag(1)
 const bob = Tag(2)
 
 fn two_visitors() -> Kernel {
-  var kernel = Kernel.new()
+  var kernel = Kernel.new(Policy {})
   kernel.login("east", shell)
   kernel.login("west", other_shell)
   kernel.spawn(shell, child)
@@ -65,5 +65,10 @@ test "a refused call changes nothing" {
   expect kernel.spawn(9, 10) fails :no_process(_)
   expect kernel.remove(shell, child) fails :no_object(_)
   expect kernel.exit(init) fails :permanent
-  expect kernel == before
+
+  // A Heap can't be compared, so the kernel is compared a field at a time.
+  expect kernel.registry == before.registry and kernel.entries == before.entries
+  expect kernel.sessions == before.sessions and kernel.seats == before.seats
+  expect kernel.events == before.events and kernel.births == before.births
+  expect kernel.now == before.now and kernel.timers.unordered() == before.timers.unordered()
 }

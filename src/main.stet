@@ -1,14 +1,16 @@
-// clearseat [SCRIPT]
+// clearseat [OPTIONS] [SCRIPT]
 //
 // Runs a script of visitors' sessions on a simulated kernel, and prints what happened.
 import cli
 import io
 import system
+import ./countdown { Policy }
 import ./script { Mistake, Runner }
 
 // Runs scripted sessions, and reports what lingered and when each seat became ready.
 data Options {
   script: cli.FileOrDash?,  // the script, or standard input if there's none
+  policy: Policy,
 }
 
 Options is cli.Cli { script as "SCRIPT" }
@@ -21,12 +23,15 @@ fn run(edit runner: Runner, input: Path?) {
       print(report)
       report.clear()
     })
+
+    runner.finish(edit report)
+    print(report)
   })
 }
 
 fn main() -> u8 {
   options = cli.read<Options>("clearseat") catch e { return cli.report(e) }
-  var runner = Runner.new()
+  var runner = Runner.new(options.policy)
   run(edit runner, options.script?.path()) catch e {
     message = match e {
       Mistake(mistake) => "line {runner.line_number}: {mistake.message}"

@@ -33,3 +33,13 @@ test "a missing script ends the run with 2" with scenarios {
       == CommandResult { exit_code: 2, stderr: "clearseat: \"x\": no such file or folder\n" }
   })
 }
+
+test "the options set the policy, which has to make sense" with scenarios {
+  with_tool(() => {
+    stubborn = "{login}trap shell\nlogout east\n"
+    expect run_command("--grace 750ms", input: stubborn).stdout.contains("ready 750ms after logout")
+    for options in ["--grace 11s", "--grace=-1s", "--deadline 1s", "--deadline 20000y"] {
+      expect run_command(options, input: stubborn) is CommandResult { exit_code: 2, stdout: "", .. }
+    }
+  })
+}

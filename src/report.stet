@@ -1,5 +1,5 @@
 // Words the kernel's events and refusals as lines of the report.
-import ./events { Event, Item, Refusal }
+import ./events { Event, Item, Refusal, Tally }
 import ./kernel { Kernel }
 import ./names { Names }
 
@@ -7,6 +7,14 @@ pub fn add_event(edit out: Text, event: Event, kernel: Kernel, names: Names) {
   begin_line(edit out, event.at, kernel.session(event.tag).seat)
   match event.change {
     :logged_in(leader) => out.add("session {u32(event.tag)} began with {names.text(leader)}")
+    :logged_out => out.add("logged out, so every process is asked to exit")
+    :exited(id) => out.add("{names.text(id)} exited")
+    :lingered(item) => {
+      out.add("lingered: ")
+      add_item(edit out, item, names)
+      out.add(if item.details is :process(_) { ", forced to exit" } else { ", destroyed" })
+    }
+    :ready(after, tally) => add_ready(edit out, after, tally)
   }
 
   out.push('\n')
@@ -22,6 +30,9 @@ pub fn add_refusal(edit out: Text, at: Duration, line_number: Int, refusal: Refu
     :not_older(id) => "{names.text(id)} can only adopt a younger process"
     :permanent => "the system never ends"
     :seat_in_use => "the seat is in use"
+    :seat_not_ready => "the seat isn't ready"
+    :not_logged_in => "nobody is logged in there"
+    :closing(id) => "{names.text(id)} can't start a process after logout"
   }
 
   out.add("refused: {reason}\n")
@@ -41,6 +52,11 @@ pub fn add_inventory(edit out: Text, seat: Str, kernel: Kernel, names: Names) {
     add_item(edit out, item, names)
     out.push('\n')
   }
+}
+
+fn add_ready(edit out: Text, after: Duration, tally: Tally) {
+  out.add("ready {after} after logout: {tally.exited} exited, {tally.forced} forced, ")
+  out.add("{tally.destroyed} destroyed")
 }
 
 fn add_item(edit out: Text, item: Item, names: Names) {

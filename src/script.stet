@@ -1,4 +1,6 @@
 // Runs a script on a kernel, a line at a time.
+import time
+import ./countdown { Policy, Span }
 import ./events { Kind, Refusal }
 import ./kernel { Kernel }
 import ./names { Names }
@@ -9,11 +11,15 @@ pub table Mistake | message: Str {
   not_text        | "the line isn't printable UTF-8"
   bad_command     | "unknown command, or the wrong number of words after it"
   bad_kind        | "expected shm, sem, msgq, key or tmp"
+  bad_time        | "expected a length of time, such as 250ms, 1.5s or 10m"
+  clock_overflow  | "the clock can't pass 10,000 years"
 }
 
 pub type Runner { kernel: Kernel, names: Names, pub readonly line_number: Int = 0 }
 
-pub fn Runner.new() -> Runner { Runner { kernel: Kernel.new(), names: Names.new() } }
+pub fn Runner.new(policy: Policy) -> Runner {
+  Runner { kernel: Kernel.new(policy), names: Names.new() }
+}
 
 // Runs the script's next line, and adds whatever it has to report to `out`.
 pub fn Runner.run_line(edit self, line: [u8], edit out: Text) fails Mistake {
@@ -25,13 +31,22 @@ pub fn Runner.run_line(edit self, line: [u8], edit out: Text) fails Mistake {
   @report_events(edit out)
 }
 
+// Lets the logouts that are under way run their course, once the script has ended.
+pub fn Runner.finish(edit self, edit out: Text) {
+  @kernel.wait_for_logouts()
+  @report_events(edit out)
+}
+
 fn Runner.run_command(edit self, words: [Str], edit out: Text) {
   match words {
     [] => {}
     ["login", seat, leader] => @kernel.login(seat, @names.id(leader))
+    ["logout", seat] => @kernel.logout(seat)
+    ["wait", length] => @kernel.wait_until(time_after(@kernel.now, length))
     ["spawn", parent, child] => @kernel.spawn(@names.id(parent), @names.id(child))
     ["detach", process] => @kernel.detach(@names.id(process))
     ["reparent", process, parent] => @kernel.reparent(@names.id(process), @names.id(parent))
+    ["trap", process] => @kernel.trap(@names.id(process))
     ["exit", process] => @kernel.exit(@names.id(process))
     ["create", process, kind, object] =>
       @kernel.create(@names.id(process), parse_kind(kind), @names.id(object))
@@ -57,3 +72,9 @@ fn words_of(line: [u8]) -> List<Str> {
 }
 
 fn parse_kind(word: Str) -> Kind { Kind.from_name(word) else fail Mistake.bad_kind }
+
+fn time_after(now: Duration, word: Str) -> Span {
+  length = time.parse_duration(word) else fail Mistake.bad_time
+  if length < 0s { fail Mistake.bad_time }
+  Span.of(now + length) else fail Mistake.clock_overflow
+}

@@ -1,7 +1,8 @@
 // Runs a whole script, and returns the lines of its report.
-fn run(script: Str) -> Text {
-  var runner = Runner.new(), out = ""
+fn run(script: Str, policy: Policy = Policy {}) -> Text {
+  var runner = Runner.new(policy), out = ""
   for line in script.lines() { runner.run_line(line, edit out) }
+  runner.finish(edit out)
   out.trim_suffix("\n")
 }
 
@@ -59,5 +60,77 @@ test "a line that makes no sense is a mistake" {
   expect run(each("fly", "login east", "exit a b")) fails Mistake.bad_command
   expect run("create init socket s") fails Mistake.bad_kind
   expect run("login east \u{1b}[2J") fails Mistake.not_text
+  expect run(each("wait 5", "wait -1s", "wait soon")) fails Mistake.bad_time
+  expect run("wait 10000y\nwait 1us") fails Mistake.clock_overflow
   expect words_of([0xff]) fails Mistake.not_text
+}
+
+test "a logout asks, waits, forces and clears, and only then lets the next visitor in" {
+  script = """
+    login east shell
+    spawn shell slow
+    spawn shell updater
+    trap slow
+    trap updater
+    detach updater
+    create shell shm cache
+    wait 1m
+    logout east
+    wait 500ms
+    exit slow
+    spawn updater heir
+    create updater sem lock
+    wait 1499999us
+    login east next
+    wait 1us
+    exit updater
+    login east shell
+    """
+  expect run(script) == """
+    [    0.000000] east: session 1 began with shell
+    [   60.000000] east: logged out, so every process is asked to exit
+    [   60.000000] east: shell exited
+    [   60.500000] east: slow exited
+    [   60.500000] line 12: refused: updater can't start a process after logout
+    [   61.999999] line 15: refused: the seat isn't ready
+    [   62.000000] east: lingered: process updater (detached), forced to exit
+    [   62.000000] east: lingered: shared memory cache, destroyed
+    [   62.000000] east: lingered: semaphore lock, destroyed
+    [   62.000000] east: ready 2s after logout: 2 exited, 1 forced, 2 destroyed
+    [   62.000000] line 17: refused: no process named updater is running
+    [   62.000000] east: session 2 began with shell
+    """
+}
+
+test "a seat is ready as soon as its last process exits, and the old timer harms nobody" {
+  script = """
+    login east shell
+    trap shell
+    logout east
+    wait 1s
+    exit shell
+    login east shell
+    trap shell
+    logout east
+    """
+  expect run(script).lines().filter(line => line.contains("ready")) == [
+    "[    1.000000] east: ready 1s after logout: 1 exited, 0 forced, 0 destroyed",
+    "[    3.000000] east: ready 2s after logout: 0 exited, 1 forced, 0 destroyed",
+  ]
+}
+
+test "with no grace, a process is forced at the logout" {
+  script = "login east shell\ntrap shell\nlogout east\nexit shell"
+  expect run(script, Policy { grace: 0s }).ends_with("no process named shell is running")
+}
+
+test "a logout at the end of time still gets its whole grace" {
+  script = "login east shell\ntrap shell\nwait 10000y\nlogout east"
+  expect run(script).contains("[315360000002.000000] east: ready 2s after logout")
+}
+
+test "only a visitor's open session can be logged out" {
+  expect run("logout system").ends_with("the system never ends")
+  expect run("logout east").ends_with("nobody is logged in there")
+  expect run("login east shell\nlogout east\nlogout east").ends_with("nobody is logged in there")
 }

@@ -1,0 +1,27 @@
+// How long a process may stay once its visitor has logged out.
+import cli
+
+// This is 10,000 years. Durations stop growing at about 36,000, so the clock plus two Spans is
+// exact.
+const longest_span = 87_600_000h
+
+// A length of time, or a reading of the script's clock.
+pub type Span = Duration where 0s <= it <= longest_span, "must be from 0s to 10,000 years"
+
+// Both times are counted from the logout.
+pub data Policy {
+  grace: Span = 2s,      // the time that every process gets to exit
+  deadline: Span = 10s,  // the time by which every process has been forced
+} where grace <= deadline, "--grace is longer than --deadline"
+
+Policy is cli.Cli
+
+pub type Countdown { pub readonly deadline: Duration, pub readonly final_deadline: Duration }
+  claim @deadline <= @final_deadline
+
+pub fn Countdown.start(logout: Span, policy: Policy) -> Countdown {
+  claim result.deadline - logout == policy.grace
+  claim result.final_deadline - logout == policy.deadline
+
+  Countdown { deadline: logout + policy.grace, final_deadline: logout + policy.deadline }
+}

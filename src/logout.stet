@@ -1,0 +1,107 @@
+// The stages that end a session: request exits, wait, force the rest, clear the objects, and
+// declare the seat ready.
+//
+// A closing session's running queue is kept in order of deadline, so the session needs only one
+// timer, and that only has to look at the front of the queue.
+part of kernel
+
+type Timer { at: Duration, tag: Tag }
+
+fn rings_first(a: Timer, b: Timer) -> Bool { (a.at, u32(a.tag)) < (b.at, u32(b.tag)) }
+
+// Asks each of a session's processes to exit, and starts their countdowns.
+pub fn Kernel.logout(edit self, seat: Str) {
+  tag = @tag_at(seat) else fail Refusal.not_logged_in
+  if tag == system_tag { fail Refusal.permanent }
+  edit session = @sessions[u32(tag)]
+  if session.stage != :open { fail Refusal.not_logged_in }
+  session.stage = :closing
+  session.logout_time = @now
+  @report(tag, :logged_out)
+
+  countdown = Countdown.start(Span(@now), @policy)
+  var cursor = @registry.first(tag, :running)
+  while cursor is some(id) {
+    cursor = @registry.next(id)
+    @process(id).ask_to_exit(countdown)
+    if @process(id).is_willing_to_exit() { @end_process(id) }
+  }
+
+  @settle(tag)
+  @set_timer(tag)
+  @ring_timers(@now)  // With no grace, the time is already up.
+}
+
+// Moves the clock on, and forces each process whose deadline comes on the way.
+pub fn Kernel.wait_until(edit self, time: Span) {
+  require time >= @now
+
+  @ring_timers(time)
+  @now = time
+}
+
+// Moves the clock on until no process is left to force.
+pub fn Kernel.wait_for_logouts(edit self) {
+  while @timers.peek() is some(timer) { @ring_timers(timer.at) }
+}
+
+// A timer may ring early, if the process that it was set for has gone. Then it's just set again.
+fn Kernel.ring_timers(edit self, until: Duration) {
+  while @timers.peek() is some(timer) and timer.at <= until {
+    Timer { at, tag } = timer
+    @timers.pop(rings_first)
+    while @registry.first(tag, :running) is some(id) and @deadline_of(id) <= at {
+      @now = at
+      @force(tag, id)
+    }
+
+    @settle(tag)
+    @set_timer(tag)
+  }
+}
+
+fn Kernel.set_timer(edit self, tag: Tag) {
+  id = @registry.first(tag, :running) else return
+  @timers.push(Timer { at: @deadline_of(id), tag }, rings_first)
+}
+
+fn Kernel.deadline_of(self, id: Id) -> Duration {
+  @process(id).countdown?.deadline else panic("a closing session's processes all have countdowns")
+}
+
+// Ends a process that exits by itself.
+fn Kernel.end_process(edit self, id: Id) {
+  tag = @registry.remove(id)
+  edit session = @sessions[u32(tag)]
+  if session.stage == :closing {
+    session.tally.exited += 1
+    @report(tag, :exited(id))
+  }
+}
+
+fn Kernel.force(edit self, tag: Tag, id: Id) {
+  @sessions[u32(tag)].tally.forced += 1
+  @condemn(tag, id)
+}
+
+fn Kernel.clear_object(edit self, tag: Tag, id: Id) {
+  @sessions[u32(tag)].tally.destroyed += 1
+  @condemn(tag, id)
+}
+
+fn Kernel.condemn(edit self, tag: Tag, id: Id) {
+  @report(tag, :lingered(@describe(id)))
+  _ = @registry.remove(id)
+}
+
+// Takes a closing session as far toward ready as it can go now. Its objects are kept while any of
+// its processes is running, since a save may need them.
+fn Kernel.settle(edit self, tag: Tag) {
+  if @session(tag).stage != :closing or @registry.first(tag, :running) is not none { return }
+  while @registry.first(tag, :objects) is some(id) { @clear_object(tag, id) }
+  if not @registry.owns_nothing(tag) { return }
+
+  edit session = @sessions[u32(tag)]
+  session.stage = :ready
+  @report(tag, :ready(after: @now - session.logout_time, tally: session.tally))
+}
