@@ -14,13 +14,14 @@ pub type Lineage = child_of(Id) | orphaned | detached
 
 // A process or an object, as it was at one moment.
 pub data Item { id: Id, details: Details }
-pub type Details = process(Lineage) | object(Kind)
+pub type Details = process(lineage: Lineage, unsaved_bytes: Size) | object(Kind)
 
 pub data Event { at: Duration, tag: Tag, change: Change }
 
 pub type Change =
   | logged_in(leader: Id)
   | logged_out
+  | extended(id: Id, until: Duration)
   | exited(Id)
   | lingered(Item)  // A process was forced, or an object was destroyed.
   | ready(after: Duration, tally: Tally)
@@ -40,3 +41,6 @@ pub type Refusal =
   | seat_not_ready
   | not_logged_in
   | closing(Id)
+  | already_saving
+  | not_saving
+  | beyond_save

@@ -72,7 +72,7 @@ pub fn Kernel.spawn(edit self, parent: Id, child: Id) {
 
 pub fn Kernel.detach(edit self, id: Id) {
   _ = @caller_tag(id)
-  @process(id).parent = none
+  @process(id).set_parent(none)
 }
 
 // Gives a process a new parent, in any session. As with a subreaper, that has to be an older
@@ -81,13 +81,33 @@ pub fn Kernel.reparent(edit self, id: Id, parent: Id) {
   _ = @caller_tag(id)
   if not @is_process(parent) { fail Refusal.no_process(parent) }
   if not @is_older(parent, id) { fail Refusal.not_older(parent) }
-  @process(id).parent = parent
+  @process(id).set_parent(parent)
 }
 
 // Makes a process stay when it's asked to exit, until it exits by itself or is forced.
 pub fn Kernel.trap(edit self, id: Id) {
   _ = @caller_tag(id)
-  @process(id).traps_exit_request = true
+  @process(id).trap()
+}
+
+// Begins a save. Until that's written, the process puts off any request to exit.
+pub fn Kernel.save(edit self, id: Id, bytes: Size) {
+  _ = @caller_tag(id)
+  @process(id).begin_save(bytes)
+}
+
+pub fn Kernel.write(edit self, id: Id, bytes: Size) {
+  tag = @caller_tag(id)
+  (now, extension) = (Span(@now), @policy.extension)
+  new_deadline = @process(id).write(bytes, now, extension)
+  if @process(id).is_willing_to_exit() {
+    @end_process(id)
+    @settle(tag)
+  } else if new_deadline is some(until) {
+    // Every extension is the same length, so the newest ends last, and the queue stays in order.
+    @registry.requeue(id, :running)
+    @report(tag, :extended(id, until))
+  }
 }
 
 // Ends a process. Its children and its objects stay behind.
@@ -135,7 +155,10 @@ pub fn Kernel.inventory(self, tag: Tag) -> List<Item> {
 
 fn Kernel.describe(self, id: Id) -> Item {
   match @entries[id].body {
-    :process(process) => Item { id, details: :process(@lineage(id, process.parent)) }
+    :process(process) => Item {
+      id,
+      details: :process(@lineage(id, process.parent), process.unsaved_bytes),
+    }
     :object(kind) => Item { id, details: :object(kind) }
   }
 }

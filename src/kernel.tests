@@ -21,14 +21,14 @@ test "a detached process keeps its tag, and passes it on" {
   kernel.create(child, :shm, segment)
   kernel.spawn(child, 9)
   expect kernel.ids(ann) == [shell, child, 9, segment]
-  expect kernel.describe(child).details == :process(:detached)
+  expect kernel.describe(child).details == :process(:detached, 0)
 }
 
 test "a process keeps its tag under a parent from another session" (to_system: Bool) {
   var kernel = two_visitors()
   parent = if to_system { init } else { other_shell }
   kernel.reparent(child, parent)
-  expect kernel.describe(child).details == :process(:child_of(parent))
+  expect kernel.describe(child).details == :process(:child_of(parent), 0)
   expect kernel.ids(ann) == [shell, child]
   expect kernel.ids(bob) == [other_shell] and kernel.ids(system_tag) == [init]
 }
@@ -43,7 +43,7 @@ test "an orphan stays one when its parent's id is used again" {
   var kernel = two_visitors()
   kernel.exit(shell)
   kernel.spawn(other_shell, shell)
-  expect kernel.describe(child).details == :process(:orphaned)
+  expect kernel.describe(child).details == :process(:orphaned, 0)
 }
 
 test "an object outlives its creator, and only its own session can remove it" {

@@ -45,7 +45,8 @@ pub fn Kernel.wait_for_logouts(edit self) {
   while @timers.peek() is some(timer) { @ring_timers(timer.at) }
 }
 
-// A timer may ring early, if the process that it was set for has gone. Then it's just set again.
+// A timer may ring early, if the process that it was set for has gone or got more time. Then it's
+// just set again.
 fn Kernel.ring_timers(edit self, until: Duration) {
   while @timers.peek() is some(timer) and timer.at <= until {
     Timer { at, tag } = timer

@@ -8,11 +8,12 @@ pub fn add_event(edit out: Text, event: Event, kernel: Kernel, names: Names) {
   match event.change {
     :logged_in(leader) => out.add("session {u32(event.tag)} began with {names.text(leader)}")
     :logged_out => out.add("logged out, so every process is asked to exit")
+    :extended(id, until) => out.add("{names.text(id)} is saving, and has until {timestamp(until)}")
     :exited(id) => out.add("{names.text(id)} exited")
     :lingered(item) => {
       out.add("lingered: ")
       add_item(edit out, item, names)
-      out.add(if item.details is :process(_) { ", forced to exit" } else { ", destroyed" })
+      out.add(if item.details is :process(_, _) { ", forced to exit" } else { ", destroyed" })
     }
     :ready(after, tally) => add_ready(edit out, after, tally)
   }
@@ -33,6 +34,9 @@ pub fn add_refusal(edit out: Text, at: Duration, line_number: Int, refusal: Refu
     :seat_not_ready => "the seat isn't ready"
     :not_logged_in => "nobody is logged in there"
     :closing(id) => "{names.text(id)} can't start a process after logout"
+    :already_saving => "a save is already under way"
+    :not_saving => "no save is under way"
+    :beyond_save => "that's more than is left to save"
   }
 
   out.add("refused: {reason}\n")
@@ -63,14 +67,26 @@ fn add_item(edit out: Text, item: Item, names: Names) {
   name = names.text(item.id)
   match item.details {
     :object(kind) => out.add("{kind.title} {name}")
-    :process(:child_of(parent)) => out.add("process {name} (child of {names.text(parent)})")
-    :process(:orphaned) => out.add("process {name} (orphaned)")
-    :process(:detached) => out.add("process {name} (detached)")
+    :process(lineage, unsaved_bytes) => {
+      out.add("process {name} (")
+      match lineage {
+        :child_of(parent) => out.add("child of {names.text(parent)}")
+        :orphaned => out.add("orphaned")
+        :detached => out.add("detached")
+      }
+
+      if unsaved_bytes > 0 {
+        out.add(", {unsaved_bytes.with_noun("byte", "bytes")} unsaved")
+      }
+
+      out.push(')')
+    }
   }
 }
 
 // As in a kernel's log, a line begins with the seconds since the start.
 fn begin_line(edit out: Text, at: Duration, subject: Str) {
-  seconds = "{at.seconds()}"
-  out.add("[{seconds.pad_start(5)}.{(at.micros() % 1_000_000).zero_pad(6)}] {subject}: ")
+  out.add("[{timestamp(at).pad_start(12)}] {subject}: ")
 }
+
+fn timestamp(at: Duration) -> Text { "{at.seconds()}.{(at.micros() % 1_000_000).zero_pad(6)}" }

@@ -12,6 +12,7 @@ pub table Mistake | message: Str {
   bad_command     | "unknown command, or the wrong number of words after it"
   bad_kind        | "expected shm, sem, msgq, key or tmp"
   bad_time        | "expected a length of time, such as 250ms, 1.5s or 10m"
+  bad_size        | "expected a number of bytes, from 0 to 2^56"
   clock_overflow  | "the clock can't pass 10,000 years"
 }
 
@@ -47,6 +48,8 @@ fn Runner.run_command(edit self, words: [Str], edit out: Text) {
     ["detach", process] => @kernel.detach(@names.id(process))
     ["reparent", process, parent] => @kernel.reparent(@names.id(process), @names.id(parent))
     ["trap", process] => @kernel.trap(@names.id(process))
+    ["save", process, bytes] => @kernel.save(@names.id(process), parse_size(bytes))
+    ["write", process, bytes] => @kernel.write(@names.id(process), parse_size(bytes))
     ["exit", process] => @kernel.exit(@names.id(process))
     ["create", process, kind, object] =>
       @kernel.create(@names.id(process), parse_kind(kind), @names.id(object))
@@ -72,6 +75,11 @@ fn words_of(line: [u8]) -> List<Str> {
 }
 
 fn parse_kind(word: Str) -> Kind { Kind.from_name(word) else fail Mistake.bad_kind }
+
+fn parse_size(word: Str) -> Size {
+  number = word.parse_digits(10) else fail Mistake.bad_size
+  Size.of(number) else fail Mistake.bad_size
+}
 
 fn time_after(now: Duration, word: Str) -> Span {
   length = time.parse_duration(word) else fail Mistake.bad_time

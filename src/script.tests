@@ -62,6 +62,9 @@ test "a line that makes no sense is a mistake" {
   expect run("login east \u{1b}[2J") fails Mistake.not_text
   expect run(each("wait 5", "wait -1s", "wait soon")) fails Mistake.bad_time
   expect run("wait 10000y\nwait 1us") fails Mistake.clock_overflow
+  expect run(
+    "save init {each("-1", "1k", "72057594037927937", "9".repeat(30))}"
+  ) fails Mistake.bad_size
   expect words_of([0xff]) fails Mistake.not_text
 }
 
@@ -133,4 +136,58 @@ test "only a visitor's open session can be logged out" {
   expect run("logout system").ends_with("the system never ends")
   expect run("logout east").ends_with("nobody is logged in there")
   expect run("login east shell\nlogout east\nlogout east").ends_with("nobody is logged in there")
+}
+
+test "a save that moves gets time, and one that stalls or only pretends doesn't" {
+  script = """
+    login east writer
+    spawn writer stalled
+    spawn writer faker
+    save writer 300
+    save stalled 300
+    save faker 300
+    create writer tmp draft
+    logout east
+    wait 1.5s
+    write writer 100
+    write stalled 100
+    write stalled 100
+    write faker 0
+    wait 900ms
+    write writer 100
+    wait 900ms
+    write writer 100
+    """
+  expect run(script) == """
+    [    0.000000] east: session 1 began with writer
+    [    0.000000] east: logged out, so every process is asked to exit
+    [    1.500000] east: writer is saving, and has until 2.500000
+    [    1.500000] east: stalled is saving, and has until 2.500000
+    [    2.000000] east: lingered: process faker (child of writer, 300 bytes unsaved), forced to exit
+    [    2.400000] east: writer is saving, and has until 3.400000
+    [    2.500000] east: lingered: process stalled (child of writer, 100 bytes unsaved), forced to exit
+    [    3.300000] east: writer exited
+    [    3.300000] east: lingered: temporary file draft, destroyed
+    [    3.300000] east: ready 3.3s after logout: 1 exited, 2 forced, 1 destroyed
+    """
+}
+
+test "neither an endless save nor a string of new ones gets past the final deadline" {
+  trickle = each(
+    "save hog 1000\n" + "wait 500ms\nwrite hog 1\n".repeat(40),
+    "save hog 1\nwait 500ms\nwrite hog 1\n".repeat(40),
+  )
+  report = run("login east hog\ntrap hog\nlogout east\n{trickle}")
+  expect report.contains("[   10.000000] east: ready 10s after logout: 0 exited, 1 forced")
+}
+
+test "a write that comes exactly at the deadline is too late" {
+  report = run("login east writer\nsave writer 2\nlogout east\nwait 2s\nwrite writer 1")
+  expect report.ends_with("line 5: refused: no process named writer is running")
+}
+
+test "a write has to be part of a save" {
+  expect run("write init 1").ends_with("no save is under way")
+  expect run("save init 5\nwrite init 6").ends_with("that's more than is left to save")
+  expect run("save init 5\nsave init 5").ends_with("a save is already under way")
 }
