@@ -8,13 +8,14 @@ pub table Kind | title: Str {
   msgq         | "message queue"
   key          | "key"
   tmp          | "temporary file"
+  job          | "print job"
 }
 
-pub type Lineage = child_of(Id) | orphaned | detached
+pub type Lineage = root | child_of(Id) | orphaned | detached
 
 // A process or an object, as it was at one moment.
 pub data Item { id: Id, details: Details }
-pub type Details = process(lineage: Lineage, unsaved_bytes: Size) | object(Kind)
+pub type Details = process(lineage: Lineage, unsaved_bytes: Size) | object(Kind) | approved_job
 
 pub data Event { at: Duration, tag: Tag, change: Change }
 
@@ -24,15 +25,17 @@ pub type Change =
   | extended(id: Id, until: Duration)
   | exited(Id)
   | lingered(Item)  // A process was forced, or an object was destroyed.
+  | transferred(Id)
   | ready(after: Duration, tally: Tally)
 
 // What became of a session's processes and objects after its logout.
-pub data Tally { exited: Int = 0, forced: Int = 0, destroyed: Int = 0 }
+pub data Tally { exited: Int = 0, forced: Int = 0, destroyed: Int = 0, transferred: Int = 0 }
 
 // Why the kernel refused a call. A refused call changes nothing.
 pub type Refusal =
   | no_process(Id)
   | no_object(Id)
+  | not_a_job(Id)
   | name_in_use(Id)
   | other_session(Id)
   | not_older(Id)

@@ -16,7 +16,7 @@ pub const init: Id = 0
 
 // `born` counts up from entry to entry, which tells an id's uses apart.
 type Entry { born: Int, body: Body }
-type Body = process(Process) | object(Kind)
+type Body = process(Process) | object(Kind) | approved_job
 
 pub type Stage = open | closing | ready
 
@@ -132,6 +132,14 @@ pub fn Kernel.remove(edit self, caller: Id, id: Id) {
   _ = @registry.remove(id)
 }
 
+// Approves a print job, as the staff do once it's paid for. It then outlives its session.
+pub fn Kernel.approve(edit self, id: Id) {
+  if not @registry.is_in(id, :objects) { fail Refusal.no_object(id) }
+  edit body = @entries[id].body
+  if body is not (:object(:job) | :approved_job) { fail Refusal.not_a_job(id) }
+  body = :approved_job
+}
+
 pub fn Kernel.clear_events(edit self) { @events.clear() }
 
 pub fn Kernel.session(self, tag: Tag) -> read Session { @sessions[u32(tag)] }
@@ -160,12 +168,14 @@ fn Kernel.describe(self, id: Id) -> Item {
       details: :process(@lineage(id, process.parent), process.unsaved_bytes),
     }
     :object(kind) => Item { id, details: :object(kind) }
+    :approved_job => Item { id, details: :approved_job }
   }
 }
 
 // An exit doesn't visit the children, who may be in other sessions. Instead, a child can tell that
 // its parent has gone, since anything that took over the parent's id is younger than the child.
 fn Kernel.lineage(self, id: Id, recorded_parent: Id?) -> Lineage {
+  if id == init { return :root }
   parent = recorded_parent else return :detached
   if @is_process(parent) and @is_older(parent, id) { :child_of(parent) } else { :orphaned }
 }

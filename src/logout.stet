@@ -86,8 +86,15 @@ fn Kernel.force(edit self, tag: Tag, id: Id) {
 }
 
 fn Kernel.clear_object(edit self, tag: Tag, id: Id) {
-  @sessions[u32(tag)].tally.destroyed += 1
-  @condemn(tag, id)
+  if @entries[id].body is :approved_job {
+    @sessions[u32(tag)].tally.transferred += 1
+    _ = @registry.remove(id)
+    @registry.add(id, system_tag, :objects)
+    @report(tag, :transferred(id))
+  } else {
+    @sessions[u32(tag)].tally.destroyed += 1
+    @condemn(tag, id)
+  }
 }
 
 fn Kernel.condemn(edit self, tag: Tag, id: Id) {

@@ -22,7 +22,7 @@ test "a mistake ends the run with 2, and names its line" with scenarios {
     expect run_command("", input: "{login}\ncreate shell sock s\nshow east\n") == CommandResult {
       exit_code: 2,
       stdout: began,
-      stderr: "clearseat: line 3: expected shm, sem, msgq, key or tmp\n",
+      stderr: "clearseat: line 3: expected shm, sem, msgq, key, tmp or job\n",
     }
   })
 }

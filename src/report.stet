@@ -15,6 +15,7 @@ pub fn add_event(edit out: Text, event: Event, kernel: Kernel, names: Names) {
       add_item(edit out, item, names)
       out.add(if item.details is :process(_, _) { ", forced to exit" } else { ", destroyed" })
     }
+    :transferred(id) => out.add("approved print job {names.text(id)} went to the system")
     :ready(after, tally) => add_ready(edit out, after, tally)
   }
 
@@ -26,6 +27,7 @@ pub fn add_refusal(edit out: Text, at: Duration, line_number: Int, refusal: Refu
   reason = match refusal {
     :no_process(id) => "no process named {names.text(id)} is running"
     :no_object(id) => "there's no object named {names.text(id)}"
+    :not_a_job(id) => "{names.text(id)} isn't a print job"
     :name_in_use(id) => "the name {names.text(id)} is in use"
     :other_session(id) => "{names.text(id)} belongs to another session"
     :not_older(id) => "{names.text(id)} can only adopt a younger process"
@@ -60,16 +62,18 @@ pub fn add_inventory(edit out: Text, seat: Str, kernel: Kernel, names: Names) {
 
 fn add_ready(edit out: Text, after: Duration, tally: Tally) {
   out.add("ready {after} after logout: {tally.exited} exited, {tally.forced} forced, ")
-  out.add("{tally.destroyed} destroyed")
+  out.add("{tally.destroyed} destroyed, {tally.transferred} transferred")
 }
 
 fn add_item(edit out: Text, item: Item, names: Names) {
   name = names.text(item.id)
   match item.details {
     :object(kind) => out.add("{kind.title} {name}")
+    :approved_job => out.add("approved print job {name}")
     :process(lineage, unsaved_bytes) => {
       out.add("process {name} (")
       match lineage {
+        :root => out.add("no parent")
         :child_of(parent) => out.add("child of {names.text(parent)}")
         :orphaned => out.add("orphaned")
         :detached => out.add("detached")

@@ -10,7 +10,7 @@ import ./report
 pub table Mistake | message: Str {
   not_text        | "the line isn't printable UTF-8"
   bad_command     | "unknown command, or the wrong number of words after it"
-  bad_kind        | "expected shm, sem, msgq, key or tmp"
+  bad_kind        | "expected shm, sem, msgq, key, tmp or job"
   bad_time        | "expected a length of time, such as 250ms, 1.5s or 10m"
   bad_size        | "expected a number of bytes, from 0 to 2^56"
   clock_overflow  | "the clock can't pass 10,000 years"
@@ -54,6 +54,7 @@ fn Runner.run_command(edit self, words: [Str], edit out: Text) {
     ["create", process, kind, object] =>
       @kernel.create(@names.id(process), parse_kind(kind), @names.id(object))
     ["remove", process, object] => @kernel.remove(@names.id(process), @names.id(object))
+    ["approve", job] => @kernel.approve(@names.id(job))
     ["show", seat] => report.add_inventory(edit out, seat, @kernel, @names)
     else => fail Mistake.bad_command
   }

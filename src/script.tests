@@ -99,7 +99,7 @@ test "a logout asks, waits, forces and clears, and only then lets the next visit
     [   62.000000] east: lingered: process updater (detached), forced to exit
     [   62.000000] east: lingered: shared memory cache, destroyed
     [   62.000000] east: lingered: semaphore lock, destroyed
-    [   62.000000] east: ready 2s after logout: 2 exited, 1 forced, 2 destroyed
+    [   62.000000] east: ready 2s after logout: 2 exited, 1 forced, 2 destroyed, 0 transferred
     [   62.000000] line 17: refused: no process named updater is running
     [   62.000000] east: session 2 began with shell
     """
@@ -117,8 +117,8 @@ test "a seat is ready as soon as its last process exits, and the old timer harms
     logout east
     """
   expect run(script).lines().filter(line => line.contains("ready")) == [
-    "[    1.000000] east: ready 1s after logout: 1 exited, 0 forced, 0 destroyed",
-    "[    3.000000] east: ready 2s after logout: 0 exited, 1 forced, 0 destroyed",
+    "[    1.000000] east: ready 1s after logout: 1 exited, 0 forced, 0 destroyed, 0 transferred",
+    "[    3.000000] east: ready 2s after logout: 0 exited, 1 forced, 0 destroyed, 0 transferred",
   ]
 }
 
@@ -168,7 +168,7 @@ test "a save that moves gets time, and one that stalls or only pretends doesn't"
     [    2.500000] east: lingered: process stalled (child of writer, 100 bytes unsaved), forced to exit
     [    3.300000] east: writer exited
     [    3.300000] east: lingered: temporary file draft, destroyed
-    [    3.300000] east: ready 3.3s after logout: 1 exited, 2 forced, 1 destroyed
+    [    3.300000] east: ready 3.3s after logout: 1 exited, 2 forced, 1 destroyed, 0 transferred
     """
 }
 
@@ -190,4 +190,58 @@ test "a write has to be part of a save" {
   expect run("write init 1").ends_with("no save is under way")
   expect run("save init 5\nwrite init 6").ends_with("that's more than is left to save")
   expect run("save init 5\nsave init 5").ends_with("a save is already under way")
+}
+
+test "approved print jobs go to the system, out of the next visitor's reach" {
+  script = """
+    login east shell
+    trap shell
+    create shell job essay
+    create shell job draft
+    create shell job ticket
+    create shell shm cache
+    approve essay
+    approve cache
+    logout east
+    wait 1s
+    approve ticket
+    exit shell
+    approve draft
+    login east shell
+    remove shell essay
+    remove init ticket
+    show system
+    logout east
+    """
+  expect run(script) == """
+    [    0.000000] east: session 1 began with shell
+    [    0.000000] line 8: refused: cache isn't a print job
+    [    0.000000] east: logged out, so every process is asked to exit
+    [    1.000000] east: shell exited
+    [    1.000000] east: approved print job essay went to the system
+    [    1.000000] east: lingered: print job draft, destroyed
+    [    1.000000] east: approved print job ticket went to the system
+    [    1.000000] east: lingered: shared memory cache, destroyed
+    [    1.000000] east: ready 1s after logout: 1 exited, 0 forced, 2 destroyed, 2 transferred
+    [    1.000000] line 13: refused: there's no object named draft
+    [    1.000000] east: session 2 began with shell
+    [    1.000000] line 15: refused: essay belongs to another session
+    [    1.000000] system: owns process init (no parent)
+    [    1.000000] system: owns approved print job essay
+    [    1.000000] east: logged out, so every process is asked to exit
+    [    1.000000] east: shell exited
+    [    1.000000] east: ready 0s after logout: 1 exited, 0 forced, 0 destroyed, 0 transferred
+    """
+}
+
+test "an approval doesn't pass to a new job with the same name" {
+  script = """
+    login east shell
+    create shell job essay
+    approve essay
+    remove shell essay
+    create shell job essay
+    logout east
+    """
+  expect run(script).ends_with("1 destroyed, 0 transferred")
 }
