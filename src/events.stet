@@ -14,7 +14,7 @@ pub table Kind | title: Str {
 pub type Lineage = root | child_of(Id) | orphaned | detached
 
 // A process or an object, as it was at one moment.
-pub data Item { id: Id, details: Details }
+pub data Item { id: Id, details: Details, is_pinned: Bool }
 pub type Details = process(lineage: Lineage, unsaved_bytes: Size) | object(Kind) | approved_job
 
 pub data Event { at: Duration, tag: Tag, change: Change }
@@ -24,7 +24,8 @@ pub type Change =
   | logged_out
   | extended(id: Id, until: Duration)
   | exited(Id)
-  | lingered(Item)  // A process was forced, or an object was destroyed.
+  | lingered(Item)  // A process was forced, or an object was destroyed, unless it's pinned.
+  | released(Id)    // Something that lingered has lost its pin, and is gone.
   | transferred(Id)
   | ready(after: Duration, tally: Tally)
 
@@ -36,6 +37,9 @@ pub type Refusal =
   | no_process(Id)
   | no_object(Id)
   | not_a_job(Id)
+  | no_entry(Id)
+  | pinned(Id)
+  | not_pinned(Id)
   | name_in_use(Id)
   | other_session(Id)
   | not_older(Id)

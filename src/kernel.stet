@@ -5,7 +5,7 @@
 part logout
 
 import ./countdown { Countdown, Policy, Span }
-import ./events { Change, Event, Item, Kind, Lineage, Refusal, Tally }
+import ./events { Change, Details, Event, Item, Kind, Lineage, Refusal, Tally }
 import ./process { Process }
 import ./registry { Id, Registry, Tag }
 
@@ -15,7 +15,7 @@ pub const system_tag = Tag(0)
 pub const init: Id = 0
 
 // `born` counts up from entry to entry, which tells an id's uses apart.
-type Entry { born: Int, body: Body }
+type Entry { born: Int, body: Body, is_pinned: Bool = false }
 type Body = process(Process) | object(Kind) | approved_job
 
 pub type Stage = open | closing | ready
@@ -100,7 +100,7 @@ pub fn Kernel.write(edit self, id: Id, bytes: Size) {
   tag = @caller_tag(id)
   (now, extension) = (Span(@now), @policy.extension)
   new_deadline = @process(id).write(bytes, now, extension)
-  if @process(id).is_willing_to_exit() {
+  if @obeys_exit_request(id) {
     @end_process(id)
     @settle(tag)
   } else if new_deadline is some(until) {
@@ -129,6 +129,7 @@ pub fn Kernel.remove(edit self, caller: Id, id: Id) {
   tag = @caller_tag(caller)
   if not @registry.is_in(id, :objects) { fail Refusal.no_object(id) }
   if @registry.tag_of(id) != tag { fail Refusal.other_session(id) }
+  @check_unpinned(id)
   _ = @registry.remove(id)
 }
 
@@ -140,12 +141,37 @@ pub fn Kernel.approve(edit self, id: Id) {
   body = :approved_job
 }
 
+// A device takes hold of a process or an object, as in an uninterruptible read or a DMA transfer.
+// Until it lets go, the entry can't be freed, and a process can't run.
+pub fn Kernel.pin(edit self, id: Id) {
+  if @registry.tag_of(id) is none { fail Refusal.no_entry(id) }
+  @check_unpinned(id)
+  @entries[id].is_pinned = true
+}
+
+pub fn Kernel.unpin(edit self, id: Id) {
+  tag = @registry.tag_of(id) else fail Refusal.no_entry(id)
+  if not @entries[id].is_pinned { fail Refusal.not_pinned(id) }
+  @entries[id].is_pinned = false
+  if @registry.is_in(id, :stuck) {
+    _ = @registry.remove(id)
+    @report(tag, :released(id))
+  } else if @is_process(id) and @obeys_exit_request(id) {
+    @end_process(id)
+  }
+
+  @settle(tag)
+}
+
 pub fn Kernel.clear_events(edit self) { @events.clear() }
 
 pub fn Kernel.session(self, tag: Tag) -> read Session { @sessions[u32(tag)] }
 
 // Returns the latest session at a seat, or none if nobody has logged in there.
 pub fn Kernel.tag_at(self, seat: Str) -> Tag? { try @seats.get(seat) }
+
+// Lists the latest session at each visitor's seat, in the order that the seats were first used.
+pub fn Kernel.visitor_tags(self) -> List<Tag> { @seats.values().filter(tag => tag != system_tag) }
 
 // Lists all that a session owns.
 pub fn Kernel.inventory(self, tag: Tag) -> List<Item> {
@@ -162,14 +188,14 @@ pub fn Kernel.inventory(self, tag: Tag) -> List<Item> {
 }
 
 fn Kernel.describe(self, id: Id) -> Item {
-  match @entries[id].body {
-    :process(process) => Item {
-      id,
-      details: :process(@lineage(id, process.parent), process.unsaved_bytes),
-    }
-    :object(kind) => Item { id, details: :object(kind) }
-    :approved_job => Item { id, details: :approved_job }
+  entry = @entries[id]
+  details: Details = match entry.body {
+    :process(process) => :process(@lineage(id, process.parent), process.unsaved_bytes)
+    :object(kind) => :object(kind)
+    :approved_job => :approved_job
   }
+
+  Item { id, details, is_pinned: entry.is_pinned }
 }
 
 // An exit doesn't visit the children, who may be in other sessions. Instead, a child can tell that
@@ -192,11 +218,16 @@ fn Kernel.process(self, id: Id) -> edit Process {
 // Returns the session of a process that's making a call, or fails if it can't make one.
 fn Kernel.caller_tag(self, id: Id) -> Tag {
   if not @is_process(id) { fail Refusal.no_process(id) }
+  @check_unpinned(id)
   @registry.tag_of(id) else panic("every entry in a queue has a tag")
 }
 
 fn Kernel.check_unused(self, id: Id) {
   if @registry.tag_of(id) is not none { fail Refusal.name_in_use(id) }
+}
+
+fn Kernel.check_unpinned(self, id: Id) {
+  if @entries[id].is_pinned { fail Refusal.pinned(id) }
 }
 
 fn Kernel.open_session(edit self, seat: Str) -> Tag {

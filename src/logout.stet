@@ -24,7 +24,7 @@ pub fn Kernel.logout(edit self, seat: Str) {
   while cursor is some(id) {
     cursor = @registry.next(id)
     @process(id).ask_to_exit(countdown)
-    if @process(id).is_willing_to_exit() { @end_process(id) }
+    if @obeys_exit_request(id) { @end_process(id) }
   }
 
   @settle(tag)
@@ -70,6 +70,10 @@ fn Kernel.deadline_of(self, id: Id) -> Duration {
   @process(id).countdown?.deadline else panic("a closing session's processes all have countdowns")
 }
 
+fn Kernel.obeys_exit_request(self, id: Id) -> Bool {
+  @process(id).is_willing_to_exit() and not @entries[id].is_pinned
+}
+
 // Ends a process that exits by itself.
 fn Kernel.end_process(edit self, id: Id) {
   tag = @registry.remove(id)
@@ -97,9 +101,10 @@ fn Kernel.clear_object(edit self, tag: Tag, id: Id) {
   }
 }
 
+// A pinned entry can never be used again, but its session owns it until the device lets go.
 fn Kernel.condemn(edit self, tag: Tag, id: Id) {
   @report(tag, :lingered(@describe(id)))
-  _ = @registry.remove(id)
+  if @entries[id].is_pinned { @registry.requeue(id, :stuck) } else { _ = @registry.remove(id) }
 }
 
 // Takes a closing session as far toward ready as it can go now. Its objects are kept while any of

@@ -1,6 +1,7 @@
 // clearseat [OPTIONS] [SCRIPT]
 //
-// Runs a script of visitors' sessions on a simulated kernel, and prints what happened.
+// Runs a script of visitors' sessions on a simulated kernel, and prints what happened. It exits
+// with 1 if a seat never became ready after its logout, and with 2 if the script can't be run.
 import cli
 import io
 import system
@@ -41,5 +42,5 @@ fn main() -> u8 {
     return io.report(2, "clearseat: {system.unquoted_line(message)}")
   }
 
-  0
+  if runner.has_unready_seat() { 1 } else { 0 }
 }

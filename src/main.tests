@@ -3,6 +3,7 @@ import server/scenarios { CommandResult, run_command }
 
 const login = "login east shell\n"
 const began = "[    0.000000] east: session 1 began with shell\n"
+const in_use = "[    0.000000] east: still in use\n"
 
 fn with_tool(scene: fn()) {
   scenarios.run(main, autostart: false, files: [("day", login)], scene)
@@ -10,9 +11,10 @@ fn with_tool(scene: fn()) {
 
 test "the script comes from a file or from standard input" with scenarios {
   with_tool(() => {
-    expect run_command("day") == CommandResult { stdout: began }
-    expect run_command("", input: login) == CommandResult { stdout: began }
-    expect run_command("-", input: "login east shell\r\n") == CommandResult { stdout: began }
+    expect run_command("day") == CommandResult { stdout: began + in_use }
+    expect run_command("", input: login) == CommandResult { stdout: began + in_use }
+    expect run_command("-", input: "login east shell\r\n")
+      == CommandResult { stdout: began + in_use }
     expect run_command("", input: "") == CommandResult {}
   })
 }
@@ -41,5 +43,13 @@ test "the options set the policy, which has to make sense" with scenarios {
     for options in ["--grace 11s", "--grace=-1s", "--deadline 1s", "--deadline 20000y"] {
       expect run_command(options, input: stubborn) is CommandResult { exit_code: 2, stdout: "", .. }
     }
+  })
+}
+
+test "a seat that never becomes ready ends the run with 1" with scenarios {
+  with_tool(() => {
+    stuck = "{login}pin shell\nlogout east\n"
+    expect run_command("", input: stuck).exit_code == 1
+    expect run_command("", input: "{stuck}wait 1h\nunpin shell").exit_code == 0
   })
 }

@@ -2,6 +2,7 @@
 import ./events { Event, Item, Refusal, Tally }
 import ./kernel { Kernel }
 import ./names { Names }
+import ./registry { Tag }
 
 pub fn add_event(edit out: Text, event: Event, kernel: Kernel, names: Names) {
   begin_line(edit out, event.at, kernel.session(event.tag).seat)
@@ -14,7 +15,9 @@ pub fn add_event(edit out: Text, event: Event, kernel: Kernel, names: Names) {
       out.add("lingered: ")
       add_item(edit out, item, names)
       out.add(if item.details is :process(_, _) { ", forced to exit" } else { ", destroyed" })
+      if item.is_pinned { out.add(" once it's unpinned") }
     }
+    :released(id) => out.add("{names.text(id)} was unpinned, and is gone")
     :transferred(id) => out.add("approved print job {names.text(id)} went to the system")
     :ready(after, tally) => add_ready(edit out, after, tally)
   }
@@ -28,6 +31,9 @@ pub fn add_refusal(edit out: Text, at: Duration, line_number: Int, refusal: Refu
     :no_process(id) => "no process named {names.text(id)} is running"
     :no_object(id) => "there's no object named {names.text(id)}"
     :not_a_job(id) => "{names.text(id)} isn't a print job"
+    :no_entry(id) => "nothing is named {names.text(id)}"
+    :pinned(id) => "{names.text(id)} is pinned"
+    :not_pinned(id) => "{names.text(id)} isn't pinned"
     :name_in_use(id) => "the name {names.text(id)} is in use"
     :other_session(id) => "{names.text(id)} belongs to another session"
     :not_older(id) => "{names.text(id)} can only adopt a younger process"
@@ -60,6 +66,24 @@ pub fn add_inventory(edit out: Text, seat: Str, kernel: Kernel, names: Names) {
   }
 }
 
+// Says why a seat isn't ready at the end of the script. Adds nothing if it is.
+pub fn add_ending(edit out: Text, tag: Tag, kernel: Kernel, names: Names) {
+  session = kernel.session(tag)
+  match session.stage {
+    :ready => {}
+    :open => {
+      begin_line(edit out, kernel.now, session.seat)
+      out.add("still in use\n")
+    }
+    :closing => for item in kernel.inventory(tag) {
+      begin_line(edit out, kernel.now, session.seat)
+      out.add("never became ready, because of ")
+      add_item(edit out, item, names)
+      out.push('\n')
+    }
+  }
+}
+
 fn add_ready(edit out: Text, after: Duration, tally: Tally) {
   out.add("ready {after} after logout: {tally.exited} exited, {tally.forced} forced, ")
   out.add("{tally.destroyed} destroyed, {tally.transferred} transferred")
@@ -67,6 +91,7 @@ fn add_ready(edit out: Text, after: Duration, tally: Tally) {
 
 fn add_item(edit out: Text, item: Item, names: Names) {
   name = names.text(item.id)
+  if item.is_pinned { out.add("pinned ") }
   match item.details {
     :object(kind) => out.add("{kind.title} {name}")
     :approved_job => out.add("approved print job {name}")

@@ -36,6 +36,12 @@ pub fn Runner.run_line(edit self, line: [u8], edit out: Text) fails Mistake {
 pub fn Runner.finish(edit self, edit out: Text) {
   @kernel.wait_for_logouts()
   @report_events(edit out)
+  for tag in @kernel.visitor_tags() { report.add_ending(edit out, tag, @kernel, @names) }
+}
+
+// Whether a seat's visitor has logged out, and it isn't ready yet.
+pub fn Runner.has_unready_seat(self) -> Bool {
+  @kernel.visitor_tags().any(tag => @kernel.session(tag).stage == :closing)
 }
 
 fn Runner.run_command(edit self, words: [Str], edit out: Text) {
@@ -55,6 +61,8 @@ fn Runner.run_command(edit self, words: [Str], edit out: Text) {
       @kernel.create(@names.id(process), parse_kind(kind), @names.id(object))
     ["remove", process, object] => @kernel.remove(@names.id(process), @names.id(object))
     ["approve", job] => @kernel.approve(@names.id(job))
+    ["pin", name] => @kernel.pin(@names.id(name))
+    ["unpin", name] => @kernel.unpin(@names.id(name))
     ["show", seat] => report.add_inventory(edit out, seat, @kernel, @names)
     else => fail Mistake.bad_command
   }

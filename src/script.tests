@@ -29,6 +29,7 @@ test "a session owns all that descends from its login, however it got away" {
     [    0.000000] east: owns process agent (child of init)
     [    0.000000] east: owns shared memory cache
     [    0.000000] west: owns nothing
+    [    0.000000] east: still in use
     """
 }
 
@@ -53,6 +54,7 @@ test "a refusal is reported, and the script goes on" {
     [    0.000000] line 7: refused: there's no object named nothing
     [    0.000000] line 8: refused: shell can only adopt a younger process
     [    0.000000] line 9: refused: the system never ends
+    [    0.000000] east: still in use
     """
 }
 
@@ -102,6 +104,7 @@ test "a logout asks, waits, forces and clears, and only then lets the next visit
     [   62.000000] east: ready 2s after logout: 2 exited, 1 forced, 2 destroyed, 0 transferred
     [   62.000000] line 17: refused: no process named updater is running
     [   62.000000] east: session 2 began with shell
+    [   62.000000] east: still in use
     """
 }
 
@@ -244,4 +247,57 @@ test "an approval doesn't pass to a new job with the same name" {
     logout east
     """
   expect run(script).ends_with("1 destroyed, 0 transferred")
+}
+
+test "whatever is pinned keeps the seat closed past the deadline, and is never used again" {
+  script = """
+    login east shell
+    spawn shell reader
+    spawn shell scanner
+    create shell shm frame
+    create shell job essay
+    approve essay
+    pin reader
+    pin scanner
+    pin frame
+    pin essay
+    remove shell frame
+    logout east
+    wait 1s
+    exit reader
+    unpin reader
+    wait 1m
+    unpin scanner
+    exit scanner
+    login east shell
+    wait 1m
+    unpin frame
+    """
+  expect run(script) == """
+    [    0.000000] east: session 1 began with shell
+    [    0.000000] line 11: refused: frame is pinned
+    [    0.000000] east: logged out, so every process is asked to exit
+    [    0.000000] east: shell exited
+    [    1.000000] line 14: refused: reader is pinned
+    [    1.000000] east: reader exited
+    [    2.000000] east: lingered: pinned process scanner (orphaned), forced to exit once it's unpinned
+    [    2.000000] east: lingered: pinned shared memory frame, destroyed once it's unpinned
+    [    2.000000] east: approved print job essay went to the system
+    [   61.000000] east: scanner was unpinned, and is gone
+    [   61.000000] line 18: refused: no process named scanner is running
+    [   61.000000] line 19: refused: the seat isn't ready
+    [  121.000000] east: frame was unpinned, and is gone
+    [  121.000000] east: ready 121s after logout: 2 exited, 1 forced, 1 destroyed, 1 transferred
+    """
+}
+
+test "the report ends with what's holding a seat" {
+  report = run("login east shell\ncreate shell key login\npin login\nlogout east")
+  expect report.ends_with("[    0.000000] east: never became ready, because of pinned key login")
+}
+
+test "pins don't nest" {
+  expect run("pin init\npin init").ends_with("init is pinned")
+  expect run("unpin init").ends_with("init isn't pinned")
+  expect run(each("pin ghost", "unpin ghost")).ends_with("nothing is named ghost")
 }

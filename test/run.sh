@@ -20,6 +20,7 @@ expect_text() {
 
 echo 'login east shell' > in
 echo '[    0.000000] east: session 1 began with shell' > expected
+echo '[    0.000000] east: still in use' >> expected
 expect_exit 0 "$PROGRAM" in
 diff expected out
 
