@@ -1,3 +1,6 @@
+import random
+import ./model { Model, Seconds, Thing }
+
 // Runs a whole script, and returns the lines of its report.
 fn run(script: Str, policy: Policy = Policy {}) -> Text {
   var runner = Runner.new(policy), out = ""
@@ -300,4 +303,82 @@ test "pins don't nest" {
   expect run("pin init\npin init").ends_with("init is pinned")
   expect run("unpin init").ends_with("init isn't pinned")
   expect run(each("pin ghost", "unpin ghost")).ends_with("nothing is named ghost")
+}
+
+// Usually picks a thing that suits the command, and sometimes any name at all.
+fn pick(edit rng: random.Rng, model: Model, suits: fn(Thing) -> Bool) -> Text {
+  if rng.below(10) > 0 and rng.choice(model.things.filter(suits)) is some(thing) {
+    return thing.name
+  }
+
+  "n{rng.below(40)}"
+}
+
+fn random_line(edit rng: random.Rng, model: Model) -> Text {
+  seat = ["east", "west", "north", "east", "west", "system"][rng.below(6)]
+  fresh = "n{rng.below(40)}"
+  process = pick(edit rng, model, thing => thing.is_running() and thing.session != 0)
+  any_process = pick(edit rng, model, thing => thing.is_running())
+  object = pick(edit rng, model, thing => thing.kind != "process")
+  match rng.below(40) {
+    0..=2 => "login {seat} {fresh}"
+    3..=4 => "logout {seat}"
+    5..=9 => "spawn {process} {fresh}"
+    10 => "detach {any_process}"
+    11 => "reparent {process} {any_process}"
+    12..=13 => "trap {process}"
+    14 => "exit {any_process}"
+    15..=17 => "create {process} {if rng.below(2) == 0 { "job" } else { "shm" }} {fresh}"
+    18 => "remove {any_process} {object}"
+    19 => "approve {object}"
+    20..=23 => "save {process} {rng.below(9)}"
+    24..=31 => "write {pick(edit rng, model, thing => thing.unsaved > 0)} {rng.below(3)}"
+    32 => "pin {if rng.below(2) == 0 { process } else { object }}"
+    33..=34 => "unpin {pick(edit rng, model, thing => thing.is_pinned)}"
+    35 => "show {seat}"
+    36 => "wait {rng.below(6)}s"
+    else => "wait 1s"
+  }
+}
+
+// Runs a random day at three seats, whose logouts overlap, and returns its report.
+fn compare_with_model(seed: u64) -> Text {
+  var rng = random.new(seed), report = ""
+  (grace, extension) = (rng.below(4), rng.below(5))
+  deadline = grace + rng.below(7)
+  var model = Model.new(Seconds { grace, extension, deadline })
+  var runner =
+    Runner.new(Policy { grace: grace * 1s, extension: extension * 1s, deadline: deadline * 1s })
+  for _ in 0..300 {
+    line = random_line(edit rng, model)
+    model.run_line(line)
+    runner.run_line(line, edit report)
+    expect report == model.report
+  }
+
+  model.finish()
+  runner.finish(edit report)
+  expect report == model.report
+  report
+}
+
+test "the whole report matches the plain model's" (seed: u64) { _ = compare_with_model(seed) }
+
+test "the random days reach the rare cases" {
+  reports = List.filled_by(30, seed => compare_with_model(u64(seed))).join("")
+  for phrase in [
+    "has until",
+    "unsaved), forced",
+    "(detached), forced",
+    "exit once it's unpinned",
+    "destroyed once it's unpinned",
+    "is gone",
+    "went to the system",
+    "isn't ready",
+    "never became ready",
+    "after logout\n",
+    "another session",
+  ] {
+    expect reports.contains(phrase)
+  }
 }

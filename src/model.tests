@@ -1,0 +1,287 @@
+// A slow, plain version of the program, to compare reports with. It shares no code with the
+// real one. It keeps everything in one list, scans that for each question, and ticks through time a
+// second at a time.
+
+pub data Thing {
+  name: Text,
+  session: Int,
+  kind: Text,
+  born: Int,
+  lineage: Text = "",
+  traps: Bool = false,
+  unsaved: Int = 0,
+  last_progress: Int? = none,
+  is_pinned: Bool = false,
+  is_condemned: Bool = false,
+}
+
+data Visit {
+  seat: Text,
+  logout: Int? = none,
+  is_ready: Bool = false,
+  exited: Int = 0,
+  forced: Int = 0,
+  destroyed: Int = 0,
+  transferred: Int = 0,
+}
+
+pub data Seconds { grace: Int, extension: Int, deadline: Int }
+data Refused { reason: Text }
+
+pub type Model {
+  policy: Seconds,
+  pub readonly things: List<Thing>,
+  visits: List<Visit>,
+  now: Int = 0,
+  line_number: Int = 0,
+  pub readonly report: Text = "",
+}
+
+pub fn Model.new(policy: Seconds) -> Model {
+  init = Thing { name: "init", session: 0, kind: "process", born: 0, lineage: "no parent" }
+  Model { policy, things: [init], visits: [Visit { seat: "system" }] }
+}
+
+pub fn Model.run_line(edit self, line: Str) {
+  @line_number += 1
+  @run_command(line.words().list()) catch Refused { reason } {
+    @say("line {@line_number}", "refused: {reason}")
+  }
+
+  @apply_rules()
+}
+
+pub fn Model.finish(edit self) {
+  while @things.any(thing => thing.is_running() and @deadline(thing) is not none) { @tick() }
+  for seat in Set.of(@visits[1..].map(visit => copy visit.seat)) {
+    session = @session_at(seat) else continue
+    if @visits[session].logout is none {
+      @say(seat, "still in use")
+    } else {
+      for thing in @owned(session) { @say(seat, "never became ready, because of {thing.text()}") }
+    }
+  }
+}
+
+fn Model.run_command(edit self, words: [Str]) {
+  match words {
+    ["wait", time] => for _ in 0..number(time.trim_suffix("s")) { @tick() }
+    ["login", seat, name] => {
+      if @session_at(seat) is some(last) {
+        if @visits[last].logout is none { refuse("the seat is in use") }
+        if not @owned(last).is_empty() { refuse("the seat isn't ready") }
+      }
+
+      @add(name, @visits.size, "process", "child of init")
+      @say(seat, "session {@visits.size} began with {name}")
+      @visits.push(Visit { seat })
+    }
+    ["logout", seat] => {
+      if seat == "system" { refuse("the system never ends") }
+      session = @visits.find_where(visit => visit.seat == seat and visit.logout is none)
+        else fail Refused { reason: "nobody is logged in there" }
+      @visits[session].logout = @now
+      @say(seat, "logged out, so every process is asked to exit")
+    }
+    ["show", seat] => {
+      owned = if @session_at(seat) is some(session) { @owned(session) } else { [] }
+      if owned.is_empty() { @say(seat, "owns nothing") }
+      for thing in owned { @say(seat, "owns {thing.text()}") }
+    }
+    ["approve", name] => {
+      edit job = @things[@object(name)]
+      if not job.kind.ends_with("print job") { refuse("{name} isn't a print job") }
+      job.kind = "approved print job"
+    }
+    [verb, name] if verb is "pin" | "unpin" => {
+      edit thing = @things.first_where(each => each.name == name)
+        else fail Refused { reason: "nothing is named {name}" }
+      if verb == "pin" and thing.is_pinned { refuse("{name} is pinned") }
+      if verb == "unpin" and not thing.is_pinned { refuse("{name} isn't pinned") }
+      thing.is_pinned = verb == "pin"
+    }
+    else => @run_call(words)
+  }
+}
+
+// Runs a command whose second word is the process that acts.
+fn Model.run_call(edit self, words: [Str]) {
+  at = @process(words[1])
+  caller = copy @things[at]
+  if caller.is_pinned { refuse("{caller.name} is pinned") }
+  match words {
+    ["spawn", _, child] => {
+      if @deadline(caller) is not none {
+        refuse("{caller.name} can't start a process after logout")
+      }
+
+      @add(child, caller.session, "process", "child of {caller.name}")
+    }
+    ["create", _, kind, name] =>
+      @add(name, caller.session, if kind == "job" { "print job" } else { "shared memory" }, "")
+    ["remove", _, name] => {
+      object = @things[@object(name)]
+      if object.session != caller.session { refuse("{name} belongs to another session") }
+      if object.is_pinned { refuse("{name} is pinned") }
+      @drop(name)
+    }
+    ["detach", name] => if name != "init" { @things[at].lineage = "detached" }
+    ["reparent", _, parent] => {
+      if @things[@process(parent)].born >= caller.born {
+        refuse("{parent} can only adopt a younger process")
+      }
+
+      @things[at].lineage = "child of {parent}"
+    }
+    ["trap", _] => @things[at].traps = true
+    ["exit", "init"] => refuse("the system never ends")
+    ["exit", _] => @exit(caller)
+    ["save", _, bytes] => {
+      if caller.unsaved > 0 { refuse("a save is already under way") }
+      @things[at].unsaved = number(bytes)
+    }
+    ["write", _, bytes] => {
+      if caller.unsaved == 0 { refuse("no save is under way") }
+      if number(bytes) > caller.unsaved { refuse("that's more than is left to save") }
+      @things[at].unsaved -= number(bytes)
+      if number(bytes) > 0 and @deadline(caller) is not none { @things[at].last_progress = @now }
+      writer = copy @things[at]
+      if @deadline(writer) is some(until) and until != @deadline(caller) and writer.stays() {
+        @say(@visits[writer.session].seat, "{writer.name} is saving, and has until {until}.000000")
+        @move_to_back(writer)
+      }
+    }
+    else => panic("the model has no such command")
+  }
+}
+
+fn Model.deadline(self, thing: Thing) -> Int? {
+  logout = try @visits[thing.session].logout
+  earned = if thing.last_progress is some(time) { time + @policy.extension } else { 0 }
+  min(max(logout + @policy.grace, earned), logout + @policy.deadline)
+}
+
+fn Model.tick(edit self) {
+  @now += 1
+  @apply_rules()
+}
+
+fn Model.apply_rules(edit self) {
+  for session in 0..@visits.size {
+    if @visits[session].logout is some(logout) and not @visits[session].is_ready {
+      @close(session, logout)
+    }
+  }
+}
+
+fn Model.close(edit self, session: Int, logout: Int) {
+  seat = copy @visits[session].seat
+  for thing in @owned(session) {
+    if thing.is_running() and not thing.stays() { @exit(thing) }
+    if thing.is_condemned and not thing.is_pinned {
+      @say(seat, "{thing.name} was unpinned, and is gone")
+      @drop(thing.name)
+    }
+  }
+
+  while @owned(session).first_where(each => each.is_running() and @deadline(each) == @now)
+      is some(late) {
+    @visits[session].forced += 1
+    @condemn(late, "forced to exit")
+  }
+
+  if @owned(session).any(thing => thing.is_running()) { return }
+  for thing in @owned(session).filter(each => not each.is_condemned) {
+    if thing.kind == "approved print job" {
+      @visits[session].transferred += 1
+      @say(seat, "approved print job {thing.name} went to the system")
+      @move_to_back(Thing { ..thing, session: 0 })
+    } else {
+      @visits[session].destroyed += 1
+      @condemn(thing, "destroyed")
+    }
+  }
+
+  if @owned(session).is_empty() {
+    @visits[session].is_ready = true
+    Visit { exited, forced, destroyed, transferred, .. } = @visits[session]
+    tally = "{exited} exited, {forced} forced, {destroyed} destroyed, {transferred} transferred"
+    @say(seat, "ready {@now - logout}s after logout: {tally}")
+  }
+}
+
+fn Model.exit(edit self, thing: Thing) {
+  if @deadline(thing) is not none {
+    @visits[thing.session].exited += 1
+    @say(@visits[thing.session].seat, "{thing.name} exited")
+  }
+
+  @drop(thing.name)
+}
+
+fn Model.condemn(edit self, thing: Thing, fate: Str) {
+  delay = if thing.is_pinned { " once it's unpinned" } else { "" }
+  @say(@visits[thing.session].seat, "lingered: {thing.text()}, {fate}{delay}")
+  @drop(thing.name)
+  if thing.is_pinned { @things.push(Thing { ..thing, is_condemned: true }) }
+}
+
+fn Model.add(edit self, name: Str, session: Int, kind: Str, lineage: Str) {
+  if @things.any(thing => thing.name == name) { refuse("the name {name} is in use") }
+  @things.push(Thing { name, session, kind, born: @line_number, lineage })
+}
+
+fn Model.drop(edit self, name: Str) {
+  @things.retain(thing => thing.name != name)
+  for edit thing in @things {
+    if thing.lineage == "child of {name}" { thing.lineage = "orphaned" }
+  }
+}
+
+fn Model.move_to_back(edit self, moved: Thing) {
+  @things.retain(thing => thing.name != moved.name)
+  @things.push(moved)
+}
+
+fn Model.owned(self, session: Int) -> List<Thing> {
+  owned = @things.filter(thing => thing.session == session)
+  owned.sorted_by(thing => (thing.is_condemned, not thing.is_running()))
+}
+
+fn Model.session_at(self, seat: Str) -> Int? {
+  @visits.find_last_where(visit => visit.seat == seat)
+}
+
+fn Model.process(self, name: Str) -> Int {
+  @things.find_where(thing => thing.name == name and thing.is_running())
+    else fail Refused { reason: "no process named {name} is running" }
+}
+
+fn Model.object(self, name: Str) -> Int {
+  @things.find_where(each => each.name == name and each.kind != "process" and not each.is_condemned)
+    else fail Refused { reason: "there's no object named {name}" }
+}
+
+fn Model.say(edit self, subject: Str, message: Str) {
+  @report.add("[{"{@now}".pad_start(5)}.000000] {subject}: {message}\n")
+}
+
+pub fn Thing.is_running(self) -> Bool { @kind == "process" and not @is_condemned }
+
+fn Thing.stays(self) -> Bool { @traps or @unsaved > 0 or @is_pinned }
+
+fn Thing.text(self) -> Text {
+  title = "{if @is_pinned { "pinned " } else { "" }}{@kind} {@name}"
+  if @kind != "process" { return title }
+  match @unsaved {
+    0 => "{title} ({@lineage})"
+    1 => "{title} ({@lineage}, 1 byte unsaved)"
+    else => "{title} ({@lineage}, {@unsaved} bytes unsaved)"
+  }
+}
+
+fn refuse(reason: Str) { fail Refused { reason } }
+
+fn number(word: Str) -> Int {
+  word.to_int() else panic("the tests only write whole numbers")
+}
