@@ -1,0 +1,35 @@
+#!/bin/sh
+# Runs the built program, $PROGRAM, on sessions with hundreds of thousands of entries. Each case
+# takes about a second, and would take hours if a logout or a timer scanned unrelated entries.
+set -eu
+
+# Runs the script that an awk program writes, and checks how many lines of the report have a text.
+expect_lines() {
+  awk "BEGIN { $3 }" > script
+  timeout 60 "$PROGRAM" script > report
+  found=$(grep -cF -- "$2" report || true)
+  [ "$found" = "$1" ] || { echo "expected $1 lines with '$2', but got $found"; exit 1; }
+}
+
+# Short visits, beside a system and another visitor who own a million entries.
+expect_lines 100000 'ready 2s after logout: 1 exited, 1 forced, 1 destroyed, 1 transferred' '
+  print "login west neighbor"
+  for (i = 0; i < 500000; i++) print "create init shm s" i "\nspawn neighbor p" i
+  for (i = 0; i < 100000; i++) {
+    print "login east shell\nspawn shell agent\ndetach agent\ntrap agent\ncreate agent shm cache"
+    print "create shell job j" i "\napprove j" i "\nlogout east\nwait 2s"
+  }'
+
+# One session with a very deep tree of processes, which all save up to the final deadline.
+expect_lines 1 'ready 10s after logout: 0 exited, 200001 forced, 200000 destroyed' '
+  print "login east p0\ntrap p0"
+  for (i = 1; i <= 200000; i++) print "spawn p" i - 1 " p" i "\nsave p" i " 99\ncreate p" i " tmp t" i
+  print "logout east"
+  for (round = 0; round < 11; round++) {
+    print "wait 900ms"
+    for (i = 200000; i >= 1; i--) print "write p" i " 1"
+  }'
+
+# Many seats that are all closing at once.
+expect_lines 200000 'ready 2s after logout: 0 exited, 1 forced' '
+  for (i = 0; i < 200000; i++) print "login seat" i " p" i "\ntrap p" i "\nlogout seat" i "\nwait 1us"'
