@@ -22,11 +22,32 @@ type Owner { queues: [Ends; 3], size: Size }
 const vacant = Node { previous: no_entry, next: no_entry, tag: none, queue: :running }
 
 pub type Registry { nodes: List<Node>, owners: List<Owner> }
+  claim every node in @nodes {
+    if node.tag is some(tag) { u32(tag) < @owners.size }
+  }
+
+  // A session's count is exactly the number of entries that carry its tag.
+  claim every number, owner in @owners {
+    owner.size == @nodes.count(node => node.tag is some(tag) and u32(tag) == number)
+  }
+
+  // No link leads out of its own queue.
+  claim every id in 0..@nodes.size { is_linked(@nodes, @owners, id) }
+  claim every number in 0..@owners.size {
+    every queue: Queue {
+      has_sound_ends(@nodes, @owners[number].queues[Int(queue)], number, queue)
+    }
+  }
 
 pub fn Registry.new() -> Registry { Registry { nodes: [], owners: [] } }
 
 // Returns a new tag, which owns nothing.
 pub fn Registry.new_tag(edit self) -> Tag {
+  claim u32(result) == old @tag_count() and @tag_count() == old @tag_count() + 1
+  claim every id: Id {
+    @tag_of(id) == (old self).tag_of(id) and @tag_of(id) != result
+  }
+
   tag = Tag(u32(@owners.size))
   @owners.push(Owner { queues: [Ends { first: no_entry, last: no_entry }; 3], size: 0 })
   tag
@@ -39,15 +60,24 @@ pub fn Registry.is_in(self, id: Id, queue: Queue) -> Bool {
   @nodes.get(id) is some(node) and node.tag is not none and node.queue == queue
 }
 
-pub fn Registry.owns_nothing(self, tag: Tag) -> Bool { @owners[u32(tag)].size == 0 }
+pub fn Registry.owns_nothing(self, tag: Tag) -> Bool {
+  claim if result {
+    every id: Id { @tag_of(id) != tag }
+  }
+
+  @owners[u32(tag)].size == 0
+}
 
 pub fn Registry.first(self, tag: Tag, queue: Queue) -> Id? {
+  claim if result is some(id) { @tag_of(id) == tag and @is_in(id, queue) }
+
   Id.of(@owners[u32(tag)].queues[Int(queue)].first)
 }
 
 // Returns the entry that follows this one in its queue.
 pub fn Registry.next(self, id: Id) -> Id? {
   require @tag_of(id) is not none
+  claim if result is some(next) { @tag_of(next) == @tag_of(id) }
 
   Id.of(@nodes[id].next)
 }
@@ -55,6 +85,8 @@ pub fn Registry.next(self, id: Id) -> Id? {
 // Adds an entry at the back of a queue.
 pub fn Registry.add(edit self, id: Id, tag: Tag, queue: Queue) {
   require @tag_of(id) is none
+  claim @tag_of(id) == tag and @is_in(id, queue)
+  claim changed_only(id, old self, self)
 
   @nodes.grow_to(Int(id) + 1, vacant)
   edit owner = @owners[u32(tag)]
@@ -67,6 +99,9 @@ pub fn Registry.add(edit self, id: Id, tag: Tag, queue: Queue) {
 
 // Removes an entry, and returns the tag that it had.
 pub fn Registry.remove(edit self, id: Id) -> Tag {
+  claim (old self).tag_of(id) == result and @tag_of(id) is none
+  claim changed_only(id, old self, self)
+
   Node { previous, next, tag, queue } = @nodes[id]
   owner_tag = tag else panic("only an entry that's in use can be removed")
   edit owner = @owners[u32(owner_tag)]
@@ -80,6 +115,54 @@ pub fn Registry.remove(edit self, id: Id) -> Tag {
 
 // Moves an entry to the back of one of its own session's queues.
 pub fn Registry.requeue(edit self, id: Id, queue: Queue) {
+  claim @tag_of(id) == (old self).tag_of(id) and @is_in(id, queue)
+  claim changed_only(id, old self, self)
+
   tag = @remove(id)
   @add(id, tag, queue)
+}
+
+pub spec fn Registry.tag_count(self) -> Int { @owners.size }
+
+// Every entry but this one has the tag that it had.
+pub spec fn changed_only(id: Id, before: Registry, after: Registry) -> Bool {
+  after.tag_count() == before.tag_count()
+    and every other: Id { other == id or after.tag_of(other) == before.tag_of(other) }
+}
+
+spec fn is_member(nodes: [Node], id: Int, number: Int, queue: Queue) -> Bool {
+  0 <= id < nodes.size
+    and nodes[id].tag is some(tag)
+    and u32(tag) == number
+    and nodes[id].queue == queue
+}
+
+// Each of an entry's neighbors is in the same queue and links back. Where it has none, it's an end.
+spec fn is_linked(nodes: [Node], owners: [Owner], id: Int) -> Bool {
+  Node { previous, next, tag, queue } = nodes.get(id) else return true
+  owner_tag = tag else return true
+  number = u32(owner_tag)
+  owner = owners.get(number) else return false
+  ends = owner.queues[Int(queue)]
+  links_back = if previous == no_entry {
+    ends.first == id
+  } else {
+    is_member(nodes, previous, number, queue) and nodes[previous].next == id
+  }
+
+  links_on = if next == no_entry {
+    ends.last == id
+  } else {
+    is_member(nodes, next, number, queue) and nodes[next].previous == id
+  }
+
+  id < no_entry and links_back and links_on
+}
+
+spec fn has_sound_ends(nodes: [Node], ends: Ends, number: Int, queue: Queue) -> Bool {
+  if ends.first == no_entry or ends.last == no_entry { return ends.first == ends.last }
+  is_member(nodes, ends.first, number, queue)
+    and nodes[ends.first].previous == no_entry
+    and is_member(nodes, ends.last, number, queue)
+    and nodes[ends.last].next == no_entry
 }
