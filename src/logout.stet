@@ -27,9 +27,7 @@ pub fn Kernel.logout(edit self, seat: Str) {
     if @obeys_exit_request(id) { @end_process(id) }
   }
 
-  @settle(tag)
-  @set_timer(tag)
-  @ring_timers(@now)  // With no grace, the time is already up.
+  @enforce_deadlines(tag, @now)  // With no grace, the time is already up.
 }
 
 // Moves the clock on, and forces each process whose deadline comes on the way.
@@ -51,19 +49,24 @@ fn Kernel.ring_timers(edit self, until: Duration) {
   while @timers.peek() is some(timer) and timer.at <= until {
     Timer { at, tag } = timer
     @timers.pop(rings_first)
-    while @registry.first(tag, :running) is some(id) and @deadline_of(id) <= at {
-      @now = at
-      @force(tag, id)
-    }
-
-    @settle(tag)
-    @set_timer(tag)
+    @enforce_deadlines(tag, at)
   }
 }
 
-fn Kernel.set_timer(edit self, tag: Tag) {
-  id = @registry.first(tag, :running) else return
-  @timers.push(Timer { at: @deadline_of(id), tag }, rings_first)
+// Forces the session's processes that are due at this time, and sets its timer for the next one.
+fn Kernel.enforce_deadlines(edit self, tag: Tag, time: Duration) {
+  while @registry.first(tag, :running) is some(id) {
+    deadline = @deadline_of(id)
+    if deadline > time {
+      @timers.push(Timer { at: deadline, tag }, rings_first)
+      return
+    }
+
+    @now = time
+    @force(tag, id)
+  }
+
+  @settle(tag)
 }
 
 fn Kernel.deadline_of(self, id: Id) -> Duration {
