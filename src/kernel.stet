@@ -38,6 +38,17 @@ pub type Kernel {
   timers: Heap<Timer> = Heap(),   // At most one for each closing session.
   births: Int = 0,
 }
+  claim @sessions.size == @registry.tag_count()
+  claim if @sessions.first() is some(system) { system.stage == :open }
+
+  // A seat is only declared ready if its session owns nothing, and the session never owns anything
+  // again.
+  claim every event in @events {
+    if event.change is :ready(_, _) { @is_ready(event.tag) }
+  }
+  claim every id: Id {
+    if @registry.tag_of(id) is some(tag) { not @is_ready(tag) }
+  }
 
 pub fn Kernel.new(policy: Policy) -> Kernel {
   var kernel = Kernel { policy }
@@ -48,6 +59,11 @@ pub fn Kernel.new(policy: Policy) -> Kernel {
 
 // Starts a session at a seat, with one process, which is a child of init.
 pub fn Kernel.login(edit self, seat: Str, leader: Id) {
+  // Nobody gets a seat while anything of the last visitor's exists.
+  claim if succeeds and (old self).tag_at(seat) is some(previous) {
+    every id: Id { @registry.tag_of(id) != previous }
+  }
+
   if @tag_at(seat) is some(previous) {
     match @session(previous).stage {
       :open => fail Refusal.seat_in_use
@@ -238,6 +254,8 @@ fn Kernel.open_session(edit self, seat: Str) -> Tag {
 }
 
 fn Kernel.admit(edit self, id: Id, tag: Tag, body: Body) {
+  proved require not @is_ready(tag)
+
   entry = Entry { born: @births, body }
   @births += 1
   @entries.grow_to(Int(id) + 1, entry)
@@ -246,5 +264,11 @@ fn Kernel.admit(edit self, id: Id, tag: Tag, body: Body) {
 }
 
 fn Kernel.report(edit self, tag: Tag, change: Change) {
+  proved require if change is :ready(_, _) { @is_ready(tag) }
+
   @events.push(Event { at: @now, tag, change })
+}
+
+spec fn Kernel.is_ready(self, tag: Tag) -> Bool {
+  @sessions.get(u32(tag)) is some(session) and session.stage == :ready
 }
