@@ -50,6 +50,8 @@ pub type Kernel {
     if @registry.tag_of(id) is some(tag) { not @is_ready(tag) }
   }
 
+  claim every pub method { keeps_tags(old self, self) }
+
 pub fn Kernel.new(policy: Policy) -> Kernel {
   var kernel = Kernel { policy }
   tag = kernel.open_session(system_seat)
@@ -80,6 +82,8 @@ pub fn Kernel.login(edit self, seat: Str, leader: Id) {
 
 // A closing session can't start processes, so none can get away from its countdown by forking.
 pub fn Kernel.spawn(edit self, parent: Id, child: Id) {
+  claim if succeeds { @inherited(child, from: parent) }
+
   tag = @caller_tag(parent)
   if @session(tag).stage != :open { fail Refusal.closing(parent) }
   @check_unused(child)
@@ -87,6 +91,8 @@ pub fn Kernel.spawn(edit self, parent: Id, child: Id) {
 }
 
 pub fn Kernel.detach(edit self, id: Id) {
+  claim @registry == old @registry
+
   _ = @caller_tag(id)
   @process(id).set_parent(none)
 }
@@ -94,6 +100,8 @@ pub fn Kernel.detach(edit self, id: Id) {
 // Gives a process a new parent, in any session. As with a subreaper, that has to be an older
 // process, which rules out cycles without a walk up the tree.
 pub fn Kernel.reparent(edit self, id: Id, parent: Id) {
+  claim @registry == old @registry
+
   _ = @caller_tag(id)
   if not @is_process(parent) { fail Refusal.no_process(parent) }
   if not @is_older(parent, id) { fail Refusal.not_older(parent) }
@@ -135,6 +143,8 @@ pub fn Kernel.exit(edit self, id: Id) {
 }
 
 pub fn Kernel.create(edit self, creator: Id, kind: Kind, id: Id) {
+  claim if succeeds { @inherited(id, from: creator) }
+
   tag = @caller_tag(creator)
   @check_unused(id)
   @admit(id, tag, :object(kind))
@@ -271,4 +281,22 @@ fn Kernel.report(edit self, tag: Tag, change: Change) {
 
 spec fn Kernel.is_ready(self, tag: Tag) -> Bool {
   @sessions.get(u32(tag)) is some(session) and session.stage == :ready
+}
+
+spec fn Kernel.is_approved(self, id: Id) -> Bool {
+  @entries.get(id) is some(entry) and entry.body is :approved_job
+}
+
+spec fn Kernel.inherited(self, id: Id, from: Id) -> Bool {
+  @registry.tag_of(from) is some(tag) and @registry.tag_of(id) == tag
+}
+
+// Whatever exists both before and after is in the same session, unless it's an approved print job
+// that went to the system.
+spec fn keeps_tags(before: Kernel, after: Kernel) -> Bool {
+  every id: Id {
+    if before.registry.tag_of(id) is some(was) and after.registry.tag_of(id) is some(tag) {
+      tag == was or (tag == system_tag and before.is_approved(id))
+    }
+  }
 }

@@ -11,6 +11,8 @@ fn rings_first(a: Timer, b: Timer) -> Bool { (a.at, u32(a.tag)) < (b.at, u32(b.t
 
 // Asks each of a session's processes to exit, and starts their countdowns.
 pub fn Kernel.logout(edit self, seat: Str) {
+  claim if (old self).tag_at(seat) is some(own) { spares_others(own, old self, self) }
+
   tag = @tag_at(seat) else fail Refusal.not_logged_in
   if tag == system_tag { fail Refusal.permanent }
   edit session = @sessions[u32(tag)]
@@ -22,6 +24,11 @@ pub fn Kernel.logout(edit self, seat: Str) {
   countdown = Countdown.start(Span(@now), @policy)
   var cursor = @registry.first(tag, :running)
   while cursor is some(id) {
+    invariant only_cleared(old self, self) and spares_others(tag, old self, self)
+    invariant if cursor is some(next) {
+      @registry.tag_of(next) is none or @registry.tag_of(next) == tag
+    }
+
     cursor = @registry.next(id)
     @process(id).ask_to_exit(countdown)
     if @obeys_exit_request(id) { @end_process(id) }
@@ -40,12 +47,18 @@ pub fn Kernel.wait_until(edit self, time: Span) {
 
 // Moves the clock on until no process is left to force.
 pub fn Kernel.wait_for_logouts(edit self) {
-  while @timers.peek() is some(timer) { @ring_timers(timer.at) }
+  while @timers.peek() is some(timer) {
+    invariant only_cleared(old self, self)
+
+    @ring_timers(timer.at)
+  }
 }
 
 // A timer may ring early, if the process that it was set for has gone or got more time. Then it's
 // just set again.
 fn Kernel.ring_timers(edit self, until: Duration) {
+  claim only_cleared(old self, self)
+
   while @timers.peek() is some(timer) and timer.at <= until {
     Timer { at, tag } = timer
     @timers.pop(rings_first)
@@ -55,6 +68,8 @@ fn Kernel.ring_timers(edit self, until: Duration) {
 
 // Forces the session's processes that are due at this time, and sets its timer for the next one.
 fn Kernel.enforce_deadlines(edit self, tag: Tag, time: Duration) {
+  claim only_cleared(old self, self) and spares_others(tag, old self, self)
+
   while @registry.first(tag, :running) is some(id) {
     deadline = @deadline_of(id)
     if deadline > time {
@@ -113,6 +128,8 @@ fn Kernel.condemn(edit self, tag: Tag, id: Id) {
 // Takes a closing session as far toward ready as it can go now. Its objects are kept while any of
 // its processes is running, since a save may need them.
 fn Kernel.settle(edit self, tag: Tag) {
+  claim only_cleared(old self, self) and spares_others(tag, old self, self)
+
   if @session(tag).stage != :closing or @registry.first(tag, :running) is not none { return }
   while @registry.first(tag, :objects) is some(id) { @clear_object(tag, id) }
   if not @registry.owns_nothing(tag) { return }
@@ -120,4 +137,21 @@ fn Kernel.settle(edit self, tag: Tag) {
   edit session = @sessions[u32(tag)]
   session.stage = :ready
   @report(tag, :ready(after: @now - session.logout_time, tally: session.tally))
+}
+
+// Unlike keeps_tags alone, this also holds across a series of steps if it holds across each.
+spec fn only_cleared(before: Kernel, after: Kernel) -> Bool {
+  keeps_tags(before, after) and every id: Id {
+    after.is_approved(id) == before.is_approved(id)
+      and (after.registry.tag_of(id) is none or before.registry.tag_of(id) is not none)
+  }
+}
+
+// Everything that belonged to another session, or to the system, is just as it was.
+spec fn spares_others(own: Tag, before: Kernel, after: Kernel) -> Bool {
+  every id: Id {
+    if before.registry.tag_of(id) is some(tag) and tag != own {
+      after.registry.tag_of(id) == tag and after.entries.get(id) == before.entries.get(id)
+    }
+  }
 }
