@@ -1,5 +1,6 @@
 import random
 import ./model { Model, Seconds, Thing }
+import ./registry { Tag }
 
 // Runs a whole script, and returns the lines of its report.
 fn run(script: Str, policy: Policy = Policy {}) -> Text {
@@ -381,4 +382,42 @@ test "the random days reach the rare cases" {
   ] {
     expect reports.contains(phrase)
   }
+}
+
+fn everything_in(kernel: Kernel) -> List<events.Item> {
+  (kernel.visitor_tags() + [Tag(0)]).flat_map(tag => kernel.inventory(tag))
+}
+
+// The model restates the rules, and would share a mistake in them. This only uses it to pick
+// commands, and looks at the real kernel for what would hurt a visitor.
+test "nothing but a pin outlasts the time allowed, and no approved job is lost" (seed: u64) {
+  var rng = random.new(seed), model = Model.new(Seconds { grace: 2, extension: 2, deadline: 5 })
+  var runner = Runner.new(Policy { grace: 2s, extension: 2s, deadline: 5s }), report = ""
+  var logouts = Map<Tag, Duration>()
+  for _ in 0..300 {
+    jobs = everything_in(runner.kernel).filter(item => item.details is :approved_job)
+    line = random_line(edit rng, model)
+    model.run_line(line)
+    runner.run_line(line, edit report)
+
+    left = everything_in(runner.kernel).map(item => item.id)
+    expect line.starts_with("remove") or jobs.all(job => left.has(job.id))
+
+    for tag in runner.kernel.visitor_tags() {
+      if runner.kernel.session(tag).stage == :open { continue }
+      waited = runner.kernel.now - logouts.get_or_insert(tag, runner.kernel.now)
+      items = runner.kernel.inventory(tag)
+      if waited >= 5s { expect items.all(item => item.is_pinned) }
+      if items.is_empty() { expect runner.kernel.session(tag).stage == :ready }
+    }
+  }
+}
+
+test "no bytes make it panic, wherever they are in a command" (bytes: List<u8>) {
+  var runner = Runner.new(Policy {}), report = ""
+  for start in ["", "wait ", "login ", "login east ", "save init ", "write init ", "logout "] {
+    runner.run_line(concat([start, bytes]), edit report) catch _ {}
+  }
+
+  runner.finish(edit report)
 }
