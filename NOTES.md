@@ -18,3 +18,22 @@
    creates belongs to that session too.
 5. An approved print job survives the logout, and nothing else does.
 6. Clearing one session never looks at, or harms, what belongs to another or to the system.
+
+## Other rules
+- A deadline comes before a command at the same instant, so a write exactly on it is too late.
+  Sessions whose deadlines tie are handled in the order that they logged in.
+- Writes before the logout earn nothing. A process that doesn't trap the request exits as soon as
+  its save is complete and it isn't pinned.
+- A process makes one save at a time, and can't write more than is left of it. A save of 0 bytes is
+  complete at once.
+- A closing session can still begin saves and create objects, and its print jobs can be approved
+  until its objects are cleared. It can remove, and so cancel, a job that's approved.
+- A print job goes to the system even while it's pinned, and stays until a system process removes it.
+- Processes and objects share one set of names across all seats, and a name is free again once its
+  holder has gone. An unknown name is a refusal, and not a mistake, since its holder may have been
+  forced. Any word names a seat.
+- Pins don't nest. The system can't be logged out, and `init` can't exit.
+- When the script ends, logouts that are under way run their course. Open sessions are left open.
+- Times are rounded down to the microsecond. A wait can't take the clock past 10,000 years, and a
+  save is at most 2^56 bytes.
+- A mistake in a line ends the run there, after the report of the lines before it.

@@ -18,11 +18,13 @@ expect_text() {
   grep -qF -- "$2" "$1" || { echo "expected '$2' in $1, but got: $(cat "$1")"; exit 1; }
 }
 
-echo 'login east shell' > in
-echo '[    0.000000] east: session 1 began with shell' > expected
-echo '[    0.000000] east: still in use' >> expected
-expect_exit 0 "$PROGRAM" in
-diff expected out
+examples=$(dirname "$0")/../examples
+expect_exit 0 "$PROGRAM" "$examples/library.txt"
+diff "$examples/library.out" out
+
+printf 'login east shell\npin shell\nlogout east\n' > stuck
+expect_exit 1 "$PROGRAM" < stuck
+expect_text out 'never became ready'
 
 expect_exit 2 "$PROGRAM" missing
 expect_text err 'no such file or folder'
