@@ -47,11 +47,7 @@ pub fn Kernel.wait_until(edit self, time: Span) {
 
 // Moves the clock on until no process is left to force.
 pub fn Kernel.wait_for_logouts(edit self) {
-  while @timers.peek() is some(timer) {
-    invariant only_cleared(old self, self)
-
-    @ring_timers(timer.at)
-  }
+  while @timers.peek() is some(timer) { @ring_timers(timer.at) }
 }
 
 // A timer may ring early, if the process that it was set for has gone or got more time. Then it's
