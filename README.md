@@ -87,8 +87,8 @@ A script of 1.9 million lines, with 100,000 logouts beside a million unrelated e
   gives it at least one extension from then, or up to the final deadline.
 
 ## What's only tested
-- That processes are forced exactly when their deadlines come, and that the later stages spare other
-  sessions.
+- That each countdown is given the right time and policy, that processes are forced exactly when
+  their deadlines come, and that the later stages spare other sessions.
 - That a seat does become ready as soon as it can, and that approved print jobs are never lost.
 - Reading scripts, and wording the report.
 
