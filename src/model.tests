@@ -117,8 +117,7 @@ fn Model.run_call(edit self, words: [Str]) {
 
       @add(child, caller.session, "process", "child of {caller.name}")
     }
-    ["create", _, kind, name] =>
-      @add(name, caller.session, if kind == "job" { "print job" } else { "shared memory" }, "")
+    ["create", _, kind, name] => @add(name, caller.session, title(kind), "")
     ["remove", _, name] => {
       object = @things[@object(name)]
       if object.session != caller.session { refuse("{name} belongs to another session") }
@@ -278,6 +277,16 @@ fn Thing.text(self) -> Text {
     1 => "{title} ({@lineage}, 1 byte unsaved)"
     else => "{title} ({@lineage}, {@unsaved} bytes unsaved)"
   }
+}
+
+table title(kind: Str) -> Str {
+  "shm"  => "shared memory"
+  "sem"  => "semaphore"
+  "msgq" => "message queue"
+  "key"  => "key"
+  "tmp"  => "temporary file"
+  "job"  => "print job"
+  else   => "no such kind"
 }
 
 fn refuse(reason: Str) { fail Refused { reason } }

@@ -241,6 +241,26 @@ test "approved print jobs go to the system, out of the next visitor's reach" {
     """
 }
 
+test "no other kind of object can be approved, so each is destroyed, reported and counted" {
+  kind = each(Kind.all.filter(other => other != :job))
+  script = """
+    login east shell
+    create shell {kind.name} secret
+    approve secret
+    logout east
+    show system
+    """
+  expect run(script) == """
+    [    0.000000] east: session 1 began with shell
+    [    0.000000] line 3: refused: secret isn't a print job
+    [    0.000000] east: logged out, so every process is asked to exit
+    [    0.000000] east: shell exited
+    [    0.000000] east: lingered: {kind.title} secret, destroyed
+    [    0.000000] east: ready 0s after logout: 1 exited, 0 forced, 1 destroyed, 0 transferred
+    [    0.000000] system: owns process init (no parent)
+    """
+}
+
 test "an approval doesn't pass to a new job with the same name" {
   script = """
     login east shell
@@ -321,6 +341,7 @@ fn random_line(edit rng: random.Rng, model: Model) -> Text {
   process = pick(edit rng, model, thing => thing.is_running() and thing.session != 0)
   any_process = pick(edit rng, model, thing => thing.is_running())
   object = pick(edit rng, model, thing => thing.kind != "process")
+  kind = if rng.below(3) == 0 { "job" } else { Kind.all[rng.below(Kind.all.size)].name }
   match rng.below(40) {
     0..=2 => "login {seat} {fresh}"
     3..=4 => "logout {seat}"
@@ -329,7 +350,7 @@ fn random_line(edit rng: random.Rng, model: Model) -> Text {
     11 => "reparent {process} {any_process}"
     12..=13 => "trap {process}"
     14 => "exit {any_process}"
-    15..=17 => "create {process} {if rng.below(2) == 0 { "job" } else { "shm" }} {fresh}"
+    15..=17 => "create {process} {kind} {fresh}"
     18 => "remove {any_process} {object}"
     19 => "approve {object}"
     20..=23 => "save {process} {rng.below(9)}"
@@ -379,9 +400,12 @@ test "the random days reach the rare cases" {
     "never became ready",
     "after logout\n",
     "another session",
+    "isn't a print job",
   ] {
     expect reports.contains(phrase)
   }
+
+  for kind in Kind.all { expect reports.contains("lingered: {kind.title} ") }
 }
 
 fn everything_in(kernel: Kernel) -> List<events.Item> {
