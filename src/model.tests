@@ -1,6 +1,5 @@
 // A slow, plain version of the program, to compare reports with. It shares no code with the
-// real one. It keeps everything in one list, scans that for each question, and ticks through time a
-// second at a time.
+// real one. It keeps everything in one list, scans that for each question, and has no timers.
 
 pub data Thing {
   name: Text,
@@ -10,14 +9,14 @@ pub data Thing {
   lineage: Text = "",
   traps: Bool = false,
   unsaved: Int = 0,
-  last_progress: Int? = none,
+  last_progress: Duration? = none,
   is_pinned: Bool = false,
   is_condemned: Bool = false,
 }
 
 data Visit {
   seat: Text,
-  logout: Int? = none,
+  logout: Duration? = none,
   is_ready: Bool = false,
   exited: Int = 0,
   forced: Int = 0,
@@ -25,19 +24,19 @@ data Visit {
   transferred: Int = 0,
 }
 
-pub data Seconds { grace: Int, extension: Int, deadline: Int }
+pub data Limits { grace: Duration, extension: Duration, deadline: Duration }
 data Refused { reason: Text }
 
 pub type Model {
-  policy: Seconds,
+  policy: Limits,
   pub readonly things: List<Thing>,
   visits: List<Visit>,
-  now: Int = 0,
+  pub readonly now: Duration = 0s,
   line_number: Int = 0,
   pub readonly report: Text = "",
 }
 
-pub fn Model.new(policy: Seconds) -> Model {
+pub fn Model.new(policy: Limits) -> Model {
   init = Thing { name: "init", session: 0, kind: "process", born: 0, lineage: "no parent" }
   Model { policy, things: [init], visits: [Visit { seat: "system" }] }
 }
@@ -52,7 +51,7 @@ pub fn Model.run_line(edit self, line: Str) {
 }
 
 pub fn Model.finish(edit self) {
-  while @things.any(thing => thing.is_running() and @deadline(thing) is not none) { @tick() }
+  while @next_deadline() is some(time) { @move_clock(time) }
   for seat in Set.of(@visits[1..].map(visit => copy visit.seat)) {
     session = @session_at(seat) else continue
     if @visits[session].logout is none {
@@ -65,7 +64,10 @@ pub fn Model.finish(edit self) {
 
 fn Model.run_command(edit self, words: [Str]) {
   match words {
-    ["wait", time] => for _ in 0..number(time.trim_suffix("s")) { @tick() }
+    ["wait", time] => {
+      end = @now + number(time.trim_suffix("us")) * 1us
+      while @now < end { @move_clock(min(@next_deadline() else end, end)) }
+    }
     ["login", seat, name] => {
       if @session_at(seat) is some(last) {
         if @visits[last].logout is none { refuse("the seat is in use") }
@@ -146,7 +148,7 @@ fn Model.run_call(edit self, words: [Str]) {
       if number(bytes) > 0 and @deadline(caller) is not none { @things[at].last_progress = @now }
       writer = copy @things[at]
       if @deadline(writer) is some(until) and until != @deadline(caller) and writer.stays() {
-        @say(@visits[writer.session].seat, "{writer.name} is saving, and has until {until}.000000")
+        @say(@visits[writer.session].seat, "{writer.name} is saving, and has until {stamp(until)}")
         @move_to_back(writer)
       }
     }
@@ -154,14 +156,18 @@ fn Model.run_call(edit self, words: [Str]) {
   }
 }
 
-fn Model.deadline(self, thing: Thing) -> Int? {
+fn Model.deadline(self, thing: Thing) -> Duration? {
   logout = try @visits[thing.session].logout
-  earned = if thing.last_progress is some(time) { time + @policy.extension } else { 0 }
+  earned = if thing.last_progress is some(time) { time + @policy.extension } else { 0s }
   min(max(logout + @policy.grace, earned), logout + @policy.deadline)
 }
 
-fn Model.tick(edit self) {
-  @now += 1
+pub fn Model.next_deadline(self) -> Duration? {
+  @things.filter(thing => thing.is_running()).filter_map(thing => @deadline(thing)).min()
+}
+
+fn Model.move_clock(edit self, time: Duration) {
+  @now = time
   @apply_rules()
 }
 
@@ -173,7 +179,7 @@ fn Model.apply_rules(edit self) {
   }
 }
 
-fn Model.close(edit self, session: Int, logout: Int) {
+fn Model.close(edit self, session: Int, logout: Duration) {
   seat = copy @visits[session].seat
   for thing in @owned(session) {
     if thing.is_running() and not thing.stays() { @exit(thing) }
@@ -205,7 +211,7 @@ fn Model.close(edit self, session: Int, logout: Int) {
     @visits[session].is_ready = true
     Visit { exited, forced, destroyed, transferred, .. } = @visits[session]
     tally = "{exited} exited, {forced} forced, {destroyed} destroyed, {transferred} transferred"
-    @say(seat, "ready {@now - logout}s after logout: {tally}")
+    @say(seat, "ready {@now - logout} after logout: {tally}")
   }
 }
 
@@ -262,7 +268,7 @@ fn Model.object(self, name: Str) -> Int {
 }
 
 fn Model.say(edit self, subject: Str, message: Str) {
-  @report.add("[{"{@now}".pad_start(5)}.000000] {subject}: {message}\n")
+  @report.add("[{stamp(@now).pad_start(12)}] {subject}: {message}\n")
 }
 
 pub fn Thing.is_running(self) -> Bool { @kind == "process" and not @is_condemned }
@@ -287,6 +293,11 @@ table title(kind: Str) -> Str {
   "tmp"  => "temporary file"
   "job"  => "print job"
   else   => "no such kind"
+}
+
+fn stamp(time: Duration) -> Text {
+  digits = time.micros().zero_pad(7)
+  "{digits[..digits.size - 6]}.{digits[digits.size - 6..]}"
 }
 
 fn refuse(reason: Str) { fail Refused { reason } }

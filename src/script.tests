@@ -1,5 +1,5 @@
 import random
-import ./model { Model, Seconds, Thing }
+import ./model { Limits, Model, Thing }
 import ./registry { Tag }
 
 // Runs a whole script, and returns the lines of its report.
@@ -193,6 +193,39 @@ test "a write that comes exactly at the deadline is too late" {
   expect report.ends_with("line 5: refused: no process named writer is running")
 }
 
+test "a process isn't forced with a microsecond left, whatever makes its timer ring" {
+  script = """
+    login east idle
+    spawn idle first
+    spawn idle second
+    trap idle
+    save first 9
+    save second 9
+    logout east
+    wait 1000001us
+    write first 1
+    wait 1us
+    write second 1
+    wait 1m
+    """
+  expect run(script).lines().filter(line => line.contains("forced to exit")) == [
+    "[    2.000000] east: lingered: process idle (child of init), forced to exit",
+    "[    2.000001] east: lingered: process first (orphaned, 8 bytes unsaved), forced to exit",
+    "[    2.000002] east: lingered: process second (orphaned, 8 bytes unsaved), forced to exit",
+  ]
+}
+
+test "a save whose every write comes at the last microsecond still finishes" {
+  writes = "wait 999999us\nwrite slow 1\n".repeat(8)
+  report = run(
+    "login east slow\nsave slow 10\nlogout east\nwait 1999999us\nwrite slow 1\n{writes}"
+      + "wait 8us\nwrite slow 1"
+  )
+  expect report.ends_with(
+    "ready 9.999999s after logout: 1 exited, 0 forced, 0 destroyed, 0 transferred"
+  )
+}
+
 test "a write has to be part of a save" {
   expect run("write init 1").ends_with("no save is under way")
   expect run("save init 5\nwrite init 6").ends_with("that's more than is left to save")
@@ -335,7 +368,20 @@ fn pick(edit rng: random.Rng, model: Model, suits: fn(Thing) -> Bool) -> Text {
   "n{rng.below(40)}"
 }
 
-fn random_line(edit rng: random.Rng, model: Model) -> Text {
+// A day's limits and most of its waits are a few of one unit, so that deadlines often tie.
+const units = [1us, 7us, 1ms, 333_333us, 1s]
+
+// Some waits aim at the next deadline, and hit it or miss it by a microsecond.
+fn random_wait(edit rng: random.Rng, model: Model, unit: Duration) -> Duration {
+  to_deadline = (model.next_deadline() else model.now + unit) - model.now
+  match rng.below(8) {
+    0..=1 => rng.below(6) * unit
+    2..=3 => to_deadline + (rng.below(3) - 1) * 1us
+    else => unit
+  }
+}
+
+fn random_line(edit rng: random.Rng, model: Model, unit: Duration) -> Text {
   seat = ["east", "west", "north", "east", "west", "system"][rng.below(6)]
   fresh = "n{rng.below(40)}"
   process = pick(edit rng, model, thing => thing.is_running() and thing.session != 0)
@@ -358,21 +404,20 @@ fn random_line(edit rng: random.Rng, model: Model) -> Text {
     32 => "pin {if rng.below(2) == 0 { process } else { object }}"
     33..=34 => "unpin {pick(edit rng, model, thing => thing.is_pinned)}"
     35 => "show {seat}"
-    36 => "wait {rng.below(6)}s"
-    else => "wait 1s"
+    else => "wait {random_wait(edit rng, model, unit).micros()}us"
   }
 }
 
 // Runs a random day at three seats, whose logouts overlap, and returns its report.
 fn compare_with_model(seed: u64) -> Text {
   var rng = random.new(seed), report = ""
-  (grace, extension) = (rng.below(4), rng.below(5))
-  deadline = grace + rng.below(7)
-  var model = Model.new(Seconds { grace, extension, deadline })
-  var runner =
-    Runner.new(Policy { grace: grace * 1s, extension: extension * 1s, deadline: deadline * 1s })
+  unit = units[rng.below(units.size)]
+  (grace, extension) = (rng.below(4) * unit, rng.below(5) * unit)
+  deadline = grace + rng.below(7) * unit
+  var model = Model.new(Limits { grace, extension, deadline })
+  var runner = Runner.new(Policy { grace, extension, deadline })
   for _ in 0..300 {
-    line = random_line(edit rng, model)
+    line = random_line(edit rng, model, unit)
     model.run_line(line)
     runner.run_line(line, edit report)
     expect report == model.report
@@ -415,12 +460,12 @@ fn everything_in(kernel: Kernel) -> List<events.Item> {
 // The model restates the rules, and would share a mistake in them. This only uses it to pick
 // commands, and looks at the real kernel for what would hurt a visitor.
 test "nothing but a pin outlasts the time allowed, and no approved job is lost" (seed: u64) {
-  var rng = random.new(seed), model = Model.new(Seconds { grace: 2, extension: 2, deadline: 5 })
+  var rng = random.new(seed), model = Model.new(Limits { grace: 2s, extension: 2s, deadline: 5s })
   var runner = Runner.new(Policy { grace: 2s, extension: 2s, deadline: 5s }), report = ""
   var logouts = Map<Tag, Duration>()
   for _ in 0..300 {
     jobs = everything_in(runner.kernel).filter(item => item.details is :approved_job)
-    line = random_line(edit rng, model)
+    line = random_line(edit rng, model, 1s)
     model.run_line(line)
     runner.run_line(line, edit report)
 
