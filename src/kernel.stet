@@ -91,7 +91,7 @@ pub fn Kernel.spawn(edit self, parent: Id, child: Id) {
 }
 
 pub fn Kernel.detach(edit self, id: Id) {
-  claim @registry == old @registry
+  claim identical(@registry, old @registry)
 
   _ = @caller_tag(id)
   @process(id).set_parent(none)
@@ -100,7 +100,7 @@ pub fn Kernel.detach(edit self, id: Id) {
 // Gives a process a new parent, in any session. As with a subreaper, that has to be an older
 // process, which rules out cycles without a walk up the tree.
 pub fn Kernel.reparent(edit self, id: Id, parent: Id) {
-  claim @registry == old @registry
+  claim identical(@registry, old @registry)
 
   _ = @caller_tag(id)
   if not @is_process(parent) { fail Refusal.no_process(parent) }

@@ -21,7 +21,11 @@ type Owner { queues: [Ends; 3], size: Size }
 
 const vacant = Node { previous: no_entry, next: no_entry, tag: none, queue: :running }
 
-pub type Registry { nodes: List<Node>, owners: List<Owner> }
+// Each entry gets the next number whenever it joins a queue. Only proofs see these.
+spec data Turn { number: Int }
+spec data Turns { by_id: SpecMap<Id, Turn>, issued: Int }
+
+pub type Registry { nodes: List<Node>, owners: List<Owner>, turns: ProofOnly<Turns> }
   claim every node in @nodes {
     if node.tag is some(tag) { u32(tag) < @owners.size }
   }
@@ -39,14 +43,26 @@ pub type Registry { nodes: List<Node>, owners: List<Owner> }
     }
   }
 
-pub fn Registry.new() -> Registry { Registry { nodes: [], owners: [] } }
+  // The links visit all of a queue's entries, in the order that they joined it.
+  claim every id: Id { turn_in(@turns, id) <= @turns.issued }
+  claim every id: Id {
+    every other: Id { is_in_order(@nodes, @turns, id, other) }
+  }
+  claim every id: Id { follows_front(@nodes, @owners, @turns, id) }
+
+// Code can't compare the turns.
+pub Registry is Equal {
+  fn equals(self, other: Registry) -> Bool { @nodes == other.nodes and @owners == other.owners }
+}
+
+pub fn Registry.new() -> Registry {
+  Registry { nodes: [], owners: [], turns: proof_only(Turns { by_id: SpecMap(), issued: 0 }) }
+}
 
 // Returns a new tag, which owns nothing.
 pub fn Registry.new_tag(edit self) -> Tag {
   claim u32(result) == old @tag_count() and @tag_count() == old @tag_count() + 1
-  claim every id: Id {
-    @tag_of(id) == (old self).tag_of(id) and @tag_of(id) != result
-  }
+  claim every id: Id { is_unmoved(id, old self, self) and @tag_of(id) != result }
 
   tag = Tag(u32(@owners.size))
   @owners.push(Owner { queues: [Ends { first: no_entry, last: no_entry }; 3], size: 0 })
@@ -61,15 +77,16 @@ pub fn Registry.is_in(self, id: Id, queue: Queue) -> Bool {
 }
 
 pub fn Registry.owns_nothing(self, tag: Tag) -> Bool {
-  claim if result {
-    every id: Id { @tag_of(id) != tag }
-  }
+  claim result == every id: Id { @tag_of(id) != tag }
 
   @owners[u32(tag)].size == 0
 }
 
 pub fn Registry.first(self, tag: Tag, queue: Queue) -> Id? {
   claim if result is some(id) { @tag_of(id) == tag and @is_in(id, queue) }
+  claim every other: Id {
+    if @holds(tag, queue, other) { result is some(id) and (id == other or @is_ahead(id, other)) }
+  }
 
   Id.of(@owners[u32(tag)].queues[Int(queue)].first)
 }
@@ -77,7 +94,12 @@ pub fn Registry.first(self, tag: Tag, queue: Queue) -> Id? {
 // Returns the entry that follows this one in its queue.
 pub fn Registry.next(self, id: Id) -> Id? {
   require @tag_of(id) is not none
-  claim if result is some(next) { @tag_of(next) == @tag_of(id) }
+  claim if result is some(next) { @tag_of(next) == @tag_of(id) and @is_ahead(id, next) }
+  claim every other: Id {
+    if @is_ahead(id, other) {
+      result is some(next) and (next == other or @is_ahead(next, other))
+    }
+  }
 
   Id.of(@nodes[id].next)
 }
@@ -85,7 +107,7 @@ pub fn Registry.next(self, id: Id) -> Id? {
 // Adds an entry at the back of a queue.
 pub fn Registry.add(edit self, id: Id, tag: Tag, queue: Queue) {
   require @tag_of(id) is none
-  claim @tag_of(id) == tag and @is_in(id, queue)
+  claim @tag_of(id) == tag and @is_in(id, queue) and @is_last(id)
   claim changed_only(id, old self, self)
 
   @nodes.grow_to(Int(id) + 1, vacant)
@@ -95,6 +117,8 @@ pub fn Registry.add(edit self, id: Id, tag: Tag, queue: Queue) {
   if ends.last == no_entry { ends.first = id } else { @nodes[ends.last].next = id }
   ends.last = id
   owner.size += 1
+  spec number = @turns.issued + 1
+  @turns = proof_only(Turns { by_id: @turns.by_id.with_entry(id, Turn { number }), issued: number })
 }
 
 // Removes an entry, and returns the tag that it had.
@@ -115,7 +139,7 @@ pub fn Registry.remove(edit self, id: Id) -> Tag {
 
 // Moves an entry to the back of one of its own session's queues.
 pub fn Registry.requeue(edit self, id: Id, queue: Queue) {
-  claim @tag_of(id) == (old self).tag_of(id) and @is_in(id, queue)
+  claim @tag_of(id) == (old self).tag_of(id) and @is_in(id, queue) and @is_last(id)
   claim changed_only(id, old self, self)
 
   tag = @remove(id)
@@ -124,10 +148,35 @@ pub fn Registry.requeue(edit self, id: Id, queue: Queue) {
 
 pub spec fn Registry.tag_count(self) -> Int { @owners.size }
 
-// Every entry but this one has the tag that it had.
+pub spec fn Registry.queue_of(self, id: Id) -> Queue? {
+  if @nodes.get(id) is some(node) and node.tag is not none { node.queue } else { none }
+}
+
+pub spec fn Registry.holds(self, tag: Tag, queue: Queue, id: Id) -> Bool {
+  @tag_of(id) == tag and @queue_of(id) == queue
+}
+
+pub spec fn Registry.turn(self, id: Id) -> Int { turn_in(@turns, id) }
+
+// The two are in the same queue of the same session, and the first joined it earlier.
+pub spec fn Registry.is_ahead(self, id: Id, other: Id) -> Bool {
+  are_together(@nodes, id, other) and @turn(id) < @turn(other)
+}
+
+pub spec fn Registry.is_last(self, id: Id) -> Bool {
+  every other: Id { other == id or @turn(other) < @turn(id) }
+}
+
+// The entry has the tag, the queue and the place in it that it had.
+pub spec fn is_unmoved(id: Id, before: Registry, after: Registry) -> Bool {
+  after.tag_of(id) == before.tag_of(id)
+    and after.queue_of(id) == before.queue_of(id)
+    and after.turn(id) == before.turn(id)
+}
+
 pub spec fn changed_only(id: Id, before: Registry, after: Registry) -> Bool {
   after.tag_count() == before.tag_count()
-    and every other: Id { other == id or after.tag_of(other) == before.tag_of(other) }
+    and every other: Id { other == id or is_unmoved(other, before, after) }
 }
 
 spec fn is_member(nodes: [Node], id: Int, number: Int, queue: Queue) -> Bool {
@@ -165,4 +214,29 @@ spec fn has_sound_ends(nodes: [Node], ends: Ends, number: Int, queue: Queue) -> 
     and nodes[ends.first].previous == no_entry
     and is_member(nodes, ends.last, number, queue)
     and nodes[ends.last].next == no_entry
+}
+
+spec fn turn_in(turns: Turns, id: Id) -> Int { turns.by_id.get(id)?.number else 0 }
+
+spec fn are_together(nodes: [Node], id: Id, other: Id) -> Bool {
+  nodes.get(id) is some(node)
+    and node.tag is some(tag)
+    and is_member(nodes, other, u32(tag), node.queue)
+}
+
+// Of two entries in a queue, one joined it first, and its link doesn't skip the other.
+spec fn is_in_order(nodes: [Node], turns: Turns, id: Id, other: Id) -> Bool {
+  if id == other or not are_together(nodes, id, other) { return true }
+  if turn_in(turns, other) < turn_in(turns, id) { return nodes[id].next != other }
+  Id.of(nodes[id].next) is some(next)
+    and turn_in(turns, id) < turn_in(turns, next) <= turn_in(turns, other)
+}
+
+// The entry didn't join its queue before the one at the front did.
+spec fn follows_front(nodes: [Node], owners: [Owner], turns: Turns, id: Id) -> Bool {
+  Node { tag, queue, .. } = nodes.get(id) else return true
+  owner_tag = tag else return true
+  owner = owners.get(u32(owner_tag)) else return false
+  Id.of(owner.queues[Int(queue)].first) is some(first)
+    and turn_in(turns, first) <= turn_in(turns, id)
 }
