@@ -2,12 +2,12 @@
 //
 // It uses no ports. Each call either takes effect or fails with a Refusal, and what's worth
 // reporting is left in `events`.
-part logout
+part logout, rules
 
 import ./countdown { Countdown, Policy, Span }
 import ./events { Change, Details, Event, Item, Kind, Lineage, Refusal, Tally }
 import ./process { Process }
-import ./registry { Id, Registry, Tag }
+import ./registry { Id, Registry, Tag, changed_only, is_unmoved }
 
 // The system is a session too. It's there from the start with one process, and never ends.
 pub const system_seat = "system"
@@ -50,7 +50,14 @@ pub type Kernel {
     if @registry.tag_of(id) is some(tag) { not @is_ready(tag) }
   }
 
-  claim every pub method { keeps_tags(old self, self) }
+  claim every id: Id { @is_filed(id) }
+  claim every timer in @timers.items() { timer.tag != system_tag }
+
+  // Only an approved print job ever leaves its session, and so outlives it. Nothing else can turn
+  // into one, and only `remove` can end one.
+  claim every pub method { keeps_tags(old self, self) and keeps_kinds(old self, self) }
+  claim every pub method except [approve] { approves_nothing(old self, self) }
+  claim every pub method except [remove] { keeps_approved_jobs(old self, self) }
 
 pub fn Kernel.new(policy: Policy) -> Kernel {
   var kernel = Kernel { policy }
@@ -143,7 +150,7 @@ pub fn Kernel.exit(edit self, id: Id) {
 }
 
 pub fn Kernel.create(edit self, creator: Id, kind: Kind, id: Id) {
-  claim if succeeds { @inherited(id, from: creator) }
+  claim if succeeds { @inherited(id, from: creator) and @kind_of(id) == kind }
 
   tag = @caller_tag(creator)
   @check_unused(id)
@@ -152,6 +159,9 @@ pub fn Kernel.create(edit self, creator: Id, kind: Kind, id: Id) {
 
 // Destroys an object, which any process of the same session may do.
 pub fn Kernel.remove(edit self, caller: Id, id: Id) {
+  claim changed_only(id, old @registry, @registry) and identical(@entries, old @entries)
+  claim if succeeds { (old self).inherited(id, from: caller) and not @exists(id) }
+
   tag = @caller_tag(caller)
   if not @registry.is_in(id, :objects) { fail Refusal.no_object(id) }
   if @registry.tag_of(id) != tag { fail Refusal.other_session(id) }
@@ -161,6 +171,12 @@ pub fn Kernel.remove(edit self, caller: Id, id: Id) {
 
 // Approves a print job, as the staff do once it's paid for. It then outlives its session.
 pub fn Kernel.approve(edit self, id: Id) {
+  claim succeeds == ((old @registry).queue_of(id) == :objects and (old self).kind_of(id) == :job)
+  claim if succeeds { @has_approved_job(id) }
+  claim every other: Id {
+    other == id or @has_approved_job(other) == (old self).has_approved_job(other)
+  }
+
   if not @registry.is_in(id, :objects) { fail Refusal.no_object(id) }
   edit body = @entries[id].body
   if body is not (:object(:job) | :approved_job) { fail Refusal.not_a_job(id) }
@@ -277,26 +293,4 @@ fn Kernel.report(edit self, tag: Tag, change: Change) {
   proved require if change is :ready(_, _) { @is_ready(tag) }
 
   @events.push(Event { at: @now, tag, change })
-}
-
-spec fn Kernel.is_ready(self, tag: Tag) -> Bool {
-  @sessions.get(u32(tag)) is some(session) and session.stage == :ready
-}
-
-spec fn Kernel.is_approved(self, id: Id) -> Bool {
-  @entries.get(id) is some(entry) and entry.body is :approved_job
-}
-
-spec fn Kernel.inherited(self, id: Id, from: Id) -> Bool {
-  @registry.tag_of(from) is some(tag) and @registry.tag_of(id) == tag
-}
-
-// Whatever exists both before and after is in the same session, unless it's an approved print job
-// that went to the system.
-spec fn keeps_tags(before: Kernel, after: Kernel) -> Bool {
-  every id: Id {
-    if before.registry.tag_of(id) is some(was) and after.registry.tag_of(id) is some(tag) {
-      tag == was or (tag == system_tag and before.is_approved(id))
-    }
-  }
 }

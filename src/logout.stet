@@ -21,20 +21,24 @@ pub fn Kernel.logout(edit self, seat: Str) {
   session.logout_time = @now
   @report(tag, :logged_out)
 
+  @request_exits(tag)
+  @enforce_deadlines(tag, @now)  // With no grace, the time is already up.
+}
+
+fn Kernel.request_exits(edit self, tag: Tag) {
+  proved require tag != system_tag
+  claim only_asked(tag, old self, self)
+
   countdown = Countdown.start(Span(@now), @policy)
   var cursor = @registry.first(tag, :running)
   while cursor is some(id) {
-    invariant only_cleared(old self, self) and spares_others(tag, old self, self)
-    invariant if cursor is some(next) {
-      @registry.tag_of(next) is none or @registry.tag_of(next) == tag
-    }
+    invariant only_asked(tag, old self, self)
+    invariant if cursor is some(next) { @registry.holds(tag, :running, next) }
 
     cursor = @registry.next(id)
     @process(id).ask_to_exit(countdown)
     if @obeys_exit_request(id) { @end_process(id) }
   }
-
-  @enforce_deadlines(tag, @now)  // With no grace, the time is already up.
 }
 
 // Moves the clock on, and forces each process whose deadline comes on the way.
@@ -64,6 +68,7 @@ fn Kernel.ring_timers(edit self, until: Duration) {
 
 // Forces the session's processes that are due at this time, and sets its timer for the next one.
 fn Kernel.enforce_deadlines(edit self, tag: Tag, time: Duration) {
+  proved require tag != system_tag
   claim only_cleared(old self, self) and spares_others(tag, old self, self)
 
   while @registry.first(tag, :running) is some(id) {
@@ -99,6 +104,8 @@ fn Kernel.end_process(edit self, id: Id) {
 }
 
 fn Kernel.force(edit self, tag: Tag, id: Id) {
+  proved require @registry.holds(tag, :running, id)
+
   @sessions[u32(tag)].tally.forced += 1
   @condemn(tag, id)
 }
@@ -117,6 +124,8 @@ fn Kernel.clear_object(edit self, tag: Tag, id: Id) {
 
 // A pinned entry can never be used again, but its session owns it until the device lets go.
 fn Kernel.condemn(edit self, tag: Tag, id: Id) {
+  proved require not @is_approved(id)
+
   @report(tag, :lingered(@describe(id)))
   if @entries[id].is_pinned { @registry.requeue(id, :stuck) } else { _ = @registry.remove(id) }
 }
@@ -133,21 +142,4 @@ fn Kernel.settle(edit self, tag: Tag) {
   edit session = @sessions[u32(tag)]
   session.stage = :ready
   @report(tag, :ready(after: @now - session.logout_time, tally: session.tally))
-}
-
-// Unlike keeps_tags alone, this also holds across a series of steps if it holds across each.
-spec fn only_cleared(before: Kernel, after: Kernel) -> Bool {
-  keeps_tags(before, after) and every id: Id {
-    after.is_approved(id) == before.is_approved(id)
-      and (after.registry.tag_of(id) is none or before.registry.tag_of(id) is not none)
-  }
-}
-
-// Everything that belonged to another session, or to the system, is just as it was.
-spec fn spares_others(own: Tag, before: Kernel, after: Kernel) -> Bool {
-  every id: Id {
-    if before.registry.tag_of(id) is some(tag) and tag != own {
-      after.registry.tag_of(id) == tag and after.entries.get(id) == before.entries.get(id)
-    }
-  }
 }

@@ -1,0 +1,109 @@
+// The terms that the kernel's claims are written in. None of this is built into the program.
+part of kernel
+
+spec fn Kernel.is_ready(self, tag: Tag) -> Bool {
+  @sessions.get(u32(tag)) is some(session) and session.stage == :ready
+}
+
+spec fn Kernel.is_approved(self, id: Id) -> Bool {
+  @entries.get(id) is some(entry) and entry.body is :approved_job
+}
+
+spec fn Kernel.inherited(self, id: Id, from: Id) -> Bool {
+  @registry.tag_of(from) is some(tag) and @registry.tag_of(id) == tag
+}
+
+// Whatever exists both before and after is in the same session, unless it's an approved print job
+// that went to the system.
+spec fn keeps_tags(before: Kernel, after: Kernel) -> Bool {
+  every id: Id {
+    if before.registry.tag_of(id) is some(was) and after.registry.tag_of(id) is some(tag) {
+      tag == was or (tag == system_tag and before.is_approved(id))
+    }
+  }
+}
+
+// Everything that belonged to another session, or to the system, is just as it was.
+spec fn spares_others(own: Tag, before: Kernel, after: Kernel) -> Bool {
+  every id: Id {
+    if before.registry.tag_of(id) is some(tag) and tag != own {
+      after.registry.tag_of(id) == tag and after.entries.get(id) == before.entries.get(id)
+    }
+  }
+}
+
+spec fn Kernel.exists(self, id: Id) -> Bool { @registry.tag_of(id) is not none }
+
+// Returns none for a process, and for an id that isn't in use.
+spec fn Kernel.kind_of(self, id: Id) -> Kind? {
+  if not @exists(id) { return none }
+  match (try @entries.get(id)).body {
+    :process(_) => none
+    :object(kind) => kind
+    :approved_job => :job
+  }
+}
+
+// The job is approved, and hasn't been destroyed or condemned.
+spec fn Kernel.has_approved_job(self, id: Id) -> Bool {
+  @registry.queue_of(id) == :objects and @is_approved(id)
+}
+
+// Processes and objects are in the queues that are meant for them.
+spec fn Kernel.is_filed(self, id: Id) -> Bool {
+  queue = @registry.queue_of(id) else return true
+  entry = @entries.get(id) else return false
+  match queue {
+    :running => entry.body is :process(_)
+    :objects => entry.body is not :process(_)
+    :stuck => entry.is_pinned and entry.body is not :approved_job
+  }
+}
+
+spec fn keeps_kinds(before: Kernel, after: Kernel) -> Bool {
+  every id: Id {
+    if before.exists(id) and after.exists(id) { after.kind_of(id) == before.kind_of(id) }
+  }
+}
+
+spec fn approves_nothing(before: Kernel, after: Kernel) -> Bool {
+  every id: Id {
+    if after.has_approved_job(id) { before.has_approved_job(id) }
+  }
+}
+
+spec fn keeps_approved_jobs(before: Kernel, after: Kernel) -> Bool {
+  every id: Id {
+    if before.has_approved_job(id) { after.has_approved_job(id) }
+  }
+}
+
+// A visitor's entry has gone where a logout sends it: to the system if it's an approved job, and
+// otherwise away, or to wait for its pin.
+spec fn was_cleared(id: Id, before: Kernel, after: Kernel) -> Bool {
+  tag = before.registry.tag_of(id) else return false
+  entry = before.entries.get(id) else return false
+  if tag == system_tag or before.registry.queue_of(id) == :stuck { return false }
+  if entry.body is :approved_job { return after.registry.holds(system_tag, :objects, id) }
+  if entry.is_pinned { after.registry.holds(tag, :stuck, id) } else { not after.exists(id) }
+}
+
+// What the later stages of a logout may do. This holds across a series of steps if it holds across
+// each.
+spec fn only_cleared(before: Kernel, after: Kernel) -> Bool {
+  identical(after.entries, before.entries) and every id: Id {
+    is_unmoved(id, before.registry, after.registry) or was_cleared(id, before, after)
+  }
+}
+
+// What asking a session's processes to exit may do.
+spec fn only_asked(own: Tag, before: Kernel, after: Kernel) -> Bool {
+  every id: Id {
+    if before.registry.holds(own, :running, id) {
+      is_unmoved(id, before.registry, after.registry) or not after.exists(id)
+    } else {
+      is_unmoved(id, before.registry, after.registry)
+        and after.entries.get(id) == before.entries.get(id)
+    }
+  }
+}
