@@ -59,6 +59,9 @@ pub type Kernel {
   claim every pub method except [approve] { approves_nothing(old self, self) }
   claim every pub method except [remove] { keeps_approved_jobs(old self, self) }
 
+  // A call that's refused changes nothing.
+  claim every pub method { succeeds or identical(self, old self) }
+
 pub fn Kernel.new(policy: Policy) -> Kernel {
   var kernel = Kernel { policy }
   tag = kernel.open_session(system_seat)
@@ -128,6 +131,8 @@ pub fn Kernel.save(edit self, id: Id, bytes: Size) {
 }
 
 pub fn Kernel.write(edit self, id: Id, bytes: Size) {
+  claim stays_in_session_of(id, old self, self)
+
   tag = @caller_tag(id)
   (now, extension) = (Span(@now), @policy.extension)
   new_deadline = @process(id).write(bytes, now, extension)
@@ -143,6 +148,8 @@ pub fn Kernel.write(edit self, id: Id, bytes: Size) {
 
 // Ends a process. Its children and its objects stay behind.
 pub fn Kernel.exit(edit self, id: Id) {
+  claim stays_in_session_of(id, old self, self)
+
   tag = @caller_tag(id)
   if id == init { fail Refusal.permanent }
   @end_process(id)
@@ -192,6 +199,8 @@ pub fn Kernel.pin(edit self, id: Id) {
 }
 
 pub fn Kernel.unpin(edit self, id: Id) {
+  claim stays_in_session_of(id, old self, self)
+
   tag = @registry.tag_of(id) else fail Refusal.no_entry(id)
   if not @entries[id].is_pinned { fail Refusal.not_pinned(id) }
   @entries[id].is_pinned = false

@@ -27,12 +27,12 @@ pub fn Kernel.logout(edit self, seat: Str) {
 
 fn Kernel.request_exits(edit self, tag: Tag) {
   proved require tag != system_tag
-  claim only_asked(tag, old self, self)
+  claim only_asked(tag, old self, self) and spares_others(tag, old self, self)
 
   countdown = Countdown.start(Span(@now), @policy)
   var cursor = @registry.first(tag, :running)
   while cursor is some(id) {
-    invariant only_asked(tag, old self, self)
+    invariant only_asked(tag, old self, self) and spares_others(tag, old self, self)
     invariant if cursor is some(next) { @registry.holds(tag, :running, next) }
 
     cursor = @registry.next(id)

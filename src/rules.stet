@@ -23,12 +23,24 @@ spec fn keeps_tags(before: Kernel, after: Kernel) -> Bool {
   }
 }
 
-// Everything that belonged to another session, or to the system, is just as it was.
-spec fn spares_others(own: Tag, before: Kernel, after: Kernel) -> Bool {
-  every id: Id {
-    if before.registry.tag_of(id) is some(tag) and tag != own {
-      after.registry.tag_of(id) == tag and after.entries.get(id) == before.entries.get(id)
+// The session's stage and tally, and everything that belonged to it, are just as they were.
+spec fn is_spared(tag: Tag, before: Kernel, after: Kernel) -> Bool {
+  after.sessions.get(u32(tag)) == before.sessions.get(u32(tag)) and every id: Id {
+    if before.registry.tag_of(id) == tag {
+      is_unmoved(id, before.registry, after.registry)
+        and after.entries.get(id) == before.entries.get(id)
     }
+  }
+}
+
+spec fn spares_others(own: Tag, before: Kernel, after: Kernel) -> Bool {
+  every tag: Tag { tag == own or is_spared(tag, before, after) }
+}
+
+// For a call about one process or object.
+spec fn stays_in_session_of(id: Id, before: Kernel, after: Kernel) -> Bool {
+  every tag: Tag {
+    before.registry.tag_of(id) == tag or is_spared(tag, before, after)
   }
 }
 
