@@ -51,7 +51,13 @@ pub type Kernel {
   }
 
   claim every id: Id { @is_filed(id) }
-  claim every timer in @timers.items() { timer.tag != system_tag }
+  claim every timer in @timers.items() { @logout_time(timer.tag) is not none and timer.at >= @now }
+  claim is_heap(@timers.items(), rings_first)
+
+  // Countdowns run from their session's logout, by the kernel's policy. Only a write changes one.
+  claim every id: Id { @has_fair_countdown(id) }
+  claim every pub method { keeps_logout_times(old self, self) }
+  claim every pub method except [write] { keeps_countdowns(old self, self) }
 
   // Only an approved print job ever leaves its session, and so outlives it. Nothing else can turn
   // into one, and only `remove` can end one.
@@ -63,6 +69,8 @@ pub type Kernel {
   claim every pub method { succeeds or identical(self, old self) }
 
 pub fn Kernel.new(policy: Policy) -> Kernel {
+  claim result.policy == policy and result.now == 0s
+
   var kernel = Kernel { policy }
   tag = kernel.open_session(system_seat)
   kernel.admit(init, tag, :process(Process.new(none)))
@@ -131,6 +139,20 @@ pub fn Kernel.save(edit self, id: Id, bytes: Size) {
 }
 
 pub fn Kernel.write(edit self, id: Id, bytes: Size) {
+  spec unsaved = (old self).unsaved_bytes(id)
+  claim succeeds == ((old self).can_act(id) and unsaved > 0 and bytes <= unsaved)
+  claim if succeeds { @unsaved_bytes(id) == unsaved - bytes }
+
+  // Progress earns one extension from now, up to the final deadline, and only for the writer.
+  claim if succeeds and (old self).countdown(id) is some(was) {
+    earned = min(@now + @policy.extension, was.final_deadline)
+    @deadline(id) == if bytes > 0 { max(was.deadline, earned) } else { was.deadline }
+  }
+
+  claim every other: Id {
+    other == id or @entries.get(other) == (old @entries).get(other)
+  }
+
   claim stays_in_session_of(id, old self, self)
 
   tag = @caller_tag(id)
@@ -290,6 +312,7 @@ fn Kernel.open_session(edit self, seat: Str) -> Tag {
 
 fn Kernel.admit(edit self, id: Id, tag: Tag, body: Body) {
   proved require not @is_ready(tag)
+  proved require if body is :process(process) { process.countdown is none }
 
   entry = Entry { born: @births, body }
   @births += 1

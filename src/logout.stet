@@ -11,6 +11,9 @@ fn rings_first(a: Timer, b: Timer) -> Bool { (a.at, u32(a.tag)) < (b.at, u32(b.t
 
 // Asks each of a session's processes to exit, and starts their countdowns.
 pub fn Kernel.logout(edit self, seat: Str) {
+  claim succeeds
+    == ((old self).tag_at(seat) is some(own) and own != system_tag and (old self).is_open(own))
+  claim if succeeds and (old self).tag_at(seat) is some(own) { @logout_time(own) == old @now }
   claim if (old self).tag_at(seat) is some(own) { spares_others(own, old self, self) }
 
   tag = @tag_at(seat) else fail Refusal.not_logged_in
@@ -26,7 +29,7 @@ pub fn Kernel.logout(edit self, seat: Str) {
 }
 
 fn Kernel.request_exits(edit self, tag: Tag) {
-  proved require tag != system_tag
+  proved require @is_closing(tag) and @logout_time(tag) == @now
   claim only_asked(tag, old self, self) and spares_others(tag, old self, self)
 
   countdown = Countdown.start(Span(@now), @policy)
@@ -44,6 +47,7 @@ fn Kernel.request_exits(edit self, tag: Tag) {
 // Moves the clock on, and forces each process whose deadline comes on the way.
 pub fn Kernel.wait_until(edit self, time: Span) {
   require time >= @now
+  claim @now == time
 
   @ring_timers(time)
   @now = time
@@ -58,6 +62,8 @@ pub fn Kernel.wait_for_logouts(edit self) {
 // just set again.
 fn Kernel.ring_timers(edit self, until: Duration) {
   claim only_cleared(old self, self)
+  claim @now <= max(old @now, until)
+  claim every timer in @timers.items() { timer.at > until }
 
   while @timers.peek() is some(timer) and timer.at <= until {
     Timer { at, tag } = timer
@@ -68,7 +74,9 @@ fn Kernel.ring_timers(edit self, until: Duration) {
 
 // Forces the session's processes that are due at this time, and sets its timer for the next one.
 fn Kernel.enforce_deadlines(edit self, tag: Tag, time: Duration) {
-  proved require tag != system_tag
+  proved require @logout_time(tag) is not none and time >= @now
+  proved require every timer in @timers.items() { timer.at >= time }
+  claim @now <= time
   claim only_cleared(old self, self) and spares_others(tag, old self, self)
 
   while @registry.first(tag, :running) is some(id) {
@@ -104,13 +112,17 @@ fn Kernel.end_process(edit self, id: Id) {
 }
 
 fn Kernel.force(edit self, tag: Tag, id: Id) {
-  proved require @registry.holds(tag, :running, id)
+  proved require @registry.holds(tag, :running, id) and @is_closing(tag)
+  claim clears_one(tag, id, old self, self)
 
   @sessions[u32(tag)].tally.forced += 1
   @condemn(tag, id)
 }
 
 fn Kernel.clear_object(edit self, tag: Tag, id: Id) {
+  proved require @registry.holds(tag, :objects, id) and @is_closing(tag)
+  claim clears_one(tag, id, old self, self)
+
   if @entries[id].body is :approved_job {
     @sessions[u32(tag)].tally.transferred += 1
     _ = @registry.remove(id)
@@ -133,10 +145,18 @@ fn Kernel.condemn(edit self, tag: Tag, id: Id) {
 // Takes a closing session as far toward ready as it can go now. Its objects are kept while any of
 // its processes is running, since a save may need them.
 fn Kernel.settle(edit self, tag: Tag) {
+  claim @now == old @now and @timers == old @timers
   claim only_cleared(old self, self) and spares_others(tag, old self, self)
 
   if @session(tag).stage != :closing or @registry.first(tag, :running) is not none { return }
-  while @registry.first(tag, :objects) is some(id) { @clear_object(tag, id) }
+  while @registry.first(tag, :objects) is some(id) {
+    invariant @is_closing(tag) and @now == old @now and @timers == old @timers
+    invariant only_cleared(old self, self)
+    invariant spares_others(tag, old self, self)
+
+    @clear_object(tag, id)
+  }
+
   if not @registry.owns_nothing(tag) { return }
 
   edit session = @sessions[u32(tag)]

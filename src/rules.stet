@@ -5,6 +5,16 @@ spec fn Kernel.is_ready(self, tag: Tag) -> Bool {
   @sessions.get(u32(tag)) is some(session) and session.stage == :ready
 }
 
+spec fn Kernel.is_open(self, tag: Tag) -> Bool { @sessions.get(u32(tag))?.stage == :open }
+
+spec fn Kernel.is_closing(self, tag: Tag) -> Bool { @sessions.get(u32(tag))?.stage == :closing }
+
+// Returns none until the session has been logged out.
+spec fn Kernel.logout_time(self, tag: Tag) -> Duration? {
+  session = try @sessions.get(u32(tag))
+  if session.stage == :open { none } else { session.logout_time }
+}
+
 spec fn Kernel.is_approved(self, id: Id) -> Bool {
   @entries.get(id) is some(entry) and entry.body is :approved_job
 }
@@ -103,19 +113,84 @@ spec fn was_cleared(id: Id, before: Kernel, after: Kernel) -> Bool {
 // What the later stages of a logout may do. This holds across a series of steps if it holds across
 // each.
 spec fn only_cleared(before: Kernel, after: Kernel) -> Bool {
-  identical(after.entries, before.entries) and every id: Id {
+  identical(after.entries, before.entries) and keeps_logout_times(before, after) and every id: Id {
     is_unmoved(id, before.registry, after.registry) or was_cleared(id, before, after)
   }
 }
 
 // What asking a session's processes to exit may do.
 spec fn only_asked(own: Tag, before: Kernel, after: Kernel) -> Bool {
+  keeps_logout_times(before, after)
+    and keeps_countdowns(before, after)
+    and after.now == before.now
+    and every id: Id {
+      if before.registry.holds(own, :running, id) {
+        is_unmoved(id, before.registry, after.registry) or not after.exists(id)
+      } else {
+        is_unmoved(id, before.registry, after.registry)
+          and after.entries.get(id) == before.entries.get(id)
+      }
+    }
+}
+
+spec fn Kernel.is_running(self, id: Id) -> Bool { @registry.queue_of(id) == :running }
+
+spec fn Kernel.is_pinned(self, id: Id) -> Bool { @entries.get(id)?.is_pinned == true }
+
+// Only a running process that isn't pinned can make a call.
+spec fn Kernel.can_act(self, id: Id) -> Bool { @is_running(id) and not @is_pinned(id) }
+
+// A process's state stays as it was when it ended, until its id is used again.
+spec fn Kernel.state(self, id: Id) -> Process? {
+  if @entries.get(id) is some(entry) and entry.body is :process(process) { process } else { none }
+}
+
+spec fn Kernel.unsaved_bytes(self, id: Id) -> Int { @state(id)?.unsaved_bytes else 0 }
+
+spec fn Kernel.countdown(self, id: Id) -> Countdown? { (try @state(id)).countdown }
+
+spec fn Kernel.deadline(self, id: Id) -> Duration? { @countdown(id)?.deadline }
+
+// Only a process whose visitor has logged out has a countdown. That gives it at least the grace,
+// and beyond that, at most one extension from now.
+spec fn Kernel.has_fair_countdown(self, id: Id) -> Bool {
+  if not @is_running(id) { return true }
+  countdown = @countdown(id) else return true
+  @registry.tag_of(id) is some(tag)
+    and @logout_time(tag) is some(logout)
+    and countdown.final_deadline - logout == @policy.deadline
+    and countdown.deadline - logout >= @policy.grace
+    and countdown.deadline <= max(logout + @policy.grace, @now + @policy.extension)
+}
+
+// The policy never changes, the clock never goes back, and a logout is never undone or redated.
+spec fn keeps_logout_times(before: Kernel, after: Kernel) -> Bool {
+  after.policy == before.policy and after.now >= before.now and every tag: Tag {
+    before.logout_time(tag) is none or after.logout_time(tag) == before.logout_time(tag)
+  }
+}
+
+// No countdown that has started changes, and no save that's under way gets any further.
+spec fn keeps_countdowns(before: Kernel, after: Kernel) -> Bool {
   every id: Id {
-    if before.registry.holds(own, :running, id) {
-      is_unmoved(id, before.registry, after.registry) or not after.exists(id)
-    } else {
-      is_unmoved(id, before.registry, after.registry)
-        and after.entries.get(id) == before.entries.get(id)
+    if before.is_running(id) {
+      (before.countdown(id) is none or after.countdown(id) == before.countdown(id))
+        and (before.unsaved_bytes(id) == 0 or after.unsaved_bytes(id) == before.unsaved_bytes(id))
     }
   }
+}
+
+// One entry of a closing session has been cleared, and nothing else has changed but the report.
+spec fn clears_one(own: Tag, id: Id, before: Kernel, after: Kernel) -> Bool {
+  was_cleared(id, before, after)
+    and changed_only(id, before.registry, after.registry)
+    and identical(after.entries, before.entries)
+    and after.policy == before.policy
+    and after.now == before.now
+    and after.timers == before.timers
+    and after.is_closing(own)
+    and after.logout_time(own) == before.logout_time(own)
+    and every tag: Tag {
+      tag == own or after.sessions.get(u32(tag)) == before.sessions.get(u32(tag))
+    }
 }
