@@ -65,11 +65,18 @@ pub type Kernel {
   claim every pub method except [approve] { approves_nothing(old self, self) }
   claim every pub method except [remove] { keeps_approved_jobs(old self, self) }
 
+  // This can't be a plain claim, since it's broken partway through a call. It's true of a new
+  // kernel, and so between any two calls.
+  claim every pub method {
+    if (old self).is_on_schedule() { @is_on_schedule() }
+  }
+
   // A call that's refused changes nothing.
   claim every pub method { succeeds or identical(self, old self) }
 
 pub fn Kernel.new(policy: Policy) -> Kernel {
   claim result.policy == policy and result.now == 0s
+  claim result.is_on_schedule()
 
   var kernel = Kernel { policy }
   tag = kernel.open_session(system_seat)
@@ -139,6 +146,7 @@ pub fn Kernel.save(edit self, id: Id, bytes: Size) {
 }
 
 pub fn Kernel.write(edit self, id: Id, bytes: Size) {
+  proved require @is_on_schedule()
   spec unsaved = (old self).unsaved_bytes(id)
   claim succeeds == ((old self).can_act(id) and unsaved > 0 and bytes <= unsaved)
   claim if succeeds { @unsaved_bytes(id) == unsaved - bytes }
@@ -170,11 +178,14 @@ pub fn Kernel.write(edit self, id: Id, bytes: Size) {
 
 // Ends a process. Its children and its objects stay behind.
 pub fn Kernel.exit(edit self, id: Id) {
+  proved require @is_on_schedule()
   claim stays_in_session_of(id, old self, self)
 
   tag = @caller_tag(id)
   if id == init { fail Refusal.permanent }
   @end_process(id)
+  prove @is_in_line()
+  prove @has_timers()
   @settle(tag)
 }
 
@@ -221,6 +232,7 @@ pub fn Kernel.pin(edit self, id: Id) {
 }
 
 pub fn Kernel.unpin(edit self, id: Id) {
+  proved require @is_on_schedule()
   claim stays_in_session_of(id, old self, self)
 
   tag = @registry.tag_of(id) else fail Refusal.no_entry(id)
@@ -233,6 +245,8 @@ pub fn Kernel.unpin(edit self, id: Id) {
     @end_process(id)
   }
 
+  prove @is_in_line()
+  prove @has_timers()
   @settle(tag)
 }
 

@@ -11,6 +11,7 @@ fn rings_first(a: Timer, b: Timer) -> Bool { (a.at, u32(a.tag)) < (b.at, u32(b.t
 
 // Asks each of a session's processes to exit, and starts their countdowns.
 pub fn Kernel.logout(edit self, seat: Str) {
+  proved require @is_on_schedule()
   claim succeeds
     == ((old self).tag_at(seat) is some(own) and own != system_tag and (old self).is_open(own))
   claim if succeeds and (old self).tag_at(seat) is some(own) { @logout_time(own) == old @now }
@@ -31,12 +32,23 @@ pub fn Kernel.logout(edit self, seat: Str) {
 fn Kernel.request_exits(edit self, tag: Tag) {
   proved require @is_closing(tag) and @logout_time(tag) == @now
   claim only_asked(tag, old self, self) and spares_others(tag, old self, self)
+  claim @timers == old @timers
+  claim every id: Id {
+    if @registry.holds(tag, :running, id) { @has_only_grace(id) and not @is_willing(id) }
+  }
 
   countdown = Countdown.start(Span(@now), @policy)
   var cursor = @registry.first(tag, :running)
   while cursor is some(id) {
     invariant only_asked(tag, old self, self) and spares_others(tag, old self, self)
     invariant if cursor is some(next) { @registry.holds(tag, :running, next) }
+    invariant @timers == old @timers
+    invariant every other: Id {
+      if @registry.holds(tag, :running, other) {
+        (@has_only_grace(other) and not @is_willing(other))
+          or (cursor is some(next) and (next == other or @registry.is_ahead(next, other)))
+      }
+    }
 
     cursor = @registry.next(id)
     @process(id).ask_to_exit(countdown)
@@ -46,6 +58,7 @@ fn Kernel.request_exits(edit self, tag: Tag) {
 
 // Moves the clock on, and forces each process whose deadline comes on the way.
 pub fn Kernel.wait_until(edit self, time: Span) {
+  proved require @is_on_schedule()
   require time >= @now
   claim @now == time
 
@@ -55,17 +68,31 @@ pub fn Kernel.wait_until(edit self, time: Span) {
 
 // Moves the clock on until no process is left to force.
 pub fn Kernel.wait_for_logouts(edit self) {
-  while @timers.peek() is some(timer) { @ring_timers(timer.at) }
+  proved require @is_on_schedule()
+  claim every id: Id { not @is_leaving(id) }
+
+  while @timers.peek() is some(timer) {
+    invariant @is_on_schedule()
+    invariant only_cleared(old self, self)
+
+    @ring_timers(timer.at)
+  }
 }
 
 // A timer may ring early, if the process that it was set for has gone or got more time. Then it's
 // just set again.
 fn Kernel.ring_timers(edit self, until: Duration) {
+  proved require @is_on_schedule() and until >= @now
+  claim @is_in_line() and @has_timers()
   claim only_cleared(old self, self)
-  claim @now <= max(old @now, until)
+  claim @now <= until
   claim every timer in @timers.items() { timer.at > until }
 
   while @timers.peek() is some(timer) and timer.at <= until {
+    invariant @is_in_line()
+    invariant @has_timers()
+    invariant only_cleared(old self, self) and @now <= until
+
     Timer { at, tag } = timer
     @timers.pop(rings_first)
     @enforce_deadlines(tag, at)
@@ -76,10 +103,23 @@ fn Kernel.ring_timers(edit self, until: Duration) {
 fn Kernel.enforce_deadlines(edit self, tag: Tag, time: Duration) {
   proved require @logout_time(tag) is not none and time >= @now
   proved require every timer in @timers.items() { timer.at >= time }
+  proved require @is_in_line() and @none_due_before(tag, time)
   claim @now <= time
+  claim @is_in_line()
+  claim every timer in @timers.items() { timer.at > time or (old @timers).items().has(timer) }
+  claim every timer in (old @timers).items() { @timers.items().has(timer) }
+  claim every id: Id {
+    if @registry.holds(tag, :running, id) { @has_timer(id) }
+  }
+
   claim only_cleared(old self, self) and spares_others(tag, old self, self)
 
   while @registry.first(tag, :running) is some(id) {
+    invariant @now <= time and @timers == old @timers
+    invariant @is_in_line() and @none_due_before(tag, time)
+    invariant only_cleared(old self, self)
+    invariant spares_others(tag, old self, self)
+
     deadline = @deadline_of(id)
     if deadline > time {
       @timers.push(Timer { at: deadline, tag }, rings_first)
@@ -112,6 +152,7 @@ fn Kernel.end_process(edit self, id: Id) {
 }
 
 fn Kernel.force(edit self, tag: Tag, id: Id) {
+  proved require @deadline(id) == @now
   proved require @registry.holds(tag, :running, id) and @is_closing(tag)
   claim clears_one(tag, id, old self, self)
 
@@ -145,6 +186,9 @@ fn Kernel.condemn(edit self, tag: Tag, id: Id) {
 // Takes a closing session as far toward ready as it can go now. Its objects are kept while any of
 // its processes is running, since a save may need them.
 fn Kernel.settle(edit self, tag: Tag) {
+  claim if (old self).is_in_line() { @is_in_line() }
+  claim if (old self).has_timers() { @has_timers() }
+  claim every id: Id { @is_running(id) == (old self).is_running(id) }
   claim @now == old @now and @timers == old @timers
   claim only_cleared(old self, self) and spares_others(tag, old self, self)
 
@@ -153,6 +197,7 @@ fn Kernel.settle(edit self, tag: Tag) {
     invariant @is_closing(tag) and @now == old @now and @timers == old @timers
     invariant only_cleared(old self, self)
     invariant spares_others(tag, old self, self)
+    invariant every other: Id { @is_running(other) == (old self).is_running(other) }
 
     @clear_object(tag, id)
   }

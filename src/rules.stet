@@ -194,3 +194,55 @@ spec fn clears_one(own: Tag, id: Id, before: Kernel, after: Kernel) -> Bool {
       tag == own or after.sessions.get(u32(tag)) == before.sessions.get(u32(tag))
     }
 }
+
+// The process is still running, though its visitor has logged out.
+spec fn Kernel.is_leaving(self, id: Id) -> Bool {
+  @is_running(id) and @registry.tag_of(id) is some(tag) and not @is_open(tag)
+}
+
+// It has been asked to exit, and isn't saving, pinned or trapping the request.
+spec fn Kernel.is_willing(self, id: Id) -> Bool {
+  @state(id) is some(process) and process.is_willing_to_exit() and not @is_pinned(id)
+}
+
+spec fn Kernel.has_only_grace(self, id: Id) -> Bool {
+  @deadline(id) is some(deadline) and deadline - @now == @policy.grace
+}
+
+// Every logout that's under way is being enforced.
+pub spec fn Kernel.is_on_schedule(self) -> Bool {
+  @is_in_line() and @has_timers() and every timer in @timers.items() { timer.at > @now }
+}
+
+// Each leaving process has a deadline and a reason to stay, and none is queued behind one whose
+// deadline is later.
+spec fn Kernel.is_in_line(self) -> Bool {
+  (every id: Id {
+    if @is_leaving(id) { @deadline(id) is not none and not @is_willing(id) }
+  })
+    and every id: Id {
+      every other: Id {
+        if @is_leaving(id) and @registry.is_ahead(id, other) {
+          (@deadline(id) else 0s) <= (@deadline(other) else 0s)
+        }
+      }
+    }
+}
+
+spec fn Kernel.has_timers(self) -> Bool {
+  every id: Id {
+    if @is_leaving(id) { @has_timer(id) }
+  }
+}
+
+// A timer will ring for the process's session by its deadline.
+spec fn Kernel.has_timer(self, id: Id) -> Bool {
+  deadline = @deadline(id) else return false
+  any timer in @timers.items() { @registry.tag_of(id) == timer.tag and timer.at <= deadline }
+}
+
+spec fn Kernel.none_due_before(self, tag: Tag, time: Duration) -> Bool {
+  every id: Id {
+    if @registry.holds(tag, :running, id) { @deadline(id) is some(deadline) and deadline >= time }
+  }
+}
