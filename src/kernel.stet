@@ -7,7 +7,7 @@ part logout, rules
 import ./countdown { Countdown, Policy, Span }
 import ./events { Change, Details, Event, Item, Kind, Lineage, Refusal, Tally }
 import ./process { Process }
-import ./registry { Id, Registry, Tag, changed_only, is_unmoved }
+import ./registry { Id, Queue, Registry, Tag, changed_only, is_unmoved }
 
 // The system is a session too. It's there from the start with one process, and never ends.
 pub const system_seat = "system"
@@ -71,6 +71,10 @@ pub type Kernel {
     if (old self).is_on_schedule() { @is_on_schedule() }
   }
 
+  claim every pub method except [exit] { cuts_nobody_off(old self, self) }
+  claim every pub method except [remove] { clears_nothing_early(old self, self) }
+  claim every pub method { revives_nothing(old self, self) }
+
   // A call that's refused changes nothing.
   claim every pub method { succeeds or identical(self, old self) }
 
@@ -107,6 +111,10 @@ pub fn Kernel.login(edit self, seat: Str, leader: Id) {
 
 // A closing session can't start processes, so none can get away from its countdown by forking.
 pub fn Kernel.spawn(edit self, parent: Id, child: Id) {
+  claim succeeds
+    == ((old self).can_act(parent)
+      and not (old self).is_leaving(parent)
+      and not (old self).exists(child))
   claim if succeeds { @inherited(child, from: parent) }
 
   tag = @caller_tag(parent)
@@ -116,6 +124,7 @@ pub fn Kernel.spawn(edit self, parent: Id, child: Id) {
 }
 
 pub fn Kernel.detach(edit self, id: Id) {
+  claim succeeds == (old self).can_act(id)
   claim identical(@registry, old @registry)
 
   _ = @caller_tag(id)
@@ -125,6 +134,7 @@ pub fn Kernel.detach(edit self, id: Id) {
 // Gives a process a new parent, in any session. As with a subreaper, that has to be an older
 // process, which rules out cycles without a walk up the tree.
 pub fn Kernel.reparent(edit self, id: Id, parent: Id) {
+  claim if succeeds { (old self).can_act(id) }
   claim identical(@registry, old @registry)
 
   _ = @caller_tag(id)
@@ -135,12 +145,17 @@ pub fn Kernel.reparent(edit self, id: Id, parent: Id) {
 
 // Makes a process stay when it's asked to exit, until it exits by itself or is forced.
 pub fn Kernel.trap(edit self, id: Id) {
+  claim succeeds == (old self).can_act(id)
+
   _ = @caller_tag(id)
   @process(id).trap()
 }
 
 // Begins a save. Until that's written, the process puts off any request to exit.
 pub fn Kernel.save(edit self, id: Id, bytes: Size) {
+  claim succeeds == ((old self).can_act(id) and (old self).unsaved_bytes(id) == 0)
+  claim if succeeds { @unsaved_bytes(id) == bytes }
+
   _ = @caller_tag(id)
   @process(id).begin_save(bytes)
 }
@@ -179,6 +194,12 @@ pub fn Kernel.write(edit self, id: Id, bytes: Size) {
 // Ends a process. Its children and its objects stay behind.
 pub fn Kernel.exit(edit self, id: Id) {
   proved require @is_on_schedule()
+  claim succeeds == ((old self).can_act(id) and id != init)
+  claim if succeeds { not @exists(id) }
+  claim every other: Id {
+    other == id or @is_running(other) == (old self).is_running(other)
+  }
+
   claim stays_in_session_of(id, old self, self)
 
   tag = @caller_tag(id)
@@ -190,6 +211,7 @@ pub fn Kernel.exit(edit self, id: Id) {
 }
 
 pub fn Kernel.create(edit self, creator: Id, kind: Kind, id: Id) {
+  claim succeeds == ((old self).can_act(creator) and not (old self).exists(id))
   claim if succeeds { @inherited(id, from: creator) and @kind_of(id) == kind }
 
   tag = @caller_tag(creator)
@@ -200,7 +222,11 @@ pub fn Kernel.create(edit self, creator: Id, kind: Kind, id: Id) {
 // Destroys an object, which any process of the same session may do.
 pub fn Kernel.remove(edit self, caller: Id, id: Id) {
   claim changed_only(id, old @registry, @registry) and identical(@entries, old @entries)
-  claim if succeeds { (old self).inherited(id, from: caller) and not @exists(id) }
+  claim if succeeds {
+    (old self).can_act(caller) and (old self).inherited(id, from: caller)
+  }
+
+  claim if succeeds { (old @registry).queue_of(id) == :objects and not @exists(id) }
 
   tag = @caller_tag(caller)
   if not @registry.is_in(id, :objects) { fail Refusal.no_object(id) }
@@ -263,7 +289,7 @@ pub fn Kernel.visitor_tags(self) -> List<Tag> { @seats.values().filter(tag => ta
 // Lists all that a session owns.
 pub fn Kernel.inventory(self, tag: Tag) -> List<Item> {
   var items = List<Item>()
-  for queue in registry.Queue.all {
+  for queue in Queue.all {
     var cursor = @registry.first(tag, queue)
     while cursor is some(id) {
       items.push(@describe(id))

@@ -14,7 +14,13 @@ pub fn Kernel.logout(edit self, seat: Str) {
   proved require @is_on_schedule()
   claim succeeds
     == ((old self).tag_at(seat) is some(own) and own != system_tag and (old self).is_open(own))
-  claim if succeeds and (old self).tag_at(seat) is some(own) { @logout_time(own) == old @now }
+  claim if succeeds and (old self).tag_at(seat) is some(own) {
+    @logout_time(own) == old @now and every id: Id {
+      if (old @registry).holds(own, :running, id) { @has_only_grace(id) }
+    }
+  }
+
+  claim @now == old @now
   claim if (old self).tag_at(seat) is some(own) { spares_others(own, old self, self) }
 
   tag = @tag_at(seat) else fail Refusal.not_logged_in
@@ -34,7 +40,7 @@ fn Kernel.request_exits(edit self, tag: Tag) {
   claim only_asked(tag, old self, self) and spares_others(tag, old self, self)
   claim @timers == old @timers
   claim every id: Id {
-    if @registry.holds(tag, :running, id) { @has_only_grace(id) and not @is_willing(id) }
+    if (old @registry).holds(tag, :running, id) { @was_asked(id) }
   }
 
   countdown = Countdown.start(Span(@now), @policy)
@@ -44,8 +50,8 @@ fn Kernel.request_exits(edit self, tag: Tag) {
     invariant if cursor is some(next) { @registry.holds(tag, :running, next) }
     invariant @timers == old @timers
     invariant every other: Id {
-      if @registry.holds(tag, :running, other) {
-        (@has_only_grace(other) and not @is_willing(other))
+      if (old @registry).holds(tag, :running, other) {
+        @was_asked(other)
           or (cursor is some(next) and (next == other or @registry.is_ahead(next, other)))
       }
     }

@@ -110,11 +110,24 @@ spec fn was_cleared(id: Id, before: Kernel, after: Kernel) -> Bool {
   if entry.is_pinned { after.registry.holds(tag, :stuck, id) } else { not after.exists(id) }
 }
 
+// A process is due once its deadline has come, and an object once its session has been logged out
+// and has no process running.
+spec fn was_due(id: Id, before: Kernel, after: Kernel) -> Bool {
+  tag = before.registry.tag_of(id) else return false
+  if after.logout_time(tag) is none { return false }
+  if before.is_running(id) {
+    after.deadline(id) is some(deadline) and deadline <= after.now
+  } else {
+    after.has_none(tag, :running)
+  }
+}
+
 // What the later stages of a logout may do. This holds across a series of steps if it holds across
 // each.
 spec fn only_cleared(before: Kernel, after: Kernel) -> Bool {
   identical(after.entries, before.entries) and keeps_logout_times(before, after) and every id: Id {
-    is_unmoved(id, before.registry, after.registry) or was_cleared(id, before, after)
+    is_unmoved(id, before.registry, after.registry)
+      or (was_cleared(id, before, after) and was_due(id, before, after))
   }
 }
 
@@ -209,6 +222,11 @@ spec fn Kernel.has_only_grace(self, id: Id) -> Bool {
   @deadline(id) is some(deadline) and deadline - @now == @policy.grace
 }
 
+// The process has been given its grace, and is still running unless it was willing to exit.
+spec fn Kernel.was_asked(self, id: Id) -> Bool {
+  @has_only_grace(id) and @is_running(id) != @is_willing(id)
+}
+
 // Every logout that's under way is being enforced.
 pub spec fn Kernel.is_on_schedule(self) -> Bool {
   @is_in_line() and @has_timers() and every timer in @timers.items() { timer.at > @now }
@@ -244,5 +262,46 @@ spec fn Kernel.has_timer(self, id: Id) -> Bool {
 spec fn Kernel.none_due_before(self, tag: Tag, time: Duration) -> Bool {
   every id: Id {
     if @registry.holds(tag, :running, id) { @deadline(id) is some(deadline) and deadline >= time }
+  }
+}
+
+spec fn Kernel.has_none(self, tag: Tag, queue: Queue) -> Bool {
+  every id: Id { not @registry.holds(tag, queue, id) }
+}
+
+// No process is running once the final deadline after its visitor's logout has come.
+pub spec fn Kernel.runs_nothing_late(self) -> Bool {
+  every id: Id {
+    if @is_running(id) and @registry.tag_of(id) is some(tag) and @logout_time(tag) is some(logout) {
+      @now - logout < @policy.deadline
+    }
+  }
+}
+
+// A process only stops because its deadline has come, or because it was asked to and had nothing
+// left to save.
+spec fn cuts_nobody_off(before: Kernel, after: Kernel) -> Bool {
+  every id: Id {
+    if before.is_running(id) and not after.is_running(id) {
+      was_due(id, before, after) or (after.is_willing(id) and after.unsaved_bytes(id) == 0)
+    }
+  }
+}
+
+// An object stays in its session for as long as a process there might need it.
+spec fn clears_nothing_early(before: Kernel, after: Kernel) -> Bool {
+  every id: Id {
+    if before.registry.queue_of(id) == :objects {
+      is_unmoved(id, before.registry, after.registry) or was_due(id, before, after)
+    }
+  }
+}
+
+// Whatever was condemned while it was pinned is never used again, and only goes once it's unpinned.
+spec fn revives_nothing(before: Kernel, after: Kernel) -> Bool {
+  every id: Id {
+    if before.registry.queue_of(id) == :stuck {
+      after.registry.queue_of(id) == if after.is_pinned(id) { :stuck } else { none }
+    }
   }
 }

@@ -18,6 +18,7 @@ pub table Mistake | message: Str {
 
 pub type Runner { kernel: Kernel, names: Names, pub readonly line_number: Int = 0 }
   claim @kernel.is_on_schedule()
+  claim @kernel.runs_nothing_late()
 
 pub fn Runner.new(policy: Policy) -> Runner {
   Runner { kernel: Kernel.new(policy), names: Names.new() }
