@@ -183,11 +183,17 @@ pub fn Kernel.write(edit self, id: Id, bytes: Size) {
   new_deadline = @process(id).write(bytes, now, extension)
   if @obeys_exit_request(id) {
     @end_process(id)
+    prove @is_in_line()
+    prove @has_timers()
+    prove every other: Tag { other == tag or @is_settled(other) }
     @settle(tag)
   } else if new_deadline is some(until) {
     // Every extension is the same length, so the newest ends last, and the queue stays in order.
     @registry.requeue(id, :running)
     @report(tag, :extended(id, until))
+    prove @is_in_line()
+    prove @has_timers()
+    prove @all_settled()
   }
 }
 

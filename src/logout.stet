@@ -67,6 +67,7 @@ pub fn Kernel.wait_until(edit self, time: Span) {
   proved require @is_on_schedule()
   require time >= @now
   claim @now == time
+  claim spares_all_but_overdue(old self, self)
 
   @ring_timers(time)
   @now = time
@@ -76,9 +77,11 @@ pub fn Kernel.wait_until(edit self, time: Span) {
 pub fn Kernel.wait_for_logouts(edit self) {
   proved require @is_on_schedule()
   claim every id: Id { not @is_leaving(id) }
+  claim spares_all_but_overdue(old self, self)
 
   while @timers.peek() is some(timer) {
     invariant @is_on_schedule()
+    invariant spares_all_but_overdue(old self, self)
     invariant only_cleared(old self, self)
 
     @ring_timers(timer.at)
@@ -89,7 +92,8 @@ pub fn Kernel.wait_for_logouts(edit self) {
 // just set again.
 fn Kernel.ring_timers(edit self, until: Duration) {
   proved require @is_on_schedule() and until >= @now
-  claim @is_in_line() and @has_timers()
+  claim @is_in_line() and @has_timers() and @all_settled()
+  claim spares_all_but_overdue(old self, self)
   claim only_cleared(old self, self)
   claim @now <= until
   claim every timer in @timers.items() { timer.at > until }
@@ -97,6 +101,8 @@ fn Kernel.ring_timers(edit self, until: Duration) {
   while @timers.peek() is some(timer) and timer.at <= until {
     invariant @is_in_line()
     invariant @has_timers()
+    invariant @all_settled()
+    invariant spares_all_but_overdue(old self, self)
     invariant only_cleared(old self, self) and @now <= until
 
     Timer { at, tag } = timer
@@ -110,7 +116,15 @@ fn Kernel.enforce_deadlines(edit self, tag: Tag, time: Duration) {
   proved require @logout_time(tag) is not none and time >= @now
   proved require every timer in @timers.items() { timer.at >= time }
   proved require @is_in_line() and @none_due_before(tag, time)
-  claim @now <= time
+  claim @now <= time and @is_settled(tag)
+  claim every other: Tag {
+    if (old self).is_settled(other) { @is_settled(other) }
+  }
+
+  claim if (old self).is_settled(tag) and not (old self).has_overdue(tag, @now) {
+    is_spared(tag, old self, self)
+  }
+
   claim @is_in_line()
   claim every timer in @timers.items() { timer.at > time or (old @timers).items().has(timer) }
   claim every timer in (old @timers).items() { @timers.items().has(timer) }
@@ -122,6 +136,7 @@ fn Kernel.enforce_deadlines(edit self, tag: Tag, time: Duration) {
 
   while @registry.first(tag, :running) is some(id) {
     invariant @now <= time and @timers == old @timers
+    invariant identical(self, old self) or (old self).has_overdue(tag, @now)
     invariant @is_in_line() and @none_due_before(tag, time)
     invariant only_cleared(old self, self)
     invariant spares_others(tag, old self, self)
@@ -192,6 +207,12 @@ fn Kernel.condemn(edit self, tag: Tag, id: Id) {
 // Takes a closing session as far toward ready as it can go now. Its objects are kept while any of
 // its processes is running, since a save may need them.
 fn Kernel.settle(edit self, tag: Tag) {
+  claim @is_settled(tag)
+  claim every other: Tag {
+    if (old self).is_settled(other) { @is_settled(other) }
+  }
+
+  claim if (old self).is_settled(tag) { identical(self, old self) }
   claim if (old self).is_in_line() { @is_in_line() }
   claim if (old self).has_timers() { @has_timers() }
   claim every id: Id { @is_running(id) == (old self).is_running(id) }
@@ -200,6 +221,7 @@ fn Kernel.settle(edit self, tag: Tag) {
 
   if @session(tag).stage != :closing or @registry.first(tag, :running) is not none { return }
   while @registry.first(tag, :objects) is some(id) {
+    invariant if (old self).is_settled(tag) { identical(self, old self) }
     invariant @is_closing(tag) and @now == old @now and @timers == old @timers
     invariant only_cleared(old self, self)
     invariant spares_others(tag, old self, self)

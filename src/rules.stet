@@ -229,7 +229,10 @@ spec fn Kernel.was_asked(self, id: Id) -> Bool {
 
 // Every logout that's under way is being enforced.
 pub spec fn Kernel.is_on_schedule(self) -> Bool {
-  @is_in_line() and @has_timers() and every timer in @timers.items() { timer.at > @now }
+  @is_in_line()
+    and @has_timers()
+    and @all_settled()
+    and every timer in @timers.items() { timer.at > @now }
 }
 
 // Each leaving process has a deadline and a reason to stay, and none is queued behind one whose
@@ -303,5 +306,32 @@ spec fn revives_nothing(before: Kernel, after: Kernel) -> Bool {
     if before.registry.queue_of(id) == :stuck {
       after.registry.queue_of(id) == if after.is_pinned(id) { :stuck } else { none }
     }
+  }
+}
+
+// A closing session is only ever waiting for a running process, or else, with its objects cleared,
+// for a pin.
+spec fn Kernel.is_settled(self, tag: Tag) -> Bool {
+  if @is_closing(tag) and @has_none(tag, :running) {
+    @has_none(tag, :objects) and not @has_none(tag, :stuck)
+  } else {
+    true
+  }
+}
+
+spec fn Kernel.all_settled(self) -> Bool {
+  every tag: Tag { @is_settled(tag) }
+}
+
+spec fn Kernel.has_overdue(self, tag: Tag, time: Duration) -> Bool {
+  any id: Id {
+    @registry.holds(tag, :running, id) and @deadline(id) is some(deadline) and deadline <= time
+  }
+}
+
+// A wait only touches a session that had a process whose deadline has now come.
+spec fn spares_all_but_overdue(before: Kernel, after: Kernel) -> Bool {
+  every tag: Tag {
+    before.has_overdue(tag, after.now) or is_spared(tag, before, after)
   }
 }
