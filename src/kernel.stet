@@ -50,13 +50,19 @@ pub type Kernel {
     if @registry.tag_of(id) is some(tag) { not @is_ready(tag) }
   }
 
+  // Only the latest session at a seat can be anything but ready.
+  claim every seat, tag in @seats { @seat_of(tag) == seat }
+  claim every tag: Tag {
+    if @seat_of(tag) is some(seat) and not @is_ready(tag) { @seats.get(seat) == tag }
+  }
+
   claim every id: Id { @is_filed(id) }
   claim every timer in @timers.items() { @logout_time(timer.tag) is not none and timer.at >= @now }
   claim is_heap(@timers.items(), rings_first)
 
   // Countdowns run from their session's logout, by the kernel's policy. Only a write changes one.
   claim every id: Id { @has_fair_countdown(id) }
-  claim every pub method { keeps_logout_times(old self, self) }
+  claim every pub method { keeps_the_past(old self, self) }
   claim every pub method except [write] { keeps_countdowns(old self, self) }
 
   // Only an approved print job ever leaves its session, and so outlives it. Nothing else can turn
@@ -74,6 +80,8 @@ pub type Kernel {
   claim every pub method except [exit] { cuts_nobody_off(old self, self) }
   claim every pub method except [remove] { clears_nothing_early(old self, self) }
   claim every pub method { revives_nothing(old self, self) }
+
+  claim every pub method except [login, spawn, create] { creates_nothing(old self, self) }
 
   // A call that's refused changes nothing.
   claim every pub method { succeeds or identical(self, old self) }
@@ -94,6 +102,21 @@ pub fn Kernel.login(edit self, seat: Str, leader: Id) {
   claim if succeeds and (old self).tag_at(seat) is some(previous) {
     every id: Id { @registry.tag_of(id) != previous }
   }
+
+  // Nor is anything left of an earlier visitor's. The new session's process is all that's there.
+  claim if succeeds {
+    every id: Id {
+      (@registry.tag_of(id) is some(tag) and @seat_of(tag) == seat) == (id == leader)
+    }
+  }
+
+  spec is_free = if (old self).tag_at(seat) is some(previous) {
+    (old self).is_ready(previous)
+  } else {
+    true
+  }
+
+  claim succeeds == (is_free and not (old self).exists(leader))
 
   if @tag_at(seat) is some(previous) {
     match @session(previous).stage {
@@ -116,6 +139,7 @@ pub fn Kernel.spawn(edit self, parent: Id, child: Id) {
       and not (old self).is_leaving(parent)
       and not (old self).exists(child))
   claim if succeeds { @inherited(child, from: parent) }
+  claim changed_only(child, old @registry, @registry)
 
   tag = @caller_tag(parent)
   if @session(tag).stage != :open { fail Refusal.closing(parent) }
@@ -219,6 +243,7 @@ pub fn Kernel.exit(edit self, id: Id) {
 pub fn Kernel.create(edit self, creator: Id, kind: Kind, id: Id) {
   claim succeeds == ((old self).can_act(creator) and not (old self).exists(id))
   claim if succeeds { @inherited(id, from: creator) and @kind_of(id) == kind }
+  claim changed_only(id, old @registry, @registry)
 
   tag = @caller_tag(creator)
   @check_unused(id)
@@ -350,6 +375,8 @@ fn Kernel.check_unpinned(self, id: Id) {
 }
 
 fn Kernel.open_session(edit self, seat: Str) -> Tag {
+  proved require if @tag_at(seat) is some(previous) { @is_ready(previous) }
+
   tag = @registry.new_tag()
   @sessions.push(Session { seat })
   @seats[seat] = tag

@@ -9,6 +9,8 @@ spec fn Kernel.is_open(self, tag: Tag) -> Bool { @sessions.get(u32(tag))?.stage 
 
 spec fn Kernel.is_closing(self, tag: Tag) -> Bool { @sessions.get(u32(tag))?.stage == :closing }
 
+spec fn Kernel.seat_of(self, tag: Tag) -> Text? { @sessions.get(u32(tag))?.seat }
+
 // Returns none until the session has been logged out.
 spec fn Kernel.logout_time(self, tag: Tag) -> Duration? {
   session = try @sessions.get(u32(tag))
@@ -88,6 +90,12 @@ spec fn keeps_kinds(before: Kernel, after: Kernel) -> Bool {
   }
 }
 
+spec fn creates_nothing(before: Kernel, after: Kernel) -> Bool {
+  every id: Id {
+    if after.exists(id) { before.exists(id) }
+  }
+}
+
 spec fn approves_nothing(before: Kernel, after: Kernel) -> Bool {
   every id: Id {
     if after.has_approved_job(id) { before.has_approved_job(id) }
@@ -125,7 +133,7 @@ spec fn was_due(id: Id, before: Kernel, after: Kernel) -> Bool {
 // What the later stages of a logout may do. This holds across a series of steps if it holds across
 // each.
 spec fn only_cleared(before: Kernel, after: Kernel) -> Bool {
-  identical(after.entries, before.entries) and keeps_logout_times(before, after) and every id: Id {
+  identical(after.entries, before.entries) and keeps_the_past(before, after) and every id: Id {
     is_unmoved(id, before.registry, after.registry)
       or (was_cleared(id, before, after) and was_due(id, before, after))
   }
@@ -133,7 +141,7 @@ spec fn only_cleared(before: Kernel, after: Kernel) -> Bool {
 
 // What asking a session's processes to exit may do.
 spec fn only_asked(own: Tag, before: Kernel, after: Kernel) -> Bool {
-  keeps_logout_times(before, after)
+  keeps_the_past(before, after)
     and keeps_countdowns(before, after)
     and after.now == before.now
     and every id: Id {
@@ -176,10 +184,12 @@ spec fn Kernel.has_fair_countdown(self, id: Id) -> Bool {
     and countdown.deadline <= max(logout + @policy.grace, @now + @policy.extension)
 }
 
-// The policy never changes, the clock never goes back, and a logout is never undone or redated.
-spec fn keeps_logout_times(before: Kernel, after: Kernel) -> Bool {
+// The policy never changes, the clock never goes back, a session stays at its seat, and a logout is
+// never undone or redated.
+spec fn keeps_the_past(before: Kernel, after: Kernel) -> Bool {
   after.policy == before.policy and after.now >= before.now and every tag: Tag {
-    before.logout_time(tag) is none or after.logout_time(tag) == before.logout_time(tag)
+    (before.seat_of(tag) is none or after.seat_of(tag) == before.seat_of(tag))
+      and (before.logout_time(tag) is none or after.logout_time(tag) == before.logout_time(tag))
   }
 }
 
@@ -202,6 +212,7 @@ spec fn clears_one(own: Tag, id: Id, before: Kernel, after: Kernel) -> Bool {
     and after.now == before.now
     and after.timers == before.timers
     and after.is_closing(own)
+    and after.seat_of(own) == before.seat_of(own)
     and after.logout_time(own) == before.logout_time(own)
     and every tag: Tag {
       tag == own or after.sessions.get(u32(tag)) == before.sessions.get(u32(tag))
