@@ -32,6 +32,15 @@ pub type Change =
 // What became of a session's processes and objects after its logout.
 pub data Tally { exited: Int = 0, forced: Int = 0, destroyed: Int = 0, transferred: Int = 0 }
 
+pub fn Tally.count(edit self, change: Change) {
+  match change {
+    :exited(_) => @exited += 1
+    :lingered(item) => if item.details is :process(_, _) { @forced += 1 } else { @destroyed += 1 }
+    :transferred(_) => @transferred += 1
+    :logged_in(_) | :logged_out | :extended(_, _) | :released(_) | :ready(_, _) => {}
+  }
+}
+
 // Why the kernel refused a call. A refused call changes nothing.
 pub type Refusal =
   | no_process(Id)

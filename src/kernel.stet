@@ -37,6 +37,7 @@ pub type Kernel {
   seats: Map<Text, Tag> = Map(),  // The latest session at each seat.
   timers: Heap<Timer> = Heap(),   // At most one for each closing session.
   births: Int = 0,
+  cleared_events: ProofOnly<List<Event>> = proof_only([]),
 }
   claim @sessions.size == @registry.tag_count()
   claim if @sessions.first() is some(system) { system.stage == :open }
@@ -48,6 +49,12 @@ pub type Kernel {
   }
   claim every id: Id {
     if @registry.tag_of(id) is some(tag) { not @is_ready(tag) }
+  }
+
+  // A session's tally counts just what has been reported of it, and is what its seat announces.
+  claim every tag: Tag { @has_true_tally(tag) }
+  claim every event in @events {
+    if event.change is :ready(_, tally) { @sessions.get(u32(event.tag))?.tally == tally }
   }
 
   // Only the latest session at a seat can be anything but ready.
@@ -307,7 +314,12 @@ pub fn Kernel.unpin(edit self, id: Id) {
   @settle(tag)
 }
 
-pub fn Kernel.clear_events(edit self) { @events.clear() }
+pub fn Kernel.clear_events(edit self) {
+  claim @events.is_empty() and @cleared_events == old @cleared_events + old @events
+
+  @cleared_events = proof_only(@cleared_events + @events)
+  @events.clear()
+}
 
 pub fn Kernel.session(self, tag: Tag) -> read Session { @sessions[u32(tag)] }
 
@@ -395,7 +407,9 @@ fn Kernel.admit(edit self, id: Id, tag: Tag, body: Body) {
 }
 
 fn Kernel.report(edit self, tag: Tag, change: Change) {
-  proved require if change is :ready(_, _) { @is_ready(tag) }
+  proved require @is_ready(tag) == (change is :ready(_, _))
+  proved require if change is :ready(_, tally) { @sessions.get(u32(tag))?.tally == tally }
 
+  @sessions[u32(tag)].tally.count(change)
   @events.push(Event { at: @now, tag, change })
 }

@@ -144,6 +144,10 @@ fn Kernel.enforce_deadlines(edit self, tag: Tag, time: Duration) {
     deadline = @deadline_of(id)
     if deadline > time {
       @timers.push(Timer { at: deadline, tag }, rings_first)
+
+      // The rest of the queue is due no sooner, so this timer serves it too.
+      prove @timers.items().has(Timer { at: deadline, tag })
+      prove @none_due_before(tag, deadline)
       return
     }
 
@@ -165,11 +169,7 @@ fn Kernel.obeys_exit_request(self, id: Id) -> Bool {
 // Ends a process that exits by itself.
 fn Kernel.end_process(edit self, id: Id) {
   tag = @registry.remove(id)
-  edit session = @sessions[u32(tag)]
-  if session.stage == :closing {
-    session.tally.exited += 1
-    @report(tag, :exited(id))
-  }
+  if @session(tag).stage == :closing { @report(tag, :exited(id)) }
 }
 
 fn Kernel.force(edit self, tag: Tag, id: Id) {
@@ -177,7 +177,6 @@ fn Kernel.force(edit self, tag: Tag, id: Id) {
   proved require @registry.holds(tag, :running, id) and @is_closing(tag)
   claim clears_one(tag, id, old self, self)
 
-  @sessions[u32(tag)].tally.forced += 1
   @condemn(tag, id)
 }
 
@@ -186,19 +185,17 @@ fn Kernel.clear_object(edit self, tag: Tag, id: Id) {
   claim clears_one(tag, id, old self, self)
 
   if @entries[id].body is :approved_job {
-    @sessions[u32(tag)].tally.transferred += 1
     _ = @registry.remove(id)
     @registry.add(id, system_tag, :objects)
     @report(tag, :transferred(id))
   } else {
-    @sessions[u32(tag)].tally.destroyed += 1
     @condemn(tag, id)
   }
 }
 
 // A pinned entry can never be used again, but its session owns it until the device lets go.
 fn Kernel.condemn(edit self, tag: Tag, id: Id) {
-  proved require not @is_approved(id)
+  proved require not @is_approved(id) and @is_closing(tag)
 
   @report(tag, :lingered(@describe(id)))
   if @entries[id].is_pinned { @registry.requeue(id, :stuck) } else { _ = @registry.remove(id) }

@@ -346,3 +346,39 @@ spec fn spares_all_but_overdue(before: Kernel, after: Kernel) -> Bool {
     before.has_overdue(tag, after.now) or is_spared(tag, before, after)
   }
 }
+
+// What became of a process or an object after its session's logout.
+spec type Fate = exited | forced | destroyed | transferred | released
+spec data Outcome { tag: Tag, id: Id, fate: Fate }
+
+spec fn outcome_in(event: Event) -> Outcome? {
+  tag = event.tag
+  match event.change {
+    :exited(id) => Outcome { tag, id, fate: :exited }
+    :lingered(item) => Outcome {
+      tag,
+      id: item.id,
+      fate: if item.details is :process(_, _) { :forced } else { :destroyed },
+    }
+    :transferred(id) => Outcome { tag, id, fate: :transferred }
+    :released(id) => Outcome { tag, id, fate: :released }
+    else => none
+  }
+}
+
+// How many of a session's entries have ever been reported to meet this fate.
+spec fn Kernel.total(self, tag: Tag, fate: Fate) -> Int {
+  total_in(@cleared_events, tag, fate) + total_in(@events, tag, fate)
+}
+
+spec fn total_in(events: [Event], tag: Tag, fate: Fate) -> Int {
+  events.count(event => event.tag == tag and outcome_in(event)?.fate == fate)
+}
+
+spec fn Kernel.has_true_tally(self, tag: Tag) -> Bool {
+  tally = @sessions.get(u32(tag))?.tally else Tally {}
+  tally.exited == @total(tag, :exited)
+    and tally.forced == @total(tag, :forced)
+    and tally.destroyed == @total(tag, :destroyed)
+    and tally.transferred == @total(tag, :transferred)
+}
