@@ -90,6 +90,9 @@ pub type Kernel {
 
   claim every pub method except [login, spawn, create] { creates_nothing(old self, self) }
 
+  // Nothing goes without a word, unless its own session ends it with `exit` or `remove`.
+  claim every pub method except [exit, remove, clear_events] { reports_all(old self, self) }
+
   // A call that's refused changes nothing.
   claim every pub method { succeeds or identical(self, old self) }
 
@@ -233,6 +236,20 @@ pub fn Kernel.exit(edit self, id: Id) {
   proved require @is_on_schedule()
   claim succeeds == ((old self).can_act(id) and id != init)
   claim if succeeds { not @exists(id) }
+  claim announces_readiness(old self, self) and every outcome: Outcome {
+    times_reported(outcome, old self, self)
+      == if outcome.id == id {
+        Int(
+          succeeds
+            and (old self).is_leaving(id)
+            and (old @registry).tag_of(id) == outcome.tag
+            and outcome.fate == :exited
+        )
+      } else {
+        Int(outcome_of(outcome.id, old self, self) == outcome)
+      }
+  }
+
   claim every other: Id {
     other == id or @is_running(other) == (old self).is_running(other)
   }
@@ -260,6 +277,7 @@ pub fn Kernel.create(edit self, creator: Id, kind: Kind, id: Id) {
 // Destroys an object, which any process of the same session may do.
 pub fn Kernel.remove(edit self, caller: Id, id: Id) {
   claim changed_only(id, old @registry, @registry) and identical(@entries, old @entries)
+  claim @events == old @events
   claim if succeeds {
     (old self).can_act(caller) and (old self).inherited(id, from: caller)
   }

@@ -31,13 +31,16 @@ pub fn Kernel.logout(edit self, seat: Str) {
   session.logout_time = @now
   @report(tag, :logged_out)
 
+  prove reports_all(old self, self)
   @request_exits(tag)
+  prove reports_all(old self, self)
   @enforce_deadlines(tag, @now)  // With no grace, the time is already up.
 }
 
 fn Kernel.request_exits(edit self, tag: Tag) {
   proved require @is_closing(tag) and @logout_time(tag) == @now
   claim only_asked(tag, old self, self) and spares_others(tag, old self, self)
+  claim reports_all(old self, self)
   claim @timers == old @timers
   claim every id: Id {
     if (old @registry).holds(tag, :running, id) { @was_asked(id) }
@@ -47,6 +50,7 @@ fn Kernel.request_exits(edit self, tag: Tag) {
   var cursor = @registry.first(tag, :running)
   while cursor is some(id) {
     invariant only_asked(tag, old self, self) and spares_others(tag, old self, self)
+    invariant reports_all(old self, self)
     invariant if cursor is some(next) { @registry.holds(tag, :running, next) }
     invariant @timers == old @timers
     invariant every other: Id {
@@ -83,6 +87,7 @@ pub fn Kernel.wait_for_logouts(edit self) {
     invariant @is_on_schedule()
     invariant spares_all_but_overdue(old self, self)
     invariant only_cleared(old self, self)
+    invariant reports_all(old self, self)
 
     @ring_timers(timer.at)
   }
@@ -95,6 +100,7 @@ fn Kernel.ring_timers(edit self, until: Duration) {
   claim @is_in_line() and @has_timers() and @all_settled()
   claim spares_all_but_overdue(old self, self)
   claim only_cleared(old self, self)
+  claim reports_all(old self, self)
   claim @now <= until
   claim every timer in @timers.items() { timer.at > until }
 
@@ -104,6 +110,7 @@ fn Kernel.ring_timers(edit self, until: Duration) {
     invariant @all_settled()
     invariant spares_all_but_overdue(old self, self)
     invariant only_cleared(old self, self) and @now <= until
+    invariant reports_all(old self, self)
 
     Timer { at, tag } = timer
     @timers.pop(rings_first)
@@ -133,12 +140,14 @@ fn Kernel.enforce_deadlines(edit self, tag: Tag, time: Duration) {
   }
 
   claim only_cleared(old self, self) and spares_others(tag, old self, self)
+  claim reports_all(old self, self)
 
   while @registry.first(tag, :running) is some(id) {
     invariant @now <= time and @timers == old @timers
     invariant identical(self, old self) or (old self).has_overdue(tag, @now)
     invariant @is_in_line() and @none_due_before(tag, time)
     invariant only_cleared(old self, self)
+    invariant reports_all(old self, self)
     invariant spares_others(tag, old self, self)
 
     deadline = @deadline_of(id)
@@ -173,9 +182,10 @@ fn Kernel.end_process(edit self, id: Id) {
 }
 
 fn Kernel.force(edit self, tag: Tag, id: Id) {
-  proved require @deadline(id) == @now
+  proved require @deadline(id) == @now and not @is_willing(id)
   proved require @registry.holds(tag, :running, id) and @is_closing(tag)
   claim clears_one(tag, id, old self, self)
+  claim reports_all(old self, self)
 
   @condemn(tag, id)
 }
@@ -183,6 +193,7 @@ fn Kernel.force(edit self, tag: Tag, id: Id) {
 fn Kernel.clear_object(edit self, tag: Tag, id: Id) {
   proved require @registry.holds(tag, :objects, id) and @is_closing(tag)
   claim clears_one(tag, id, old self, self)
+  claim reports_all(old self, self)
 
   if @entries[id].body is :approved_job {
     _ = @registry.remove(id)
@@ -215,12 +226,14 @@ fn Kernel.settle(edit self, tag: Tag) {
   claim every id: Id { @is_running(id) == (old self).is_running(id) }
   claim @now == old @now and @timers == old @timers
   claim only_cleared(old self, self) and spares_others(tag, old self, self)
+  claim reports_all(old self, self)
 
   if @session(tag).stage != :closing or @registry.first(tag, :running) is not none { return }
   while @registry.first(tag, :objects) is some(id) {
     invariant if (old self).is_settled(tag) { identical(self, old self) }
     invariant @is_closing(tag) and @now == old @now and @timers == old @timers
     invariant only_cleared(old self, self)
+    invariant reports_all(old self, self)
     invariant spares_others(tag, old self, self)
     invariant every other: Id { @is_running(other) == (old self).is_running(other) }
 

@@ -382,3 +382,40 @@ spec fn Kernel.has_true_tally(self, tag: Tag) -> Bool {
     and tally.destroyed == @total(tag, :destroyed)
     and tally.transferred == @total(tag, :transferred)
 }
+
+// What really became of an entry, going by the kernel's state and not by its report.
+spec fn outcome_of(id: Id, before: Kernel, after: Kernel) -> Outcome? {
+  tag = try before.registry.tag_of(id)
+  queue = try before.registry.queue_of(id)
+  if after.registry.holds(tag, queue, id) { return none }
+  fate: Fate = match queue {
+    :running => if after.is_willing(id) { :exited } else { :forced }
+    :objects => if after.registry.tag_of(id) == system_tag { :transferred } else { :destroyed }
+    :stuck => :released
+  }
+
+  Outcome { tag, id, fate }
+}
+
+spec fn times_reported(outcome: Outcome, before: Kernel, after: Kernel) -> Int {
+  after.events.count(event => outcome_in(event) == outcome)
+    - before.events.count(event => outcome_in(event) == outcome)
+}
+
+spec fn Kernel.times_announced(self, tag: Tag) -> Int {
+  @events.count(event => event.tag == tag and event.change is :ready(_, _))
+}
+
+spec fn announces_readiness(before: Kernel, after: Kernel) -> Bool {
+  every tag: Tag {
+    after.times_announced(tag) - before.times_announced(tag)
+      == Int(after.is_ready(tag)) - Int(before.is_ready(tag))
+  }
+}
+
+// Each outcome, and each seat that became ready, is reported once. No other is.
+spec fn reports_all(before: Kernel, after: Kernel) -> Bool {
+  announces_readiness(before, after) and every outcome: Outcome {
+    times_reported(outcome, before, after) == Int(outcome_of(outcome.id, before, after) == outcome)
+  }
+}
