@@ -87,6 +87,8 @@ pub type Kernel {
   claim every pub method except [exit] { cuts_nobody_off(old self, self) }
   claim every pub method except [remove] { clears_nothing_early(old self, self) }
   claim every pub method { revives_nothing(old self, self) }
+  claim every pub method except [logout] { logs_nobody_out(old self, self) }
+  claim every pub method except [pin, unpin] { keeps_pins(old self, self) }
 
   claim every pub method except [login, spawn, create] { creates_nothing(old self, self) }
 
@@ -206,11 +208,7 @@ pub fn Kernel.write(edit self, id: Id, bytes: Size) {
     @deadline(id) == if bytes > 0 { max(was.deadline, earned) } else { was.deadline }
   }
 
-  claim every other: Id {
-    other == id or @entries.get(other) == (old @entries).get(other)
-  }
-
-  claim stays_in_session_of(id, old self, self)
+  claim changed_only_entry(id, old self, self) and stays_in_session_of(id, old self, self)
 
   tag = @caller_tag(id)
   (now, extension) = (Span(@now), @policy.extension)
@@ -308,6 +306,10 @@ pub fn Kernel.approve(edit self, id: Id) {
 // A device takes hold of a process or an object, as in an uninterruptible read or a DMA transfer.
 // Until it lets go, the entry can't be freed, and a process can't run.
 pub fn Kernel.pin(edit self, id: Id) {
+  claim succeeds == ((old self).exists(id) and not (old self).is_pinned(id))
+  claim if succeeds { @is_pinned(id) }
+  claim identical(@registry, old @registry) and changed_only_entry(id, old self, self)
+
   if @registry.tag_of(id) is none { fail Refusal.no_entry(id) }
   @check_unpinned(id)
   @entries[id].is_pinned = true
@@ -315,6 +317,9 @@ pub fn Kernel.pin(edit self, id: Id) {
 
 pub fn Kernel.unpin(edit self, id: Id) {
   proved require @is_on_schedule()
+  claim succeeds == ((old self).exists(id) and (old self).is_pinned(id))
+  claim if succeeds { not @is_pinned(id) }
+  claim changed_only_entry(id, old self, self)
   claim stays_in_session_of(id, old self, self)
 
   tag = @registry.tag_of(id) else fail Refusal.no_entry(id)

@@ -34,7 +34,10 @@ pub fn Kernel.logout(edit self, seat: Str) {
   prove reports_all(old self, self)
   @request_exits(tag)
   prove reports_all(old self, self)
+  prove keeps_others_settled(tag, old self, self)
   @enforce_deadlines(tag, @now)  // With no grace, the time is already up.
+  prove @has_timers()
+  prove @all_settled()
 }
 
 fn Kernel.request_exits(edit self, tag: Tag) {
@@ -124,10 +127,7 @@ fn Kernel.enforce_deadlines(edit self, tag: Tag, time: Duration) {
   proved require every timer in @timers.items() { timer.at >= time }
   proved require @is_in_line() and @none_due_before(tag, time)
   claim @now <= time and @is_settled(tag)
-  claim every other: Tag {
-    if (old self).is_settled(other) { @is_settled(other) }
-  }
-
+  claim keeps_others_settled(tag, old self, self)
   claim if (old self).is_settled(tag) and not (old self).has_overdue(tag, @now) {
     is_spared(tag, old self, self)
   }
@@ -149,6 +149,7 @@ fn Kernel.enforce_deadlines(edit self, tag: Tag, time: Duration) {
     invariant only_cleared(old self, self)
     invariant reports_all(old self, self)
     invariant spares_others(tag, old self, self)
+    invariant keeps_others_settled(tag, old self, self)
 
     deadline = @deadline_of(id)
     if deadline > time {
@@ -215,11 +216,7 @@ fn Kernel.condemn(edit self, tag: Tag, id: Id) {
 // Takes a closing session as far toward ready as it can go now. Its objects are kept while any of
 // its processes is running, since a save may need them.
 fn Kernel.settle(edit self, tag: Tag) {
-  claim @is_settled(tag)
-  claim every other: Tag {
-    if (old self).is_settled(other) { @is_settled(other) }
-  }
-
+  claim @is_settled(tag) and keeps_others_settled(tag, old self, self)
   claim if (old self).is_settled(tag) { identical(self, old self) }
   claim if (old self).is_in_line() { @is_in_line() }
   claim if (old self).has_timers() { @has_timers() }

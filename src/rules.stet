@@ -133,10 +133,13 @@ spec fn was_due(id: Id, before: Kernel, after: Kernel) -> Bool {
 // What the later stages of a logout may do. This holds across a series of steps if it holds across
 // each.
 spec fn only_cleared(before: Kernel, after: Kernel) -> Bool {
-  identical(after.entries, before.entries) and keeps_the_past(before, after) and every id: Id {
-    is_unmoved(id, before.registry, after.registry)
-      or (was_cleared(id, before, after) and was_due(id, before, after))
-  }
+  identical(after.entries, before.entries)
+    and keeps_the_past(before, after)
+    and logs_nobody_out(before, after)
+    and every id: Id {
+      is_unmoved(id, before.registry, after.registry)
+        or (was_cleared(id, before, after) and was_due(id, before, after))
+    }
 }
 
 // What asking a session's processes to exit may do.
@@ -146,7 +149,8 @@ spec fn only_asked(own: Tag, before: Kernel, after: Kernel) -> Bool {
     and after.now == before.now
     and every id: Id {
       if before.registry.holds(own, :running, id) {
-        is_unmoved(id, before.registry, after.registry) or not after.exists(id)
+        after.is_pinned(id) == before.is_pinned(id)
+          and (is_unmoved(id, before.registry, after.registry) or not after.exists(id))
       } else {
         is_unmoved(id, before.registry, after.registry)
           and after.entries.get(id) == before.entries.get(id)
@@ -297,7 +301,9 @@ pub spec fn Kernel.runs_nothing_late(self) -> Bool {
 spec fn cuts_nobody_off(before: Kernel, after: Kernel) -> Bool {
   every id: Id {
     if before.is_running(id) and not after.is_running(id) {
-      was_due(id, before, after) or (after.is_willing(id) and after.unsaved_bytes(id) == 0)
+      before.registry.tag_of(id) is some(tag)
+        and not after.is_open(tag)
+        and (was_due(id, before, after) or (after.is_willing(id) and after.unsaved_bytes(id) == 0))
     }
   }
 }
@@ -417,5 +423,30 @@ spec fn announces_readiness(before: Kernel, after: Kernel) -> Bool {
 spec fn reports_all(before: Kernel, after: Kernel) -> Bool {
   announces_readiness(before, after) and every outcome: Outcome {
     times_reported(outcome, before, after) == Int(outcome_of(outcome.id, before, after) == outcome)
+  }
+}
+
+spec fn logs_nobody_out(before: Kernel, after: Kernel) -> Bool {
+  every tag: Tag {
+    if before.is_open(tag) { after.is_open(tag) }
+  }
+}
+
+// No pin comes or goes, and nothing that's pinned is freed.
+spec fn keeps_pins(before: Kernel, after: Kernel) -> Bool {
+  every id: Id {
+    (after.exists(id) and after.is_pinned(id)) == (before.exists(id) and before.is_pinned(id))
+  }
+}
+
+spec fn changed_only_entry(id: Id, before: Kernel, after: Kernel) -> Bool {
+  every other: Id {
+    other == id or after.entries.get(other) == before.entries.get(other)
+  }
+}
+
+spec fn keeps_others_settled(own: Tag, before: Kernel, after: Kernel) -> Bool {
+  every tag: Tag {
+    if tag != own and before.is_settled(tag) { after.is_settled(tag) }
   }
 }
