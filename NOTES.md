@@ -18,6 +18,7 @@
    creates belongs to that session too.
 5. An approved print job survives the logout, and nothing else does.
 6. Clearing one session never looks at, or harms, what belongs to another or to the system.
+7. All that a logout ends, forces, destroys or transfers is reported once, and counted.
 
 ## Other rules
 - A deadline comes before a command at the same instant, so a write exactly on it is too late.

@@ -2,7 +2,7 @@
 //
 // It uses no ports. Each call either takes effect or fails with a Refusal, and what's worth
 // reporting is left in `events`.
-part logout, rules
+part logout, rules, schedule, terms
 
 import ./countdown { Countdown, Policy, Span }
 import ./events { Change, Details, Event, Item, Kind, Lineage, Refusal, Tally }
@@ -51,49 +51,46 @@ pub type Kernel {
     if @registry.tag_of(id) is some(tag) { not @is_ready(tag) }
   }
 
-  // A session's tally counts just what has been reported of it, and is what its seat announces.
-  claim every tag: Tag { @has_true_tally(tag) }
-  claim every event in @events {
-    if event.change is :ready(_, tally) { @sessions.get(u32(event.tag))?.tally == tally }
-  }
-
-  // Only the latest session at a seat can be anything but ready.
+  // Only the latest session at a seat can be anything but ready, and a pin holds until it's let go.
   claim every seat, tag in @seats { @seat_of(tag) == seat }
   claim every tag: Tag {
     if @seat_of(tag) is some(seat) and not @is_ready(tag) { @seats.get(seat) == tag }
   }
+  claim every pub method except [pin, unpin] { keeps_pins(old self, self) }
 
+  // Countdowns run from their session's logout, by the kernel's policy. Only a write changes one,
+  // and nothing is taken from a visitor before its time.
+  claim every id: Id { @has_fair_countdown(id) }
+  claim every pub method except [write] { keeps_countdowns(old self, self) }
+  claim every pub method except [logout] { logs_nobody_out(old self, self) }
+  claim every pub method except [exit] { cuts_nobody_off(old self, self) }
+  claim every pub method except [remove] { clears_nothing_early(old self, self) }
+
+  // Deadlines are enforced. The schedule is broken partway through a call, so each call restores
+  // it, and Runner claims that it holds between calls and that nothing runs late.
   claim every id: Id { @is_filed(id) }
   claim every timer in @timers.items() { @logout_time(timer.tag) is not none and timer.at >= @now }
   claim is_heap(@timers.items(), rings_first)
-
-  // Countdowns run from their session's logout, by the kernel's policy. Only a write changes one.
-  claim every id: Id { @has_fair_countdown(id) }
+  claim every pub method {
+    if (old self).is_on_schedule() { @is_on_schedule() }
+  }
   claim every pub method { keeps_the_past(old self, self) }
-  claim every pub method except [write] { keeps_countdowns(old self, self) }
+  claim every pub method { revives_nothing(old self, self) }
 
   // Only an approved print job ever leaves its session, and so outlives it. Nothing else can turn
   // into one, and only `remove` can end one.
   claim every pub method { keeps_tags(old self, self) and keeps_kinds(old self, self) }
+  claim every pub method except [login, spawn, create] { creates_nothing(old self, self) }
   claim every pub method except [approve] { approves_nothing(old self, self) }
   claim every pub method except [remove] { keeps_approved_jobs(old self, self) }
 
-  // This can't be a plain claim, since it's broken partway through a call. It's true of a new
-  // kernel, and so between any two calls.
-  claim every pub method {
-    if (old self).is_on_schedule() { @is_on_schedule() }
-  }
-
-  claim every pub method except [exit] { cuts_nobody_off(old self, self) }
-  claim every pub method except [remove] { clears_nothing_early(old self, self) }
-  claim every pub method { revives_nothing(old self, self) }
-  claim every pub method except [logout] { logs_nobody_out(old self, self) }
-  claim every pub method except [pin, unpin] { keeps_pins(old self, self) }
-
-  claim every pub method except [login, spawn, create] { creates_nothing(old self, self) }
-
-  // Nothing goes without a word, unless its own session ends it with `exit` or `remove`.
+  // Nothing goes without an event, unless its own session ends it with `exit` or `remove`. A
+  // session's tally counts just those events, and is what its seat announces.
   claim every pub method except [exit, remove, clear_events] { reports_all(old self, self) }
+  claim every tag: Tag { @has_true_tally(tag) }
+  claim every event in @events {
+    if event.change is :ready(_, tally) { @sessions.get(u32(event.tag))?.tally == tally }
+  }
 
   // A call that's refused changes nothing.
   claim every pub method { succeeds or identical(self, old self) }
@@ -233,21 +230,7 @@ pub fn Kernel.write(edit self, id: Id, bytes: Size) {
 pub fn Kernel.exit(edit self, id: Id) {
   proved require @is_on_schedule()
   claim succeeds == ((old self).can_act(id) and id != init)
-  claim if succeeds { not @exists(id) }
-  claim announces_readiness(old self, self) and every outcome: Outcome {
-    times_reported(outcome, old self, self)
-      == if outcome.id == id {
-        Int(
-          succeeds
-            and (old self).is_leaving(id)
-            and (old @registry).tag_of(id) == outcome.tag
-            and outcome.fate == :exited
-        )
-      } else {
-        Int(outcome_of(outcome.id, old self, self) == outcome)
-      }
-  }
-
+  claim if succeeds { not @exists(id) and reports_exit(id, old self, self) }
   claim every other: Id {
     other == id or @is_running(other) == (old self).is_running(other)
   }
@@ -339,6 +322,7 @@ pub fn Kernel.unpin(edit self, id: Id) {
 
 pub fn Kernel.clear_events(edit self) {
   claim @events.is_empty() and @cleared_events == old @cleared_events + old @events
+  claim identical(@registry, old @registry) and @sessions == old @sessions
 
   @cleared_events = proof_only(@cleared_events + @events)
   @events.clear()

@@ -182,6 +182,7 @@ fn Kernel.end_process(edit self, id: Id) {
   if @session(tag).stage == :closing { @report(tag, :exited(id)) }
 }
 
+// A process is forced at the very instant of its deadline.
 fn Kernel.force(edit self, tag: Tag, id: Id) {
   proved require @deadline(id) == @now and not @is_willing(id)
   proved require @registry.holds(tag, :running, id) and @is_closing(tag)

@@ -17,6 +17,7 @@ pub table Mistake | message: Str {
 }
 
 pub type Runner { kernel: Kernel, names: Names, pub readonly line_number: Int = 0 }
+  // After every line of every script, no process is running past its final deadline.
   claim @kernel.is_on_schedule()
   claim @kernel.runs_nothing_late()
 
