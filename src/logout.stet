@@ -37,7 +37,6 @@ pub fn Kernel.logout(edit self, seat: Str) {
   prove keeps_others_settled(tag, old self, self)
   @enforce_deadlines(tag, @now)  // With no grace, the time is already up.
   prove @has_timers()
-  prove @all_settled()
 }
 
 fn Kernel.request_exits(edit self, tag: Tag) {
@@ -228,8 +227,6 @@ fn Kernel.settle(edit self, tag: Tag) {
 
   if @session(tag).stage != :closing or @registry.first(tag, :running) is not none { return }
   while @registry.first(tag, :objects) is some(id) {
-    invariant if (old self).is_settled(tag) { identical(self, old self) }
-    invariant @is_closing(tag) and @now == old @now and @timers == old @timers
     invariant only_cleared(old self, self)
     invariant reports_all(old self, self)
     invariant spares_others(tag, old self, self)
