@@ -259,11 +259,10 @@ pub fn Kernel.create(edit self, creator: Id, kind: Kind, id: Id) {
 pub fn Kernel.remove(edit self, caller: Id, id: Id) {
   claim changed_only(id, old @registry, @registry) and identical(@entries, old @entries)
   claim @events == old @events
-  claim if succeeds {
-    (old self).can_act(caller) and (old self).inherited(id, from: caller)
-  }
-
-  claim if succeeds { (old @registry).queue_of(id) == :objects and not @exists(id) }
+  spec is_removable = (old @registry).queue_of(id) == :objects and not (old self).is_pinned(id)
+  claim succeeds
+    == ((old self).can_act(caller) and (old self).inherited(id, from: caller) and is_removable)
+  claim if succeeds { not @exists(id) }
 
   tag = @caller_tag(caller)
   if not @registry.is_in(id, :objects) { fail Refusal.no_object(id) }

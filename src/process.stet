@@ -6,7 +6,7 @@ import ./registry { Id }
 
 pub type Process {
   pub readonly parent: Id?,  // This is none once the process has detached.
-  traps_exit_request: Bool = false,
+  pub readonly traps_exit_request: Bool = false,
   pub readonly countdown: Countdown? = none,  // This is none until it's asked to exit.
   pub readonly unsaved_bytes: Size = 0,       // What's left of the save that it's making.
 }

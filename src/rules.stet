@@ -70,7 +70,7 @@ spec fn cuts_nobody_off(before: Kernel, after: Kernel) -> Bool {
     if before.is_running(id) and not after.is_running(id) {
       before.registry.tag_of(id) is some(tag)
         and not after.is_open(tag)
-        and (was_due(id, before, after) or (after.is_willing(id) and after.unsaved_bytes(id) == 0))
+        and (was_due(id, before, after) or after.is_willing(id))
     }
   }
 }

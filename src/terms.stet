@@ -85,7 +85,11 @@ spec fn Kernel.has_only_grace(self, id: Id) -> Bool {
 
 // It has been asked to exit, and isn't saving, pinned or trapping the request.
 spec fn Kernel.is_willing(self, id: Id) -> Bool {
-  @state(id) is some(process) and process.is_willing_to_exit() and not @is_pinned(id)
+  @state(id) is some(process)
+    and process.countdown is not none
+    and not process.traps_exit_request
+    and process.unsaved_bytes == 0
+    and not @is_pinned(id)
 }
 
 spec fn changed_only_entry(id: Id, before: Kernel, after: Kernel) -> Bool {
