@@ -46,6 +46,15 @@ test "the options set the policy, which has to make sense" with scenarios {
   })
 }
 
+test "the extension and the final deadline come from their options too" with scenarios {
+  with_tool(() => {
+    saver = "{login}save shell 9\nlogout east\nwait 1.5s\nwrite shell 1\n"
+    expect run_command("--extension 2500ms", input: saver).stdout.contains("ready 4s after logout")
+    expect run_command("--deadline 2250ms", input: saver).stdout
+      .contains("ready 2.25s after logout")
+  })
+}
+
 test "a seat that never becomes ready ends the run with 1" with scenarios {
   with_tool(() => {
     stuck = "{login}pin shell\nlogout east\n"
