@@ -70,28 +70,64 @@ The system is the seat `system`, and starts with the process `init`.
 src/registry.stet threads each session's entries onto its own doubly linked lists, so cleanup takes
 time in proportion to that session alone. src/logout.stet has the stages. It keeps a session's
 processes in order of deadline, with one timer for each closing session. src/kernel.stet has the
-other calls, and src/process.stet and src/countdown.stet decide who gets extra time.
+other calls, and src/process.stet and src/countdown.stet decide who gets extra time. The claims
+are on `Kernel` and its calls. src/rules.stet spells out each rule in the words of src/terms.stet,
+and src/schedule.stet has what the proofs need to know about the queues and the timers.
 
 A script of 1.9 million lines, with 100,000 logouts beside a million unrelated entries, takes about
 0.4 s and 165 MB. Memory grows with the number of logins and of different names.
 
 ## What's proved
-- The kernel only declares a seat ready if its session owns no process or object, and that session
-  never owns one again. A login only succeeds if nothing has the tag of the seat's last session.
-- A new process or object gets its creator's tag. Detaching and changing parents leave every tag as
-  it was. Nothing ever moves to another session, apart from an approved print job to the system.
-- A session's lists only lead to its own entries. The `logout` command leaves the processes and
-  objects of other sessions, and of the system, as they were.
-- A countdown starts with exactly the grace and the final deadline of the policy. A process's
-  deadline is never past its final one, and only moves when it writes part of a save. Such a write
-  gives it at least one extension from then, or up to the final deadline.
+These hold for every policy and every series of calls to the kernel. The numbers are those of the
+rules in NOTES.md.
+
+1. **A clean seat.** A seat is only declared ready if its session owns no process or object, and
+   that session never owns one again. After a login, the new process is all that's at the seat.
+   Nothing that's pinned is freed. A seat is also ready as soon as it can be: after any call, a
+   closing session is only waiting for a running process or a pin. A ready seat accepts any login
+   whose name is free.
+2. **Fair time.** A logout gives each process exactly the grace. Only a write of at least a byte of
+   its own save moves a process's deadline, to one extension from then if that's later, and at most
+   to the final deadline. Unless it calls `exit`, a process only stops after its visitor's logout,
+   and then because its deadline has come, or because it isn't saving, pinned or trapping the
+   request. A logout clears no object while a process of that session is running.
+3. **The final deadline.** After every line of a script, no process is running whose final deadline
+   has come. A process is forced at the very instant of its deadline, and if it's pinned, it can
+   never make a call again. For that, a closing session's processes stay in order of deadline, and
+   it always has a timer that rings in time.
+4. **Tags.** A new process or object gets its creator's tag. Detaching and changing parents leave
+   every tag as it was. Nothing ever moves to another session, apart from an approved print job to
+   the system.
+5. **Print jobs.** Only `approve` approves anything, it only accepts a print job, and no object
+   changes its kind. An approved job stays until a process of the session that owns it removes it.
+   With 1 and 4, it's the system's by the time that its seat is ready, and nothing else is left.
+6. **Other sessions.** A logout, a write, an exit or an unpin leaves every other session's stage,
+   tally, processes and objects as they were, though the system may gain print jobs. A wait does the
+   same for every session in which no deadline comes. A session's lists only lead to its own
+   entries, and skip none.
+7. **The report.** Whatever exits after a logout, or is forced, destroyed, transferred or released,
+   gets exactly one event, which names it, its session and what happened. So does a seat that
+   becomes ready, and its tally counts just those events. There are no false events of these kinds.
+   Only `remove`, and an `exit` before the logout, end something with no event.
+
+A call that the kernel refuses changes nothing.
+
+The proofs stop at the kernel's calls and events, and are about calls that return. They take the
+registry's `tag_of` and the kernel's `tag_at`, which are one line each, to mean what they say.
 
 ## What's only tested
-- That each countdown is given the right time and policy, that processes are forced exactly when
-  their deadlines come, and that the later stages spare other sessions.
-- That a seat does become ready as soon as it can, and that approved print jobs are never lost.
-- Reading scripts, and wording the report.
+- That each line of a script makes the right call, that the options reach the kernel, that every
+  event is printed and worded rightly, and the exit codes.
+- The order of the events, the times and the details that they show, the lines for a login, a logout
+  and an extension, the reason for a refusal, and what `show` lists.
+- Who is whose parent, which changes of parent are accepted, and that a `trap` takes effect.
+- That every call ends without a panic, and that cleanup takes no time over unrelated entries.
 
-The tests compare whole reports with a plain model's on random days at three seats, and
-test/scale.sh runs the built program on the large scripts. Indexes and arithmetic that aren't proved
-safe are checked at run time.
+The tests compare whole reports with a plain model's on random days at three seats. Those have every
+kind of object, and waits that hit a deadline or miss it by a microsecond. test/scale.sh runs the
+built program on the large scripts.
+
+## What's checked at run time
+Indexes and arithmetic that aren't proved safe are checked as the program runs. So are a few of the
+kernel's own assumptions, such as that a process is only asked to exit once. If one of those checks
+failed, the program would stop with a panic.
