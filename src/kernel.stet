@@ -301,6 +301,10 @@ pub fn Kernel.unpin(edit self, id: Id) {
   proved require @is_on_schedule()
   claim succeeds == ((old self).exists(id) and (old self).is_pinned(id))
   claim if succeeds { not @is_pinned(id) }
+  claim every other: Id {
+    if (old self).exists(other) and @is_pinned(other) { @exists(other) }
+  }
+
   claim changed_only_entry(id, old self, self)
   claim stays_in_session_of(id, old self, self)
 
@@ -415,6 +419,11 @@ fn Kernel.admit(edit self, id: Id, tag: Tag, body: Body) {
 fn Kernel.report(edit self, tag: Tag, change: Change) {
   proved require @is_ready(tag) == (change is :ready(_, _))
   proved require if change is :ready(_, tally) { @sessions.get(u32(tag))?.tally == tally }
+
+  // A process is forced at the very instant of its deadline.
+  proved require if change is :lingered(item) and item.details is :process(_, _) {
+    @deadline(item.id) == @now
+  }
 
   @sessions[u32(tag)].tally.count(change)
   @events.push(Event { at: @now, tag, change })

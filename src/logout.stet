@@ -181,7 +181,6 @@ fn Kernel.end_process(edit self, id: Id) {
   if @session(tag).stage == :closing { @report(tag, :exited(id)) }
 }
 
-// A process is forced at the very instant of its deadline.
 fn Kernel.force(edit self, tag: Tag, id: Id) {
   proved require @deadline(id) == @now and not @is_willing(id)
   proved require @registry.holds(tag, :running, id) and @is_closing(tag)
@@ -208,6 +207,7 @@ fn Kernel.clear_object(edit self, tag: Tag, id: Id) {
 // A pinned entry can never be used again, but its session owns it until the device lets go.
 fn Kernel.condemn(edit self, tag: Tag, id: Id) {
   proved require not @is_approved(id) and @is_closing(tag)
+  proved require @state(id) is none or @deadline(id) == @now
 
   @report(tag, :lingered(@describe(id)))
   if @entries[id].is_pinned { @registry.requeue(id, :stuck) } else { _ = @registry.remove(id) }
