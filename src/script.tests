@@ -188,6 +188,23 @@ test "neither an endless save nor a string of new ones gets past the final deadl
   expect report.contains("[   10.000000] east: ready 10s after logout: 0 exited, 1 forced")
 }
 
+test "a process that stays on after finishing its save isn't said to be saving" {
+  script = """
+    login east editor
+    trap editor
+    save editor 5
+    logout east
+    wait 1.5s
+    write editor 4
+    wait 500ms
+    write editor 1
+    """
+  expect run(script).lines().filter(line => line.contains("has until")) == [
+    "[    1.500000] east: editor is saving, and has until 2.500000",
+    "[    2.000000] east: editor finished its save, and has until 3.000000",
+  ]
+}
+
 test "a write that comes exactly at the deadline is too late" {
   report = run("login east writer\nsave writer 2\nlogout east\nwait 2s\nwrite writer 1")
   expect report.ends_with("line 5: refused: no process named writer is running")
