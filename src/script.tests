@@ -499,6 +499,41 @@ test "nothing but a pin outlasts the time allowed, and no approved job is lost" 
   }
 }
 
+// Returns none unless the name is a process that `show` would list.
+fn Runner.unsaved_bytes(self, name: Str) -> Int? {
+  match (try @shown(name)).details {
+    :process(_, unsaved_bytes) => unsaved_bytes
+    else => none
+  }
+}
+
+fn Runner.shown(self, name: Str) -> events.Item? {
+  try everything_in(@kernel).first_where(item => @names.text(item.id) == name)
+}
+
+// Whether a line that has just been reported agrees with what `show` would list.
+fn Runner.bears_out(self, line: Str) -> Bool {
+  message = line.cut_text(": ").1 else panic("every line has a subject")
+  match message.words().list() {
+    [name, "is", "saving,", ..] => @unsaved_bytes(name) is some(left) and left > 0
+    [name, "finished", "its", "save,", ..] => @unsaved_bytes(name) == 0
+    else => true
+  }
+}
+
+// The model words its report as the program does, so the two could tell the same untruth.
+test "the report never contradicts what the sessions own" (seed: u64) {
+  var rng = random.new(seed), model = Model.new(Limits { grace: 2s, extension: 3s, deadline: 9s })
+  var runner = Runner.new(Policy { grace: 2s, extension: 3s, deadline: 9s })
+  for _ in 0..300 {
+    command = random_line(edit rng, model, 1s)
+    model.run_line(command)
+    var report = ""
+    runner.run_line(command, edit report)
+    for line in report.lines() { expect runner.bears_out(line) }
+  }
+}
+
 test "no bytes make it panic, wherever they are in a command" (bytes: List<u8>) {
   var runner = Runner.new(Policy {}), report = ""
   for start in ["", "wait ", "login ", "login east ", "save init ", "write init ", "logout "] {
