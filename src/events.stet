@@ -22,7 +22,7 @@ pub data Event { at: Duration, tag: Tag, change: Change }
 pub type Change =
   | logged_in(leader: Id)
   | logged_out
-  | extended(id: Id, until: Duration)
+  | extended(id: Id, until: Duration, is_saving: Bool)  // A save's last write earns time too.
   | exited(Id)
   | lingered(Item)  // A process was forced, or an object was destroyed, unless it's pinned.
   | released(Id)    // Something that lingered has lost its pin, and is gone.
@@ -37,7 +37,7 @@ pub fn Tally.count(edit self, change: Change) {
     :exited(_) => @exited += 1
     :lingered(item) => if item.details is :process(_, _) { @forced += 1 } else { @destroyed += 1 }
     :transferred(_) => @transferred += 1
-    :logged_in(_) | :logged_out | :extended(_, _) | :released(_) | :ready(_, _) => {}
+    :logged_in(_) | :logged_out | :extended(_, _, _) | :released(_) | :ready(_, _) => {}
   }
 }
 

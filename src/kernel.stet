@@ -219,7 +219,7 @@ pub fn Kernel.write(edit self, id: Id, bytes: Size) {
   } else if new_deadline is some(until) {
     // Every extension is the same length, so the newest ends last, and the queue stays in order.
     @registry.requeue(id, :running)
-    @report(tag, :extended(id, until))
+    @report(tag, :extended(id, until, is_saving: @process(id).unsaved_bytes > 0))
     prove @is_in_line()
     prove @has_timers()
     prove @all_settled()

@@ -148,7 +148,8 @@ fn Model.run_call(edit self, words: [Str]) {
       if number(bytes) > 0 and @deadline(caller) is not none { @things[at].last_progress = @now }
       writer = copy @things[at]
       if @deadline(writer) is some(until) and until != @deadline(caller) and writer.stays() {
-        @say(@visits[writer.session].seat, "{writer.name} is saving, and has until {stamp(until)}")
+        progress = if writer.unsaved == 0 { "finished its save" } else { "is saving" }
+        @say(@visits[writer.session].seat, "{writer.name} {progress}, and has until {stamp(until)}")
         @move_to_back(writer)
       }
     }

@@ -9,7 +9,10 @@ pub fn add_event(edit out: Text, event: Event, kernel: Kernel, names: Names) {
   match event.change {
     :logged_in(leader) => out.add("session {u32(event.tag)} began with {names.text(leader)}")
     :logged_out => out.add("logged out, so every process is asked to exit")
-    :extended(id, until) => out.add("{names.text(id)} is saving, and has until {timestamp(until)}")
+    :extended(id, until, is_saving) => {
+      progress = if is_saving { "is saving" } else { "finished its save" }
+      out.add("{names.text(id)} {progress}, and has until {timestamp(until)}")
+    }
     :exited(id) => out.add("{names.text(id)} exited")
     :lingered(item) => {
       out.add("lingered: ")

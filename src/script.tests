@@ -451,7 +451,8 @@ test "the whole report matches the plain model's" (seed: u64) { _ = compare_with
 test "the random days reach the rare cases" {
   reports = List.filled_by(30, seed => compare_with_model(u64(seed))).join("")
   for phrase in [
-    "has until",
+    "is saving, and has until",
+    "finished its save, and has until",
     "unsaved), forced",
     "(detached), forced",
     "exit once it's unpinned",
