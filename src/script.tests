@@ -365,6 +365,20 @@ test "whatever is pinned keeps the seat closed past the deadline, and is never u
     """
 }
 
+test "an object that's only waiting for its pin isn't said to be missing" {
+  script = """
+    login east shell
+    create shell job essay
+    pin essay
+    logout east
+    {each("approve essay", "remove init essay")}
+    """
+  expect run(script).lines().last_items(2) == [
+    "[    0.000000] line 5: refused: essay is already being destroyed",
+    "[    0.000000] east: never became ready, because of pinned print job essay",
+  ]
+}
+
 test "the report ends with what's holding a seat" {
   report = run("login east shell\ncreate shell key login\npin login\nlogout east")
   expect report.ends_with("[    0.000000] east: never became ready, because of pinned key login")
