@@ -522,6 +522,10 @@ fn Runner.unsaved_bytes(self, name: Str) -> Int? {
   }
 }
 
+fn Runner.has_object(self, name: Str) -> Bool {
+  @shown(name) is some(item) and item.details is not :process(_, _)
+}
+
 fn Runner.shown(self, name: Str) -> events.Item? {
   try everything_in(@kernel).first_where(item => @names.text(item.id) == name)
 }
@@ -532,6 +536,19 @@ fn Runner.bears_out(self, line: Str) -> Bool {
   match message.words().list() {
     [name, "is", "saving,", ..] => @unsaved_bytes(name) is some(left) and left > 0
     [name, "finished", "its", "save,", ..] => @unsaved_bytes(name) == 0
+    ["refused:", "there's", "no", "object", "named", name] => not @has_object(name)
+    ["refused:", "nothing", "is", "named", name] => @shown(name) is none
+    ["refused:", "the", "name", name, "is", "in", "use"] => @shown(name) is not none
+    ["refused:", name, "is", "pinned"] => @shown(name)?.is_pinned == true
+    ["refused:", name, "isn't", "pinned"] => @shown(name)?.is_pinned == false
+    ["refused:", name, "is", "already", "being", "destroyed"] =>
+      @has_object(name) and @shown(name)?.is_pinned == true
+    ["refused:", name, "isn't", "a", "print", "job"] =>
+      @shown(name)?.details is some(:object(kind)) and kind != :job
+
+    // A process that was forced while it was pinned is still listed.
+    ["refused:", "no", "process", "named", name, "is", "running"] =>
+      @unsaved_bytes(name) is none or @shown(name)?.is_pinned == true
     else => true
   }
 }
