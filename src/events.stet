@@ -45,6 +45,7 @@ pub fn Tally.count(edit self, change: Change) {
 pub type Refusal =
   | no_process(Id)
   | no_object(Id)
+  | condemned(Id)
   | not_a_job(Id)
   | no_entry(Id)
   | pinned(Id)

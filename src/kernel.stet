@@ -265,7 +265,7 @@ pub fn Kernel.remove(edit self, caller: Id, id: Id) {
   claim if succeeds { not @exists(id) }
 
   tag = @caller_tag(caller)
-  if not @registry.is_in(id, :objects) { fail Refusal.no_object(id) }
+  @check_object(id)
   if @registry.tag_of(id) != tag { fail Refusal.other_session(id) }
   @check_unpinned(id)
   _ = @registry.remove(id)
@@ -279,7 +279,7 @@ pub fn Kernel.approve(edit self, id: Id) {
     other == id or @has_approved_job(other) == (old self).has_approved_job(other)
   }
 
-  if not @registry.is_in(id, :objects) { fail Refusal.no_object(id) }
+  @check_object(id)
   edit body = @entries[id].body
   if body is not (:object(:job) | :approved_job) { fail Refusal.not_a_job(id) }
   body = :approved_job
@@ -386,6 +386,11 @@ fn Kernel.caller_tag(self, id: Id) -> Tag {
   if not @is_process(id) { fail Refusal.no_process(id) }
   @check_unpinned(id)
   @registry.tag_of(id) else panic("every entry in a queue has a tag")
+}
+
+fn Kernel.check_object(self, id: Id) {
+  if @registry.is_in(id, :stuck) and @entries[id].body is :object(_) { fail Refusal.condemned(id) }
+  if not @registry.is_in(id, :objects) { fail Refusal.no_object(id) }
 }
 
 fn Kernel.check_unused(self, id: Id) {

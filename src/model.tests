@@ -264,8 +264,10 @@ fn Model.process(self, name: Str) -> Int {
 }
 
 fn Model.object(self, name: Str) -> Int {
-  @things.find_where(each => each.name == name and each.kind != "process" and not each.is_condemned)
+  at = @things.find_where(thing => thing.name == name and thing.kind != "process")
     else fail Refused { reason: "there's no object named {name}" }
+  if @things[at].is_condemned { refuse("{name} is already being destroyed") }
+  at
 }
 
 fn Model.say(edit self, subject: Str, message: Str) {

@@ -33,6 +33,7 @@ pub fn add_refusal(edit out: Text, at: Duration, line_number: Int, refusal: Refu
   reason = match refusal {
     :no_process(id) => "no process named {names.text(id)} is running"
     :no_object(id) => "there's no object named {names.text(id)}"
+    :condemned(id) => "{names.text(id)} is already being destroyed"
     :not_a_job(id) => "{names.text(id)} isn't a print job"
     :no_entry(id) => "nothing is named {names.text(id)}"
     :pinned(id) => "{names.text(id)} is pinned"

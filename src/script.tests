@@ -478,6 +478,7 @@ test "the random days reach the rare cases" {
     "after logout\n",
     "another session",
     "isn't a print job",
+    "already being destroyed",
   ] {
     expect reports.contains(phrase)
   }
