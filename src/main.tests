@@ -29,6 +29,16 @@ test "a mistake ends the run with 2, and names its line" with scenarios {
   })
 }
 
+test "a script whose lines end with a lone CR isn't taken for one long comment" with scenarios {
+  with_tool(() => {
+    script = "# A stuck seat.\rlogin east shell\rpin shell\rlogout east\r"
+    expect run_command("", input: script) == CommandResult {
+      exit_code: 2,
+      stderr: "clearseat: line 1: a line has to end with LF or CR LF\n",
+    }
+  })
+}
+
 test "a missing script ends the run with 2" with scenarios {
   with_tool(() => {
     expect run_command("x")
