@@ -39,6 +39,19 @@ test "a script whose lines end with a lone CR isn't taken for one long comment" 
   })
 }
 
+test "however its lines end, a script is either run whole or refused" with scenarios {
+  ending = each("\n", "\r\n", "\r", "\u{b}", "\u{c}", "\u{85}", "\u{2028}", "\u{2029}")
+  first = each("", "#", "# A comment.", "wait 0s", "wait 0s # A comment.")
+  with_tool(() => {
+    outcome = run_command("", input: "{first}{ending}login east shell{ending}")
+    if ending.ends_with("\n") {
+      expect outcome == CommandResult { stdout: began + in_use }
+    } else {
+      expect outcome is CommandResult { exit_code: 2, stdout: "", .. }
+    }
+  })
+}
+
 test "a missing script ends the run with 2" with scenarios {
   with_tool(() => {
     expect run_command("x")
