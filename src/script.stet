@@ -9,12 +9,16 @@ import ./report
 // A line that makes no sense, which ends the run. A Refusal is only reported.
 pub table Mistake | message: Str {
   not_text        | "the line isn't printable UTF-8"
+  bad_ending      | "a line has to end with LF or CR LF"
   bad_command     | "unknown command, or the wrong number of words after it"
   bad_kind        | "expected shm, sem, msgq, key, tmp or job"
   bad_time        | "expected a length of time, such as 250ms, 1.5s or 10m"
   bad_size        | "expected a number of bytes, from 0 to 2^56"
   clock_overflow  | "the clock can't pass 10,000 years"
 }
+
+// An editor may show what follows one of these as a new line, so a comment mustn't swallow it.
+const other_line_endings: List<Text> = ["\r", "\u{b}", "\u{c}", "\u{85}", "\u{2028}", "\u{2029}"]
 
 pub type Runner { kernel: Kernel, names: Names, pub readonly line_number: Int = 0 }
   // After every line of every script, no process is running past its final deadline.
@@ -76,9 +80,14 @@ fn Runner.report_events(edit self, edit out: Text) {
   @kernel.clear_events()
 }
 
-// Names are printed in the report, so one that could control a terminal is a mistake.
 fn words_of(line: [u8]) -> List<Str> {
-  text = line[..line.find_or_end('#')].utf8() else fail Mistake.not_text
+  (command, after_hash) = line.cut('#')
+  if after_hash is some(comment) and other_line_endings.any(ending => comment.contains(ending)) {
+    fail Mistake.bad_ending
+  }
+
+  // Names are printed in the report, so one that could control a terminal is a mistake.
+  text = command.utf8() else fail Mistake.not_text
   for character in text.chars {
     if character != '\t' and character.is_unsafe_to_print() { fail Mistake.not_text }
   }

@@ -74,6 +74,10 @@ test "a line that makes no sense is a mistake" {
   expect words_of([0xff]) fails Mistake.not_text
 }
 
+test "a comment needn't be printable, or UTF-8" {
+  expect words_of(concat(["show east # caf", [0xe9, 0x85], "\u{200f}\t#"])) == ["show", "east"]
+}
+
 test "a logout asks, waits, forces and clears, and only then lets the next visitor in" {
   script = """
     login east shell
