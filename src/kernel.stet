@@ -66,6 +66,10 @@ pub type Kernel {
   claim every pub method except [exit] { cuts_nobody_off(old self, self) }
   claim every pub method except [remove] { clears_nothing_early(old self, self) }
 
+  // A process only has a reason to stay that it chose, and a trap is never taken from it.
+  claim every pub method except [trap] { keeps_traps(old self, self) }
+  claim every pub method except [save] { begins_no_save(old self, self) }
+
   // Deadlines are enforced. The schedule is broken partway through a call, so each call restores
   // it, and Runner claims that it holds between calls and that nothing runs late.
   claim every id: Id { @is_filed(id) }
@@ -126,6 +130,7 @@ pub fn Kernel.login(edit self, seat: Str, leader: Id) {
   }
 
   claim succeeds == (is_free and not (old self).exists(leader))
+  claim if succeeds { @is_plain_process(leader) }
 
   if @tag_at(seat) is some(previous) {
     match @session(previous).stage {
@@ -147,7 +152,7 @@ pub fn Kernel.spawn(edit self, parent: Id, child: Id) {
     == ((old self).can_act(parent)
       and not (old self).is_leaving(parent)
       and not (old self).exists(child))
-  claim if succeeds { @inherited(child, from: parent) }
+  claim if succeeds { @inherited(child, from: parent) and @is_plain_process(child) }
   claim changed_only(child, old @registry, @registry)
 
   tag = @caller_tag(parent)
@@ -179,6 +184,8 @@ pub fn Kernel.reparent(edit self, id: Id, parent: Id) {
 // Makes a process stay when it's asked to exit, until it exits by itself or is forced.
 pub fn Kernel.trap(edit self, id: Id) {
   claim succeeds == (old self).can_act(id)
+  claim if succeeds { @traps(id) }
+  claim changed_only_entry(id, old self, self)
 
   _ = @caller_tag(id)
   @process(id).trap()
@@ -188,6 +195,7 @@ pub fn Kernel.trap(edit self, id: Id) {
 pub fn Kernel.save(edit self, id: Id, bytes: Size) {
   claim succeeds == ((old self).can_act(id) and (old self).unsaved_bytes(id) == 0)
   claim if succeeds { @unsaved_bytes(id) == bytes }
+  claim changed_only_entry(id, old self, self)
 
   _ = @caller_tag(id)
   @process(id).begin_save(bytes)

@@ -45,6 +45,18 @@ spec fn keeps_countdowns(before: Kernel, after: Kernel) -> Bool {
   }
 }
 
+spec fn keeps_traps(before: Kernel, after: Kernel) -> Bool {
+  every id: Id {
+    if before.is_running(id) { after.traps(id) == before.traps(id) }
+  }
+}
+
+spec fn begins_no_save(before: Kernel, after: Kernel) -> Bool {
+  every id: Id {
+    if before.is_running(id) { after.unsaved_bytes(id) <= before.unsaved_bytes(id) }
+  }
+}
+
 spec fn logs_nobody_out(before: Kernel, after: Kernel) -> Bool {
   every tag: Tag {
     if before.is_open(tag) { after.is_open(tag) }

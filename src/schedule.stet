@@ -73,6 +73,8 @@ spec fn Kernel.was_asked(self, id: Id) -> Bool {
 spec fn only_asked(own: Tag, before: Kernel, after: Kernel) -> Bool {
   keeps_the_past(before, after)
     and keeps_countdowns(before, after)
+    and keeps_traps(before, after)
+    and begins_no_save(before, after)
     and after.now == before.now
     and every id: Id {
       if before.registry.holds(own, :running, id) {

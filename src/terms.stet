@@ -75,6 +75,13 @@ spec fn Kernel.state(self, id: Id) -> Process? {
 
 spec fn Kernel.unsaved_bytes(self, id: Id) -> Int { @state(id)?.unsaved_bytes else 0 }
 
+spec fn Kernel.traps(self, id: Id) -> Bool { @state(id)?.traps_exit_request == true }
+
+// The process is running, and would exit at once if it were asked to.
+spec fn Kernel.is_plain_process(self, id: Id) -> Bool {
+  @can_act(id) and not @traps(id) and @unsaved_bytes(id) == 0
+}
+
 spec fn Kernel.countdown(self, id: Id) -> Countdown? { (try @state(id)).countdown }
 
 spec fn Kernel.deadline(self, id: Id) -> Duration? { @countdown(id)?.deadline }
