@@ -96,6 +96,14 @@ pub type Kernel {
     if event.change is :ready(_, tally) { @sessions.get(u32(event.tag))?.tally == tally }
   }
 
+  // The report's times for a logout and for its seat's being ready agree with the kernel's.
+  claim every event in @events {
+    if event.change is :logged_out { @logout_time(event.tag) == event.at }
+  }
+  claim every event in @events {
+    if event.change is :ready(after, _) { @is_after_logout(event.tag, event.at, by: after) }
+  }
+
   // A call that's refused changes nothing.
   claim every pub method { succeeds or identical(self, old self) }
 
@@ -431,7 +439,7 @@ fn Kernel.admit(edit self, id: Id, tag: Tag, body: Body) {
 
 fn Kernel.report(edit self, tag: Tag, change: Change) {
   proved require @is_ready(tag) == (change is :ready(_, _))
-  proved require if change is :ready(_, tally) { @sessions.get(u32(tag))?.tally == tally }
+  proved require @bears_out(tag, change)
 
   // A process is forced at the very instant of its deadline.
   proved require if change is :lingered(item) and item.details is :process(_, _) {

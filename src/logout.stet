@@ -206,6 +206,7 @@ fn Kernel.clear_object(edit self, tag: Tag, id: Id) {
 
 // A pinned entry can never be used again, but its session owns it until the device lets go.
 fn Kernel.condemn(edit self, tag: Tag, id: Id) {
+  proved require @registry.holds(tag, :running, id) or @registry.holds(tag, :objects, id)
   proved require not @is_approved(id) and @is_closing(tag)
   proved require @state(id) is none or @deadline(id) == @now
 

@@ -215,6 +215,28 @@ spec fn reports_exit(id: Id, before: Kernel, after: Kernel) -> Bool {
   }
 }
 
+// The details that an event shows are the kernel's own, as they are now.
+spec fn Kernel.bears_out(self, tag: Tag, change: Change) -> Bool {
+  match change {
+    :logged_in(leader) => @registry.holds(tag, :running, leader)
+    :logged_out => @logout_time(tag) == @now
+    :extended(id, until, is_saving) =>
+      @deadline(id) == until and is_saving == (@unsaved_bytes(id) > 0)
+    :lingered(item) => @matches(item)
+    :ready(after, tally) =>
+      @is_after_logout(tag, @now, by: after) and @sessions.get(u32(tag))?.tally == tally
+    :exited(_) | :released(_) | :transferred(_) => true
+  }
+}
+
+spec fn Kernel.matches(self, item: Item) -> Bool {
+  item.is_pinned == @is_pinned(item.id) and match item.details {
+    :process(_, unsaved_bytes) => @is_running(item.id) and unsaved_bytes == @unsaved_bytes(item.id)
+    :object(kind) => @kind_of(item.id) == kind
+    :approved_job => @has_approved_job(item.id)
+  }
+}
+
 spec fn announces_readiness(before: Kernel, after: Kernel) -> Bool {
   every tag: Tag {
     after.times_announced(tag) - before.times_announced(tag)

@@ -19,6 +19,10 @@ spec fn Kernel.logout_time(self, tag: Tag) -> Duration? {
   if session.stage == :open { none } else { session.logout_time }
 }
 
+spec fn Kernel.is_after_logout(self, tag: Tag, time: Duration, by: Duration) -> Bool {
+  @logout_time(tag) is some(logout) and time - logout == by
+}
+
 spec fn Kernel.has_none(self, tag: Tag, queue: Queue) -> Bool {
   every id: Id { not @registry.holds(tag, queue, id) }
 }
