@@ -85,3 +85,23 @@ test "a seat that never becomes ready ends the run with 1" with scenarios {
     expect run_command("", input: "{stuck}wait 1h\nunpin shell").exit_code == 0
   })
 }
+
+type Ending = in_use | ready | ready_after_the_script | stuck
+
+fn visit(seat: Str, ending: Ending) -> Text {
+  "login {seat} {seat}-shell\n" + match ending {
+    :in_use => ""
+    :ready => "logout {seat}\n"
+    :ready_after_the_script => "trap {seat}-shell\nlogout {seat}\n"
+    :stuck => "pin {seat}-shell\nlogout {seat}\n"
+  }
+}
+
+test "one stuck seat ends the run with 1, whatever became of the others" with scenarios {
+  (east, north, west) = (each(Ending.all), each(Ending.all), each(Ending.all))
+  with_tool(() => {
+    script = visit("east", east) + visit("north", north) + visit("west", west)
+    expect run_command("", input: script).exit_code
+      == if [east, north, west].has(:stuck) { 1 } else { 0 }
+  })
+}

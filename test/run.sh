@@ -29,5 +29,16 @@ expect_text out 'never became ready'
 expect_exit 2 "$PROGRAM" missing
 expect_text err 'no such file or folder'
 
+# A report that was lost mustn't pass for a clean run.
+expect_exit 2 sh -c '"$PROGRAM" "$1" > /dev/full' sh "$examples/library.txt"
+expect_text err 'the disk is full'
+
+expect_exit 2 "$PROGRAM" < .
+expect_text err 'standard input'
+
+awk 'BEGIN { for (i = 0; i < 100000; i++) print "show east" }' > long
+{ "$PROGRAM" long || echo "exit code $?" >&2; } 2> err | head -n 1 > out
+expect_text err 'exit code 141'
+
 expect_exit 0 "$PROGRAM" --help
 expect_text out usage
