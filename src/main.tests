@@ -63,7 +63,9 @@ test "the options set the policy, which has to make sense" with scenarios {
   with_tool(() => {
     stubborn = "{login}trap shell\nlogout east\n"
     expect run_command("--grace 750ms", input: stubborn).stdout.contains("ready 750ms after logout")
-    for options in ["--grace 11s", "--grace=-1s", "--deadline 1s", "--deadline 20000y"] {
+    for options in [
+      "--grace 11s", "--grace=-1s", "--grace 1500ns", "--deadline 1s", "--deadline 20000y",
+    ] {
       expect run_command(options, input: stubborn) is CommandResult { exit_code: 2, stdout: "", .. }
     }
   })

@@ -74,6 +74,20 @@ test "a line that makes no sense is a mistake" {
   expect words_of([0xff]) fails Mistake.not_text
 }
 
+test "names are told apart exactly, and printed as they were written" {
+  (one, other) = each(
+    ("east", "East"),
+    ("caf\u{e9}", "cafe\u{301}"),
+    ("{"x".repeat(300)}1", "{"x".repeat(300)}2"),
+  )
+  expect run("login {one} {one}\n\t login\t{other}  {other}\t\nlogout {one}").lines()[..4] == [
+    "[    0.000000] {one}: session 1 began with {one}",
+    "[    0.000000] {other}: session 2 began with {other}",
+    "[    0.000000] {one}: logged out, so every process is asked to exit",
+    "[    0.000000] {one}: {one} exited",
+  ]
+}
+
 test "a comment needn't be printable, or UTF-8" {
   expect words_of(concat(["show east # caf", [0xe9, 0x85], "\u{200f}\t#"])) == ["show", "east"]
 }
@@ -251,6 +265,15 @@ test "a write has to be part of a save" {
   expect run("write init 1").ends_with("no save is under way")
   expect run("save init 5\nwrite init 6").ends_with("that's more than is left to save")
   expect run("save init 5\nsave init 5").ends_with("a save is already under way")
+}
+
+test "the largest save is counted to the byte" {
+  expect run("save init {1 << 56}\nwrite init {(1 << 56) - 1}\nshow system")
+    == "[    0.000000] system: owns process init (no parent, 1 byte unsaved)"
+}
+
+test "a wait is rounded down to the microsecond" {
+  expect run("wait 1999ns\nwait 999ns\nshow east") == "[    0.000001] east: owns nothing"
 }
 
 test "approved print jobs go to the system, out of the next visitor's reach" {
