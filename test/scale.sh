@@ -1,6 +1,6 @@
 #!/bin/sh
 # Runs the built program, $PROGRAM, on sessions with hundreds of thousands of entries. Each case
-# takes about a second, and would take hours if a logout or a timer scanned unrelated entries.
+# takes about a second, and would time out if a logout or a timer scanned unrelated entries.
 set -eu
 
 # Runs the script that an awk program writes, and checks how many lines of the report have a text.
@@ -33,3 +33,7 @@ expect_lines 1 'ready 10s after logout: 0 exited, 200001 forced, 200000 destroye
 # Many seats that are all closing at once.
 expect_lines 200000 'ready 2s after logout: 0 exited, 1 forced' '
   for (i = 0; i < 200000; i++) print "login seat" i " p" i "\ntrap p" i "\nlogout seat" i "\nwait 1us"'
+
+# A million visits to one seat, so that a logout can't afford to look at the earlier sessions.
+expect_lines 1000000 'ready 0s after logout: 1 exited' '
+  for (i = 0; i < 1000000; i++) print "login east shell\nlogout east"'
