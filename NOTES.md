@@ -8,6 +8,17 @@
   expose the visitor's work. A pinned process is still forced on time, and never runs again.
 - **How long are the stages?** The spec gives no times. We chose 2s of grace, 1s after each write,
   and a final deadline of 10s, and each has an option.
+- **What counts as progress on a save?** Any write of at least a byte does, even the last one, and
+  even in a save that began after the logout. That lets an editor save several files in a row. But a
+  process that traps the request also gets one extension with nothing left to save, and can stay
+  until the final deadline by making up saves. We could count only a save that was under way at the
+  logout, and not its last write, which would cut that editor off.
+- **May a process cancel an approved print job after the logout?** It can today, since jobs only go
+  to the system once no process is running. So a lingering process can remove a job that's paid for,
+  and the report doesn't mention it. We could refuse that, or transfer jobs at the logout itself.
+- **Are names secret?** We treat them like pids, with one set for all seats. So a visitor who tries
+  the name of an earlier visitor's print job is told that it's in use, and can't use it until the
+  system removes that job. Each session could have names of its own instead.
 
 ## Rules that must always hold
 1. Nobody gets a seat while the last visitor still has a process or an object there.
@@ -33,8 +44,10 @@
 - Processes and objects share one set of names across all seats, and a name is free again once its
   holder has gone. An unknown name is a refusal, and not a mistake, since its holder may have been
   forced. Any word names a seat.
+- An object that was cleared while it was pinned can't be approved or removed.
 - Pins don't nest. The system can't be logged out, and `init` can't exit.
 - When the script ends, logouts that are under way run their course. Open sessions are left open.
-- Times are rounded down to the microsecond. A wait can't take the clock past 10,000 years, and a
-  save is at most 2^56 bytes.
+- A wait is rounded down to the microsecond, and an option that's finer than that is refused. A wait
+  can't take the clock past 10,000 years, and a save is at most 2^56 bytes.
+- A line ends with LF or CR LF. Any other line ending is a mistake, even in a comment.
 - A mistake in a line ends the run there, after the report of the lines before it.

@@ -26,7 +26,7 @@ That script, which you can copy to start your own, prints:
 
 With no file, it reads standard input. It exits with 0 if every seat that was logged out became
 ready, 1 if one never did, and 2 for a wrong option, a line that makes no sense, or a failed read or
-write.
+write. If the pipe that it's writing to is closed, as by `| head`, it ends quietly with 141.
 
 ## A logout
 Every process and object carries the tag of the session that it descends from. At logout:
@@ -90,7 +90,8 @@ rules in NOTES.md.
    its own save moves a process's deadline, to one extension from then if that's later, and at most
    to the final deadline. Unless it calls `exit`, a process only stops after its visitor's logout,
    and then because its deadline has come, or because it isn't saving, pinned or trapping the
-   request. A logout clears no object while a process of that session is running.
+   request. A new process neither traps nor saves until it calls `trap` or `save`, and a trap is
+   never undone. A logout clears no object while a process of that session is running.
 3. **The final deadline.** After every line of a script, no process is running whose final deadline
    has come. A process is forced at the very instant of its deadline, and if it's pinned, it can
    never make a call again. For that, a closing session's processes stay in order of deadline, and
@@ -108,7 +109,10 @@ rules in NOTES.md.
 7. **The report.** Whatever exits after a logout, or is forced, destroyed, transferred or released,
    gets exactly one event, which names it, its session and what happened. So does a seat that
    becomes ready, and its tally counts just those events. There are no false events of these kinds.
-   Only `remove`, and an `exit` before the logout, end something with no event.
+   Only `remove`, and an `exit` before the logout, end something with no event. A logout's event
+   has the time of that logout. A ready seat's has the clock's time, and how long that is since the
+   logout. An extension's has the process's deadline, and whether it's still saving. Whatever lingers
+   is given with its true kind, pin and unsaved bytes.
 
 A call that the kernel refuses changes nothing.
 
@@ -118,14 +122,15 @@ registry's `tag_of` and the kernel's `tag_at`, which are one line each, to mean 
 ## What's only tested
 - That each line of a script makes the right call, that the options reach the kernel, that every
   event is printed and worded rightly, and the exit codes.
-- The order of the events, the times and the details that they show, the lines for a login, a logout
-  and an extension, the reason for a refusal, and what `show` lists.
-- Who is whose parent, which changes of parent are accepted, and that a `trap` takes effect.
+- The order of the events, the times of those other than a logout and a ready seat, that each login,
+  logout and extension gets an event, the reason for a refusal, and what `show` lists.
+- Who is whose parent, and which changes of parent are accepted.
 - That every call ends without a panic, and that cleanup takes no time over unrelated entries.
 
 The tests compare whole reports with a plain model's on random days at three seats. Those have every
-kind of object, and waits that hit a deadline or miss it by a microsecond. test/scale.sh runs the
-built program on the large scripts.
+kind of object, and waits that hit a deadline or miss it by a microsecond. Other random days check
+what the report says of saves, and its refusals, against what the sessions own. test/scale.sh runs
+the built program on the large scripts.
 
 ## What's checked at run time
 Indexes and arithmetic that aren't proved safe are checked as the program runs. So are a few of the
