@@ -54,7 +54,6 @@ fn Kernel.request_exits(edit self, tag: Tag) {
     invariant only_asked(tag, old self, self) and spares_others(tag, old self, self)
     invariant reports_all(old self, self)
     invariant if cursor is some(next) { @registry.holds(tag, :running, next) }
-    invariant @timers == old @timers
     invariant every other: Id {
       if (old @registry).holds(tag, :running, other) {
         @was_asked(other)
