@@ -27,7 +27,7 @@
 3. Nothing of a visitor's runs past the final deadline.
 4. A process can't leave its session by detaching or changing parents, and all that it starts or
    creates belongs to that session too.
-5. An approved print job survives the logout, and nothing else does.
+5. An approved print job survives the logout unless its session removes it, and nothing else does.
 6. Clearing one session never looks at, or harms, what belongs to another or to the system.
 7. All that a logout ends, forces, destroys or transfers is reported once, and counted.
 

@@ -109,10 +109,10 @@ rules in NOTES.md.
 7. **The report.** Whatever exits after a logout, or is forced, destroyed, transferred or released,
    gets exactly one event, which names it, its session and what happened. So does a seat that
    becomes ready, and its tally counts just those events. There are no false events of these kinds.
-   Only `remove`, and an `exit` before the logout, end something with no event. A logout's event
-   has the time of that logout. A ready seat's has the clock's time, and how long that is since the
-   logout. An extension's has the process's deadline, and whether it's still saving. Whatever lingers
-   is given with its true kind, pin and unsaved bytes.
+   Only `remove`, and an `exit` before the logout, end something with no event. A logout's event has
+   the time of that logout. A ready seat's has the clock's time, and how long that is since the
+   logout. An extension's has the process's deadline, and whether it's still saving. Whatever
+   lingers is given with its true kind, pin and unsaved bytes.
 
 A call that the kernel refuses changes nothing.
 
