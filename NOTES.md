@@ -1,24 +1,7 @@
 # Notes
 
 ## Open questions
-- **Should it manage real processes?** The spec says "scripted sessions", so the kernel here is a
-  simulation with a clock of its own, and it touches none of the host's processes.
-- **What if something can't be cleared by the final deadline?** A process or an object that a device
-  has pinned can't be freed. We keep the seat closed, for ever if need be, since opening it would
-  expose the visitor's work. A pinned process is still forced on time, and never runs again.
-- **How long are the stages?** The spec gives no times. We chose 2s of grace, 1s after each write,
-  and a final deadline of 10s, and each has an option.
-- **What counts as progress on a save?** Any write of at least a byte does, even the last one, and
-  even in a save that began after the logout. That lets an editor save several files in a row. But a
-  process that traps the request also gets one extension with nothing left to save, and can stay
-  until the final deadline by making up saves. We could count only a save that was under way at the
-  logout, and not its last write, which would cut that editor off.
-- **May a process cancel an approved print job after the logout?** It can today, since jobs only go
-  to the system once no process is running. So a lingering process can remove a job that's paid for,
-  and the report doesn't mention it. We could refuse that, or transfer jobs at the logout itself.
-- **Are names secret?** We treat them like pids, with one set for all seats. So a visitor who tries
-  the name of an earlier visitor's print job is told that it's in use, and can't use it until the
-  system removes that job. Each session could have names of its own instead.
+None.
 
 ## Rules that must always hold
 1. Nobody gets a seat while the last visitor still has a process or an object there.
@@ -27,11 +10,20 @@
 3. Nothing of a visitor's runs past the final deadline.
 4. A process can't leave its session by detaching or changing parents, and all that it starts or
    creates belongs to that session too.
-5. An approved print job survives the logout unless its session removes it, and nothing else does.
+5. A print job that's approved at its visitor's logout, or at any time after it, goes to the system
+   before the seat is declared ready, whatever the visitor's processes do. Nothing else survives.
 6. Clearing one session never looks at, or harms, what belongs to another or to the system.
 7. All that a logout ends, forces, destroys or transfers is reported once, and counted.
+8. Whenever a process ends after its visitor's logout with part of a save unwritten, the report says
+   how many bytes were lost.
 
 ## Other rules
+- The kernel is a simulation with a clock of its own, and touches none of the host's processes.
+- A pin keeps the seat closed, even past the final deadline, and for ever if need be. A pinned
+  process is still forced on time, and never runs again. Its unsaved bytes are reported then, and
+  not again when it's unpinned.
+- Any write of at least a byte is progress, including a save's last write and a save begun after the
+  logout. The final deadline is the only limit on that.
 - A deadline comes before a command at the same instant, so a write exactly on it is too late.
   Sessions whose deadlines tie are handled in the order that they logged in.
 - Writes before the logout earn nothing. A process that doesn't trap the request exits as soon as
@@ -39,11 +31,16 @@
 - A process makes one save at a time, and can't write more than is left of it. A save of 0 bytes is
   complete at once.
 - A closing session can still begin saves and create objects, and its print jobs can be approved
-  until its objects are cleared. It can remove, and so cancel, a job that's approved.
+  until its objects are cleared.
+- A session can cancel an approved print job before its logout, but not from then on. That refusal
+  is only given when there's no other, such as that the job is pinned. Unapproved jobs and other
+  objects can still be removed, and a `remove` that's accepted prints nothing.
+- A process that calls `exit` after the logout is reported with what was left of its save, if
+  anything was, and still counts as exited. An exit before the logout prints nothing.
 - A print job goes to the system even while it's pinned, and stays until a system process removes it.
-- Processes and objects share one set of names across all seats, and a name is free again once its
-  holder has gone. An unknown name is a refusal, and not a mistake, since its holder may have been
-  forced. Any word names a seat.
+- Names are like pids. Processes and objects share one set of them across all seats, they aren't
+  secret, and a name is free again once its holder has gone. An unknown name is a refusal, and not a
+  mistake, since its holder may have been forced. Any word names a seat.
 - An object that was cleared while it was pinned can't be approved or removed.
 - Pins don't nest. The system can't be logged out, and `init` can't exit.
 - When the script ends, logouts that are under way run their course. Open sessions are left open.
