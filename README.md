@@ -38,7 +38,7 @@ Every process and object carries the tag of the session that it descends from. A
    `--deadline` (10s) from the logout.
 3. **The rest are forced,** each when its own time is up.
 4. **The objects are cleared,** once no process is running. Approved print jobs go to the system,
-   and the others are destroyed.
+   and the others are destroyed. Until then, the session can't cancel an approved job.
 5. **The seat is ready** when the session owns nothing. Something that a device has pinned delays
    that until it's unpinned.
 
@@ -59,7 +59,7 @@ the kernel refuses a command, the report says why, and the script goes on.
 | `write PROCESS BYTES` | It writes part of that save. |
 | `exit PROCESS` | It exits, and leaves its children and objects behind. |
 | `create PROCESS KIND OBJECT` | It creates a `shm`, `sem`, `msgq`, `key`, `tmp` or print `job`. |
-| `remove PROCESS OBJECT` | It destroys an object of its own session's. |
+| `remove PROCESS OBJECT` | It destroys an object of its own session's, unless that's an approved job and the visitor has logged out. |
 | `approve JOB` | The staff approve a print job. |
 | `pin NAME`, `unpin NAME` | A device holds a process or an object, and lets go. Meanwhile it can't run or be freed. |
 | `show SEAT` | The report lists what the seat's session owns. |

@@ -52,6 +52,7 @@ pub type Refusal =
   | not_pinned(Id)
   | name_in_use(Id)
   | other_session(Id)
+  | cancel_after_logout(Id)
   | not_older(Id)
   | permanent
   | seat_in_use

@@ -271,11 +271,14 @@ pub fn Kernel.create(edit self, creator: Id, kind: Kind, id: Id) {
   @admit(id, tag, :object(kind))
 }
 
-// Destroys an object, which any process of the same session may do.
+// Destroys an object, which any process of the same session may do. But once the visitor has logged
+// out, an approved print job has to stay for the system.
 pub fn Kernel.remove(edit self, caller: Id, id: Id) {
   claim changed_only(id, old @registry, @registry) and identical(@entries, old @entries)
   claim @events == old @events
-  spec is_removable = (old @registry).queue_of(id) == :objects and not (old self).is_pinned(id)
+  spec is_removable = (old @registry).queue_of(id) == :objects
+    and not (old self).is_pinned(id)
+    and not ((old self).is_approved(id) and (old self).is_leaving(caller))
   claim succeeds
     == ((old self).can_act(caller) and (old self).inherited(id, from: caller) and is_removable)
   claim if succeeds { not @exists(id) }
@@ -284,6 +287,10 @@ pub fn Kernel.remove(edit self, caller: Id, id: Id) {
   @check_object(id)
   if @registry.tag_of(id) != tag { fail Refusal.other_session(id) }
   @check_unpinned(id)
+  if @entries[id].body is :approved_job and @session(tag).stage != :open {
+    fail Refusal.cancel_after_logout(id)
+  }
+
   _ = @registry.remove(id)
 }
 

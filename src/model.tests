@@ -124,6 +124,10 @@ fn Model.run_call(edit self, words: [Str]) {
       object = @things[@object(name)]
       if object.session != caller.session { refuse("{name} belongs to another session") }
       if object.is_pinned { refuse("{name} is pinned") }
+      if object.kind == "approved print job" and @visits[object.session].logout is not none {
+        refuse("{name} is approved, and can't be cancelled after logout")
+      }
+
       @drop(name)
     }
     ["detach", name] => if name != "init" { @things[at].lineage = "detached" }

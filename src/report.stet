@@ -40,6 +40,7 @@ pub fn add_refusal(edit out: Text, at: Duration, line_number: Int, refusal: Refu
     :not_pinned(id) => "{names.text(id)} isn't pinned"
     :name_in_use(id) => "the name {names.text(id)} is in use"
     :other_session(id) => "{names.text(id)} belongs to another session"
+    :cancel_after_logout(id) => "{names.text(id)} is approved, and can't be cancelled after logout"
     :not_older(id) => "{names.text(id)} can only adopt a younger process"
     :permanent => "the system never ends"
     :seat_in_use => "the seat is in use"

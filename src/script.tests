@@ -350,6 +350,96 @@ test "an approval doesn't pass to a new job with the same name" {
   expect run(script).ends_with("1 destroyed, 0 transferred")
 }
 
+test "a lingering process can't cancel an approved job" {
+  script = """
+    login east shell
+    spawn shell updater
+    trap updater
+    create shell job essay
+    approve essay
+    logout east
+    wait 1s
+    remove updater essay
+    wait 1s
+    show system
+    """
+  expect run(script) == """
+    [    0.000000] east: session 1 began with shell
+    [    0.000000] east: logged out, so every process is asked to exit
+    [    0.000000] east: shell exited
+    [    1.000000] line 8: refused: essay is approved, and can't be cancelled after logout
+    [    2.000000] east: lingered: process updater (orphaned), forced to exit
+    [    2.000000] east: approved print job essay went to the system
+    [    2.000000] east: ready 2s after logout: 1 exited, 1 forced, 0 destroyed, 1 transferred
+    [    2.000000] system: owns process init (no parent)
+    [    2.000000] system: owns approved print job essay
+    """
+}
+
+test "a job is safe once it's both approved and logged out, and nothing else is" {
+  script = """
+    login east shell
+    trap shell
+    create shell job oops
+    create shell job draft
+    create shell job late
+    create shell shm cache
+    approve oops
+    remove shell oops
+    logout east
+    remove shell draft
+    remove shell cache
+    approve late
+    remove shell late
+    show east
+    exit shell
+    """
+  expect run(script) == """
+    [    0.000000] east: session 1 began with shell
+    [    0.000000] east: logged out, so every process is asked to exit
+    [    0.000000] line 13: refused: late is approved, and can't be cancelled after logout
+    [    0.000000] east: owns process shell (child of init)
+    [    0.000000] east: owns approved print job late
+    [    0.000000] east: shell exited
+    [    0.000000] east: approved print job late went to the system
+    [    0.000000] east: ready 0s after logout: 1 exited, 0 forced, 0 destroyed, 1 transferred
+    """
+}
+
+test "any other reason to refuse a remove comes first, and the system can remove a job it got" {
+  script = """
+    login east shell
+    login west other
+    trap shell
+    create shell job essay
+    approve essay
+    logout east
+    pin essay
+    remove shell essay
+    unpin essay
+    remove other essay
+    remove init essay
+    remove shell essay
+    wait 2s
+    remove init essay
+    show system
+    """
+  expect run(script) == """
+    [    0.000000] east: session 1 began with shell
+    [    0.000000] west: session 2 began with other
+    [    0.000000] east: logged out, so every process is asked to exit
+    [    0.000000] line 8: refused: essay is pinned
+    [    0.000000] line 10: refused: essay belongs to another session
+    [    0.000000] line 11: refused: essay belongs to another session
+    [    0.000000] line 12: refused: essay is approved, and can't be cancelled after logout
+    [    2.000000] east: lingered: process shell (child of init), forced to exit
+    [    2.000000] east: approved print job essay went to the system
+    [    2.000000] east: ready 2s after logout: 0 exited, 1 forced, 0 destroyed, 1 transferred
+    [    2.000000] system: owns process init (no parent)
+    [    2.000000] west: still in use
+    """
+}
+
 test "whatever is pinned keeps the seat closed past the deadline, and is never used again" {
   script = """
     login east shell
@@ -439,6 +529,13 @@ fn random_wait(edit rng: random.Rng, model: Model, unit: Duration) -> Duration {
   }
 }
 
+// A process usually aims at an approved job of its own session's.
+fn random_cancellation(edit rng: random.Rng, model: Model) -> Text {
+  job = pick(edit rng, model, thing => thing.kind == "approved print job" and thing.session != 0)
+  session = model.things.first_where(thing => thing.name == job)?.session
+  "remove {pick(edit rng, model, thing => thing.is_running() and thing.session == session)} {job}"
+}
+
 fn random_line(edit rng: random.Rng, model: Model, unit: Duration) -> Text {
   seat = ["east", "west", "north", "east", "west", "system"][rng.below(6)]
   fresh = "n{rng.below(40)}"
@@ -446,7 +543,7 @@ fn random_line(edit rng: random.Rng, model: Model, unit: Duration) -> Text {
   any_process = pick(edit rng, model, thing => thing.is_running())
   object = pick(edit rng, model, thing => thing.kind != "process")
   kind = if rng.below(3) == 0 { "job" } else { Kind.all[rng.below(Kind.all.size)].name }
-  match rng.below(40) {
+  match rng.below(42) {
     0..=2 => "login {seat} {fresh}"
     3..=4 => "logout {seat}"
     5..=9 => "spawn {process} {fresh}"
@@ -462,6 +559,8 @@ fn random_line(edit rng: random.Rng, model: Model, unit: Duration) -> Text {
     32 => "pin {if rng.below(2) == 0 { process } else { object }}"
     33..=34 => "unpin {pick(edit rng, model, thing => thing.is_pinned)}"
     35 => "show {seat}"
+    36 => "approve {pick(edit rng, model, thing => thing.kind == "print job")}"
+    37 => random_cancellation(edit rng, model)
     else => "wait {random_wait(edit rng, model, unit).micros()}us"
   }
 }
@@ -504,6 +603,7 @@ test "the random days reach the rare cases" {
     "never became ready",
     "after logout\n",
     "another session",
+    "can't be cancelled",
     "isn't a print job",
     "already being destroyed",
   ] {
@@ -525,12 +625,16 @@ test "nothing but a pin outlasts the time allowed, and no approved job is lost" 
   var logouts = Map<Tag, Duration>()
   for _ in 0..300 {
     jobs = everything_in(runner.kernel).filter(item => item.details is :approved_job)
+    left_behind = logouts.keys().flat_map(tag => runner.kernel.inventory(tag))
     line = random_line(edit rng, model, 1s)
     model.run_line(line)
     runner.run_line(line, edit report)
 
     left = everything_in(runner.kernel).map(item => item.id)
     expect line.starts_with("remove") or jobs.all(job => left.has(job.id))
+
+    // Once its visitor has gone, not even a remove can end one.
+    expect left_behind.all(item => item.details is not :approved_job or left.has(item.id))
 
     for tag in runner.kernel.visitor_tags() {
       if runner.kernel.session(tag).stage == :open { continue }
@@ -571,6 +675,7 @@ fn Runner.bears_out(self, line: Str) -> Bool {
     ["refused:", name, "isn't", "pinned"] => @shown(name)?.is_pinned == false
     ["refused:", name, "is", "already", "being", "destroyed"] =>
       @has_object(name) and @shown(name)?.is_pinned == true
+    ["refused:", name, "is", "approved,", ..] => @shown(name)?.details == :approved_job
     ["refused:", name, "isn't", "a", "print", "job"] =>
       @shown(name)?.details is some(:object(kind)) and kind != :job
 
