@@ -57,7 +57,7 @@ the kernel refuses a command, the report says why, and the script goes on.
 | `trap PROCESS` | It will stay when it's asked to exit. |
 | `save PROCESS BYTES` | It begins a save of that size. |
 | `write PROCESS BYTES` | It writes part of that save. |
-| `exit PROCESS` | It exits, and leaves its children and objects behind. |
+| `exit PROCESS` | It exits, and leaves its children and objects behind. After the logout, the report says how much of its save was unwritten, if any. |
 | `create PROCESS KIND OBJECT` | It creates a `shm`, `sem`, `msgq`, `key`, `tmp` or print `job`. |
 | `remove PROCESS OBJECT` | It destroys an object of its own session's, unless that's an approved job and the visitor has logged out. |
 | `approve JOB` | The staff approve a print job. |

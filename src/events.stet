@@ -23,7 +23,7 @@ pub type Change =
   | logged_in(leader: Id)
   | logged_out
   | extended(id: Id, until: Duration, is_saving: Bool)  // A save's last write earns time too.
-  | exited(Id)
+  | exited(id: Id, unsaved_bytes: Size)
   | lingered(Item)  // A process was forced, or an object was destroyed, unless it's pinned.
   | released(Id)    // Something that lingered has lost its pin, and is gone.
   | transferred(Id)
@@ -34,7 +34,7 @@ pub data Tally { exited: Int = 0, forced: Int = 0, destroyed: Int = 0, transferr
 
 pub fn Tally.count(edit self, change: Change) {
   match change {
-    :exited(_) => @exited += 1
+    :exited(_, _) => @exited += 1
     :lingered(item) => if item.details is :process(_, _) { @forced += 1 } else { @destroyed += 1 }
     :transferred(_) => @transferred += 1
     :logged_in(_) | :logged_out | :extended(_, _, _) | :released(_) | :ready(_, _) => {}

@@ -177,7 +177,7 @@ fn Kernel.obeys_exit_request(self, id: Id) -> Bool {
 // Ends a process that exits by itself.
 fn Kernel.end_process(edit self, id: Id) {
   tag = @registry.remove(id)
-  if @session(tag).stage == :closing { @report(tag, :exited(id)) }
+  if @session(tag).stage == :closing { @report(tag, :exited(id, @process(id).unsaved_bytes)) }
 }
 
 fn Kernel.force(edit self, tag: Tag, id: Id) {

@@ -223,7 +223,8 @@ fn Model.close(edit self, session: Int, logout: Duration) {
 fn Model.exit(edit self, thing: Thing) {
   if @deadline(thing) is not none {
     @visits[thing.session].exited += 1
-    @say(@visits[thing.session].seat, "{thing.name} exited")
+    loss = if thing.unsaved == 0 { "" } else { " with {thing.loss()}" }
+    @say(@visits[thing.session].seat, "{thing.name} exited{loss}")
   }
 
   @drop(thing.name)
@@ -285,11 +286,11 @@ fn Thing.stays(self) -> Bool { @traps or @unsaved > 0 or @is_pinned }
 fn Thing.text(self) -> Text {
   title = "{if @is_pinned { "pinned " } else { "" }}{@kind} {@name}"
   if @kind != "process" { return title }
-  match @unsaved {
-    0 => "{title} ({@lineage})"
-    1 => "{title} ({@lineage}, 1 byte unsaved)"
-    else => "{title} ({@lineage}, {@unsaved} bytes unsaved)"
-  }
+  if @unsaved == 0 { "{title} ({@lineage})" } else { "{title} ({@lineage}, {@loss()})" }
+}
+
+fn Thing.loss(self) -> Text {
+  if @unsaved == 1 { "1 byte unsaved" } else { "{@unsaved.with_commas()} bytes unsaved" }
 }
 
 table title(kind: Str) -> Str {

@@ -13,7 +13,10 @@ pub fn add_event(edit out: Text, event: Event, kernel: Kernel, names: Names) {
       progress = if is_saving { "is saving" } else { "finished its save" }
       out.add("{names.text(id)} {progress}, and has until {timestamp(until)}")
     }
-    :exited(id) => out.add("{names.text(id)} exited")
+    :exited(id, unsaved_bytes) => {
+      out.add("{names.text(id)} exited")
+      if unsaved_bytes > 0 { out.add(" with {unsaved(unsaved_bytes)}") }
+    }
     :lingered(item) => {
       out.add("lingered: ")
       add_item(edit out, item, names)
@@ -109,14 +112,13 @@ fn add_item(edit out: Text, item: Item, names: Names) {
         :detached => out.add("detached")
       }
 
-      if unsaved_bytes > 0 {
-        out.add(", {unsaved_bytes.with_noun("byte", "bytes")} unsaved")
-      }
-
+      if unsaved_bytes > 0 { out.add(", {unsaved(unsaved_bytes)}") }
       out.push(')')
     }
   }
 }
+
+fn unsaved(bytes: Size) -> Text { "{bytes.with_noun("byte", "bytes")} unsaved" }
 
 // As in a kernel's log, a line begins with the seconds since the start.
 fn begin_line(edit out: Text, at: Duration, subject: Str) {

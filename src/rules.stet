@@ -222,10 +222,11 @@ spec fn Kernel.bears_out(self, tag: Tag, change: Change) -> Bool {
     :logged_out => @logout_time(tag) == @now
     :extended(id, until, is_saving) =>
       @deadline(id) == until and is_saving == (@unsaved_bytes(id) > 0)
+    :exited(id, unsaved_bytes) => unsaved_bytes == @unsaved_bytes(id)
     :lingered(item) => @matches(item)
     :ready(after, tally) =>
       @is_after_logout(tag, @now, by: after) and @sessions.get(u32(tag))?.tally == tally
-    :exited(_) | :released(_) | :transferred(_) => true
+    :released(_) | :transferred(_) => true
   }
 }
 

@@ -223,6 +223,52 @@ test "a process that stays on after finishing its save isn't said to be saving" 
   ]
 }
 
+test "an exit that abandons a save says what was left of it" {
+  script = """
+    login east editor
+    save editor 3000
+    logout east
+    wait 500ms
+    write editor 1000
+    exit editor
+    """
+  expect run(script) == """
+    [    0.000000] east: session 1 began with editor
+    [    0.000000] east: logged out, so every process is asked to exit
+    [    0.500000] east: editor exited with 2,000 bytes unsaved
+    [    0.500000] east: ready 500ms after logout: 1 exited, 0 forced, 0 destroyed, 0 transferred
+    """
+}
+
+test "only a save that's left unfinished after the logout is reported as lost" {
+  script = """
+    login east shell
+    spawn shell early
+    spawn shell done
+    spawn shell nearly
+    spawn shell stalled
+    save early 50
+    save done 10
+    save nearly 10
+    save stalled 7
+    exit early
+    logout east
+    wait 1s
+    write done 10
+    write nearly 9
+    exit nearly
+    """
+  expect run(script) == """
+    [    0.000000] east: session 1 began with shell
+    [    0.000000] east: logged out, so every process is asked to exit
+    [    0.000000] east: shell exited
+    [    1.000000] east: done exited
+    [    1.000000] east: nearly exited with 1 byte unsaved
+    [    2.000000] east: lingered: process stalled (orphaned, 7 bytes unsaved), forced to exit
+    [    2.000000] east: ready 2s after logout: 3 exited, 1 forced, 0 destroyed, 0 transferred
+    """
+}
+
 test "a write that comes exactly at the deadline is too late" {
   report = run("login east writer\nsave writer 2\nlogout east\nwait 2s\nwrite writer 1")
   expect report.ends_with("line 5: refused: no process named writer is running")
@@ -270,6 +316,8 @@ test "a write has to be part of a save" {
 test "the largest save is counted to the byte" {
   expect run("save init {1 << 56}\nwrite init {(1 << 56) - 1}\nshow system")
     == "[    0.000000] system: owns process init (no parent, 1 byte unsaved)"
+  expect run("login east editor\nsave editor {1 << 56}\nlogout east\nexit editor").lines()[2]
+    == "[    0.000000] east: editor exited with 72,057,594,037,927,936 bytes unsaved"
 }
 
 test "a wait is rounded down to the microsecond" {
@@ -440,6 +488,31 @@ test "any other reason to refuse a remove comes first, and the system can remove
     """
 }
 
+test "a job and a save that both begin after the logout aren't lost silently either" {
+  script = """
+    login east editor
+    trap editor
+    logout east
+    wait 500ms
+    create editor job notes
+    approve notes
+    save editor 1234567
+    write editor 567
+    remove editor notes
+    wait 1500ms
+    exit editor
+    """
+  expect run(script, Policy { grace: 1s, extension: 2s }) == """
+    [    0.000000] east: session 1 began with editor
+    [    0.000000] east: logged out, so every process is asked to exit
+    [    0.500000] east: editor is saving, and has until 2.500000
+    [    0.500000] line 9: refused: notes is approved, and can't be cancelled after logout
+    [    2.000000] east: editor exited with 1,234,000 bytes unsaved
+    [    2.000000] east: approved print job notes went to the system
+    [    2.000000] east: ready 2s after logout: 1 exited, 0 forced, 0 destroyed, 1 transferred
+    """
+}
+
 test "whatever is pinned keeps the seat closed past the deadline, and is never used again" {
   script = """
     login east shell
@@ -543,7 +616,7 @@ fn random_line(edit rng: random.Rng, model: Model, unit: Duration) -> Text {
   any_process = pick(edit rng, model, thing => thing.is_running())
   object = pick(edit rng, model, thing => thing.kind != "process")
   kind = if rng.below(3) == 0 { "job" } else { Kind.all[rng.below(Kind.all.size)].name }
-  match rng.below(42) {
+  match rng.below(43) {
     0..=2 => "login {seat} {fresh}"
     3..=4 => "logout {seat}"
     5..=9 => "spawn {process} {fresh}"
@@ -561,6 +634,7 @@ fn random_line(edit rng: random.Rng, model: Model, unit: Duration) -> Text {
     35 => "show {seat}"
     36 => "approve {pick(edit rng, model, thing => thing.kind == "print job")}"
     37 => random_cancellation(edit rng, model)
+    38 => "exit {pick(edit rng, model, thing => thing.unsaved > 0)}"
     else => "wait {random_wait(edit rng, model, unit).micros()}us"
   }
 }
@@ -594,6 +668,8 @@ test "the random days reach the rare cases" {
     "is saving, and has until",
     "finished its save, and has until",
     "unsaved), forced",
+    "exited with 1 byte unsaved",
+    " bytes unsaved\n",
     "(detached), forced",
     "exit once it's unpinned",
     "destroyed once it's unpinned",
@@ -696,6 +772,27 @@ test "the report never contradicts what the sessions own" (seed: u64) {
     var report = ""
     runner.run_line(command, edit report)
     for line in report.lines() { expect runner.bears_out(line) }
+  }
+}
+
+// However a save is cut short, the staff can tell. This looks at the printed lines, which the
+// proofs don't reach, and only uses the model to pick commands and to tell which savers stopped.
+test "a save that's cut short after a logout is reported with its size" (seed: u64) {
+  var rng = random.new(seed), model = Model.new(Limits { grace: 2s, extension: 2s, deadline: 5s })
+  var runner = Runner.new(Policy { grace: 2s, extension: 2s, deadline: 5s })
+  for _ in 0..300 {
+    savers = model.things.filter(thing => thing.is_running() and thing.unsaved > 0)
+    command = random_line(edit rng, model, 1s)
+    model.run_line(command)
+    var report = ""
+    runner.run_line(command, edit report)
+    for saver in savers {
+      if runner.kernel.session(Tag(u32(saver.session))).stage == :open { continue }
+      if model.things.any(thing => thing.name == saver.name and thing.is_running()) { continue }
+      if command == "write {saver.name} {saver.unsaved}" { continue }
+      mentions = report.lines().filter(line => line.contains(" {saver.name} "))
+      expect mentions.any(line => line.contains(" {saver.unsaved} byte"))
+    }
   }
 }
 

@@ -118,7 +118,7 @@ spec data Outcome { tag: Tag, id: Id, fate: Fate }
 spec fn outcome_in(event: Event) -> Outcome? {
   tag = event.tag
   match event.change {
-    :exited(id) => Outcome { tag, id, fate: :exited }
+    :exited(id, _) => Outcome { tag, id, fate: :exited }
     :lingered(item) => Outcome {
       tag,
       id: item.id,
