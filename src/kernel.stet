@@ -82,11 +82,12 @@ pub type Kernel {
   claim every pub method { revives_nothing(old self, self) }
 
   // Only an approved print job ever leaves its session, and so outlives it. Nothing else can turn
-  // into one, and only `remove` can end one.
+  // into one, and only `remove` can end one. From the logout on, not even that can.
   claim every pub method { keeps_tags(old self, self) and keeps_kinds(old self, self) }
   claim every pub method except [login, spawn, create] { creates_nothing(old self, self) }
   claim every pub method except [approve] { approves_nothing(old self, self) }
   claim every pub method except [remove] { keeps_approved_jobs(old self, self) }
+  claim every pub method { delivers_approved_jobs(old self, self) }
 
   // Nothing goes without an event, unless its own session ends it with `exit` or `remove`. A
   // session's tally counts just those events, and is what its seat announces.

@@ -161,6 +161,20 @@ spec fn keeps_approved_jobs(before: Kernel, after: Kernel) -> Bool {
   }
 }
 
+// An approved job whose visitor has logged out is either the system's, or still waiting in its own
+// session, whose seat isn't ready.
+spec fn delivers_approved_jobs(before: Kernel, after: Kernel) -> Bool {
+  every id: Id {
+    if before.has_approved_job(id)
+        and before.registry.tag_of(id) is some(tag)
+        and not after.is_open(tag) {
+      after.has_approved_job(id)
+        and (after.registry.tag_of(id) == system_tag
+          or (after.registry.tag_of(id) == tag and after.is_closing(tag)))
+    }
+  }
+}
+
 // Rule 6: other sessions are spared.
 
 // The session's stage and tally, and everything that belonged to it, are just as they were.
