@@ -115,6 +115,8 @@ rules in NOTES.md.
    the time of that logout. A ready seat's has the clock's time, and how long that is since the
    logout. An extension's has the process's deadline, and whether it's still saving. Whatever
    lingers is given with its true kind, pin and unsaved bytes.
+8. **Lost saves.** When a process exits or is forced after its visitor's logout, its event has
+   exactly the bytes that were left of its save. Only its own writes make that number smaller.
 
 A call that the kernel refuses changes nothing.
 
@@ -131,8 +133,9 @@ registry's `tag_of` and the kernel's `tag_at`, which are one line each, to mean 
 
 The tests compare whole reports with a plain model's on random days at three seats. Those have every
 kind of object, and waits that hit a deadline or miss it by a microsecond. Other random days check
-what the report says of saves, and its refusals, against what the sessions own. test/scale.sh runs
-the built program on the large scripts.
+what the report says of saves, and its refusals, against what the sessions own, and that every save
+that's cut short after a logout is printed with its size. test/scale.sh runs the built program on
+the large scripts.
 
 ## What's checked at run time
 Indexes and arithmetic that aren't proved safe are checked as the program runs. So are a few of the

@@ -205,9 +205,10 @@ spec fn spares_all_but_overdue(before: Kernel, after: Kernel) -> Bool {
   }
 }
 
-// Rule 7: the report is complete and true.
+// Rules 7 and 8: the report is complete and true.
 
-// Each outcome, and each seat that became ready, is reported once. No other is.
+// Each outcome, with the bytes that it lost, and each seat that became ready, is reported once. No
+// other is.
 spec fn reports_all(before: Kernel, after: Kernel) -> Bool {
   announces_readiness(before, after) and every outcome: Outcome {
     times_reported(outcome, before, after) == Int(outcome_of(outcome.id, before, after) == outcome)
@@ -221,6 +222,7 @@ spec fn reports_exit(id: Id, before: Kernel, after: Kernel) -> Bool {
       outcome.fate == :exited
         and before.is_leaving(id)
         and before.registry.tag_of(id) == outcome.tag
+        and before.unsaved_bytes(id) == outcome.lost_bytes
     } else {
       outcome_of(outcome.id, before, after) == outcome
     }

@@ -111,18 +111,18 @@ spec fn changed_only_entry(id: Id, before: Kernel, after: Kernel) -> Bool {
 
 // The report
 
-// What became of a process or an object after its session's logout.
+// What became of a process or an object after its session's logout, and how much of a save that
+// cost.
 spec type Fate = exited | forced | destroyed | transferred | released
-spec data Outcome { tag: Tag, id: Id, fate: Fate }
+spec data Outcome { tag: Tag, id: Id, fate: Fate, lost_bytes: Int = 0 }
 
 spec fn outcome_in(event: Event) -> Outcome? {
   tag = event.tag
   match event.change {
-    :exited(id, _) => Outcome { tag, id, fate: :exited }
-    :lingered(item) => Outcome {
-      tag,
-      id: item.id,
-      fate: if item.details is :process(_, _) { :forced } else { :destroyed },
+    :exited(id, lost_bytes) => Outcome { tag, id, fate: :exited, lost_bytes }
+    :lingered(item) => match item.details {
+      :process(_, lost_bytes) => Outcome { tag, id: item.id, fate: :forced, lost_bytes }
+      else => Outcome { tag, id: item.id, fate: :destroyed }
     }
     :transferred(id) => Outcome { tag, id, fate: :transferred }
     :released(id) => Outcome { tag, id, fate: :released }
@@ -141,7 +141,7 @@ spec fn outcome_of(id: Id, before: Kernel, after: Kernel) -> Outcome? {
     :stuck => :released
   }
 
-  Outcome { tag, id, fate }
+  Outcome { tag, id, fate, lost_bytes: if queue == :running { after.unsaved_bytes(id) } else { 0 } }
 }
 
 spec fn times_reported(outcome: Outcome, before: Kernel, after: Kernel) -> Int {
