@@ -37,3 +37,14 @@ expect_lines 200000 'ready 2s after logout: 0 exited, 1 forced' '
 # A million visits to one seat, so that a logout can't afford to look at the earlier sessions.
 expect_lines 1000000 'ready 0s after logout: 1 exited' '
   for (i = 0; i < 1000000; i++) print "login east shell\nlogout east"'
+
+# Many processes that each try to cancel an approved job, and then abandon a save.
+quitters='
+  print "login east shell"
+  for (i = 0; i < 200000; i++) {
+    print "spawn shell p" i "\nsave p" i " 2000\ncreate p" i " job j" i "\napprove j" i
+  }
+  print "logout east"
+  for (i = 0; i < 200000; i++) print "remove p" i " j" i "\nexit p" i'
+expect_lines 200000 'exited with 2,000 bytes unsaved' "$quitters"
+expect_lines 200000 'went to the system' "$quitters"
