@@ -103,7 +103,7 @@ rules in NOTES.md.
    changes its kind. An approved job stays until a process of the session that owns it removes it,
    and from its visitor's logout on, that session can't. So a job that's approved at the logout or
    after it is the system's by the time that its seat is ready, and with 1 and 4, nothing else is
-   left. A process that isn't pinned can remove any other object of its session's that isn't pinned.
+   left. In every other case, a process can remove its session's objects, if neither is pinned.
 6. **Other sessions.** A logout, a write, an exit or an unpin leaves every other session's stage,
    tally, processes and objects as they were, though the system may gain print jobs. A wait does the
    same for every session in which no deadline comes. A session's lists only lead to its own
