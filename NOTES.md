@@ -1,7 +1,10 @@
 # Notes
 
 ## Open questions
-None.
+- At the end of a script, a logout can finish past the clock's 10,000 years, and its seat is then
+  still handed over. Should a short booking that begins there get its warning? For now a warning
+  counts as due `--warning` before the end. So it follows the `booked until` line if that time is
+  within the 10,000 years, and otherwise never comes.
 
 ## Rules that must always hold
 1. Nobody gets a seat while the last visitor still has a process or an object there.
@@ -16,6 +19,10 @@ None.
 7. All that a logout ends, forces, destroys or transfers is reported once, and counted.
 8. Whenever a process ends after its visitor's logout with part of a save unwritten, the report says
    how many bytes were lost.
+9. A seat goes to whoever has waited longest for it, at the instant that it's ready and never sooner.
+   Nobody is seated twice, or dropped from a line without being seated or leaving.
+10. Unless they log out first, a booked visitor gets exactly their time and its renewals, counted
+    from when they sit down.
 
 ## Other rules
 - The kernel is a simulation with a clock of its own, and touches none of the host's processes.
@@ -24,8 +31,19 @@ None.
   not again when it's unpinned.
 - Any write of at least a byte is progress, including a save's last write and a save begun after the
   logout. The final deadline is the only limit on that.
-- A deadline comes before a command at the same instant, so a write exactly on it is too late.
-  Sessions whose deadlines tie are handled in the order that they logged in.
+- A warning, an end or a deadline comes before a command at the same instant, so a write or a
+  renewal exactly on it is too late. Sessions with something due at one instant are handled in the
+  order that they began, each completely, including its seat's handover, before the next.
+- Visitors who join a line at the same instant are served in the order of their `book` lines.
+- `book` is refused if it names `system`, and failing that, if the name is taken. `renew` is refused
+  if no booked session is open at the seat, and failing that, if the seat has a line. `leave` is
+  refused for anyone who isn't waiting.
+- A waiting visitor's name is taken, for `login`, `spawn`, `create` and `book`. To the other
+  commands, apart from `leave`, it's unknown.
+- If no more than `--warning` is left at a `booked until` line, the warning comes straight after it,
+  with what's really left. After a renewal, the warning is due again, for the new end only.
+- A booking lasts until its end or a `logout`, even if all of its processes have exited. Renewals
+  can add up to any length.
 - Writes before the logout earn nothing. A process that doesn't trap the request exits as soon as
   its save is complete and it isn't pinned.
 - A process makes one save at a time, and can't write more than is left of it. A save of 0 bytes is
@@ -43,8 +61,12 @@ None.
   mistake, since its holder may have been forced. Any word names a seat.
 - An object that was cleared while it was pinned can't be approved or removed.
 - Pins don't nest. The system can't be logged out, and `init` can't exit.
-- When the script ends, logouts that are under way run their course. Open sessions are left open.
-- A wait is rounded down to the microsecond, and an option that's finer than that is refused. A wait
-  can't take the clock past 10,000 years, and a save is at most 2^56 bytes.
+- When the script ends, logouts and bookings run their course, and the lines go on being served.
+  Sessions begun by `login` are left open. A seat that's still in use, or never became ready, then
+  lists its line.
+- A time in a script is rounded down to the microsecond before its range is checked, and an option
+  that's finer than that is refused. A save is at most 2^56 bytes.
+- A wait can't take the clock past 10,000 years, and a warning or an end that's due past them never
+  comes.
 - A line ends with LF or CR LF. Any other line ending is a mistake, even in a comment.
 - A mistake in a line ends the run there, after the report of the lines before it.
