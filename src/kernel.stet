@@ -2,7 +2,7 @@
 //
 // It uses no ports. Each call either takes effect or fails with a Refusal, and what's worth
 // reporting is left in `events`.
-part logout, rules, schedule, terms
+part logout, rules, schedule, terms, timers
 
 import ./countdown { Countdown, Policy, Span }
 import ./events { Change, Details, Event, Item, Kind, Lineage, Refusal, Tally }
@@ -76,6 +76,9 @@ pub type Kernel {
   claim every timer in @timers.items() { @logout_time(timer.tag) is not none and timer.at >= @now }
   claim is_heap(@timers.items(), rings_first)
   claim every pub method {
+    if (old self).is_watchful() { @is_watchful() }
+  }
+  claim every pub method except [ring_next_timer] {
     if (old self).is_on_schedule() { @is_on_schedule() }
   }
   claim every pub method { keeps_the_past(old self, self) }

@@ -5,10 +5,6 @@
 // timer, and that only has to look at the front of the queue.
 part of kernel
 
-type Timer { at: Duration, tag: Tag }
-
-fn rings_first(a: Timer, b: Timer) -> Bool { (a.at, u32(a.tag)) < (b.at, u32(b.tag)) }
-
 // Asks each of a session's processes to exit, and starts their countdowns.
 pub fn Kernel.logout(edit self, seat: Str) {
   proved require @is_on_schedule()
@@ -64,58 +60,6 @@ fn Kernel.request_exits(edit self, tag: Tag) {
     cursor = @registry.next(id)
     @process(id).ask_to_exit(countdown)
     if @obeys_exit_request(id) { @end_process(id) }
-  }
-}
-
-// Moves the clock on, and forces each process whose deadline comes on the way.
-pub fn Kernel.wait_until(edit self, time: Span) {
-  proved require @is_on_schedule()
-  require time >= @now
-  claim @now == time
-  claim spares_all_but_overdue(old self, self)
-
-  @ring_timers(time)
-  @now = time
-}
-
-// Moves the clock on until no process is left to force.
-pub fn Kernel.wait_for_logouts(edit self) {
-  proved require @is_on_schedule()
-  claim every id: Id { not @is_leaving(id) }
-  claim spares_all_but_overdue(old self, self)
-
-  while @timers.peek() is some(timer) {
-    invariant @is_on_schedule()
-    invariant spares_all_but_overdue(old self, self)
-    invariant only_cleared(old self, self)
-    invariant reports_all(old self, self)
-
-    @ring_timers(timer.at)
-  }
-}
-
-// A timer may ring early, if the process that it was set for has gone or got more time. Then it's
-// just set again.
-fn Kernel.ring_timers(edit self, until: Duration) {
-  proved require @is_on_schedule() and until >= @now
-  claim @is_in_line() and @has_timers() and @all_settled()
-  claim spares_all_but_overdue(old self, self)
-  claim only_cleared(old self, self)
-  claim reports_all(old self, self)
-  claim @now <= until
-  claim every timer in @timers.items() { timer.at > until }
-
-  while @timers.peek() is some(timer) and timer.at <= until {
-    invariant @is_in_line()
-    invariant @has_timers()
-    invariant @all_settled()
-    invariant spares_all_but_overdue(old self, self)
-    invariant only_cleared(old self, self) and @now <= until
-    invariant reports_all(old self, self)
-
-    Timer { at, tag } = timer
-    @timers.pop(rings_first)
-    @enforce_deadlines(tag, at)
   }
 }
 

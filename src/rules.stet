@@ -107,6 +107,10 @@ pub spec fn Kernel.runs_nothing_late(self) -> Bool {
   }
 }
 
+pub spec fn Kernel.has_nobody_leaving(self) -> Bool {
+  every id: Id { not @is_leaving(id) }
+}
+
 // The policy never changes, the clock never goes back, a session stays at its seat, and a logout is
 // never undone or redated.
 spec fn keeps_the_past(before: Kernel, after: Kernel) -> Bool {
@@ -198,7 +202,7 @@ spec fn stays_in_session_of(id: Id, before: Kernel, after: Kernel) -> Bool {
   }
 }
 
-// A wait only touches a session that had a process whose deadline has now come.
+// A timer only touches a session that had a process whose deadline has now come.
 spec fn spares_all_but_overdue(before: Kernel, after: Kernel) -> Bool {
   every tag: Tag {
     before.has_overdue(tag, after.now) or is_spared(tag, before, after)

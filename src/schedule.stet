@@ -2,12 +2,12 @@
 // change. Only the proofs depend on this.
 part of kernel
 
-// Every logout that's under way is being enforced.
+// Every logout that's under way is being enforced. This holds even between two timers that tie.
+pub spec fn Kernel.is_watchful(self) -> Bool { @is_in_line() and @has_timers() and @all_settled() }
+
+// And all that's due by now has been done.
 pub spec fn Kernel.is_on_schedule(self) -> Bool {
-  @is_in_line()
-    and @has_timers()
-    and @all_settled()
-    and every timer in @timers.items() { timer.at > @now }
+  @is_watchful() and every timer in @timers.items() { timer.at > @now }
 }
 
 // Each leaving process has a deadline and a reason to stay, and none is queued behind one whose

@@ -41,7 +41,9 @@ pub fn Runner.run_line(edit self, line: [u8], edit out: Text) fails Mistake {
 
 // Lets the logouts that are under way run their course, once the script has ended.
 pub fn Runner.finish(edit self, edit out: Text) {
-  @kernel.wait_for_logouts()
+  claim @kernel.has_nobody_leaving()
+
+  while @kernel.next_timer() is not none { @kernel.ring_next_timer() }
   @report_events(edit out)
   for tag in @kernel.visitor_tags() { report.add_ending(edit out, tag, @kernel, @names) }
 }
@@ -56,7 +58,7 @@ fn Runner.run_command(edit self, words: [Str], edit out: Text) {
     [] => {}
     ["login", seat, leader] => @kernel.login(seat, @names.id(leader))
     ["logout", seat] => @kernel.logout(seat)
-    ["wait", length] => @kernel.wait_until(time_after(@kernel.now, length))
+    ["wait", length] => @wait_until(time_after(@kernel.now, length))
     ["spawn", parent, child] => @kernel.spawn(@names.id(parent), @names.id(child))
     ["detach", process] => @kernel.detach(@names.id(process))
     ["reparent", process, parent] => @kernel.reparent(@names.id(process), @names.id(parent))
@@ -73,6 +75,13 @@ fn Runner.run_command(edit self, words: [Str], edit out: Text) {
     ["show", seat] => report.add_inventory(edit out, seat, @kernel, @names)
     else => fail Mistake.bad_command
   }
+}
+
+fn Runner.wait_until(edit self, end: Span) {
+  claim @kernel.now == end
+
+  while @kernel.next_timer() is some(at) and at <= end { @kernel.ring_next_timer() }
+  @kernel.move_clock(end)
 }
 
 fn Runner.report_events(edit self, edit out: Text) {
