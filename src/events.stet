@@ -1,4 +1,5 @@
 // What the kernel tells the outside world.
+import ./booking { Booking }
 import ./registry { Id, Tag }
 
 // The kinds of kernel object. Each outlives the process that created it.
@@ -21,6 +22,8 @@ pub data Event { at: Duration, tag: Tag, change: Change }
 
 pub type Change =
   | logged_in(leader: Id)
+  | booked(Booking)
+  | time_up
   | logged_out
   | extended(id: Id, until: Duration, is_saving: Bool)  // A save's last write earns time too.
   | exited(id: Id, unsaved_bytes: Size)
@@ -38,6 +41,7 @@ pub fn Tally.count(edit self, change: Change) {
     :lingered(item) => if item.details is :process(_, _) { @forced += 1 } else { @destroyed += 1 }
     :transferred(_) => @transferred += 1
     :logged_in(_) | :logged_out | :extended(_, _, _) | :released(_) | :ready(_, _) => {}
+    :booked(_) | :time_up => {}
   }
 }
 

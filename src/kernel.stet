@@ -2,8 +2,9 @@
 //
 // It uses no ports. Each call either takes effect or fails with a Refusal, and what's worth
 // reporting is left in `events`.
-part logout, rules, schedule, terms, timers
+part desk, logout, rules, schedule, terms, timers
 
+import ./booking { Booking, Length }
 import ./countdown { Countdown, Policy, Span }
 import ./events { Change, Details, Event, Item, Kind, Lineage, Refusal, Tally }
 import ./process { Process }
@@ -32,10 +33,11 @@ pub type Kernel {
   pub readonly now: Duration = 0s,
   pub readonly events: List<Event> = [],
   registry: Registry = Registry.new(),
-  entries: List<Entry> = [],      // By id. An entry is stale unless the registry has its id.
-  sessions: List<Session> = [],   // By tag.
-  seats: Map<Text, Tag> = Map(),  // The latest session at each seat.
-  timers: Heap<Timer> = Heap(),   // At most one for each closing session.
+  entries: List<Entry> = [],            // By id. An entry is stale unless the registry has its id.
+  sessions: List<Session> = [],         // By tag.
+  seats: Map<Text, Tag> = Map(),        // The latest session at each seat.
+  bookings: Map<Tag, Booking> = Map(),  // For the open sessions that were booked.
+  timers: Heap<Timer> = Heap(),
   births: Int = 0,
   cleared_events: ProofOnly<List<Event>> = proof_only([]),
 }
@@ -153,9 +155,7 @@ pub fn Kernel.login(edit self, seat: Str, leader: Id) {
   }
 
   @check_unused(leader)
-  tag = @open_session(seat)
-  @admit(leader, tag, :process(Process.new(init)))
-  @report(tag, :logged_in(leader))
+  _ = @begin_session(seat, leader)
 }
 
 // A closing session can't start processes, so none can get away from its countdown by forking.
@@ -426,6 +426,13 @@ fn Kernel.check_unused(self, id: Id) {
 
 fn Kernel.check_unpinned(self, id: Id) {
   if @entries[id].is_pinned { fail Refusal.pinned(id) }
+}
+
+fn Kernel.begin_session(edit self, seat: Str, leader: Id) -> Tag {
+  tag = @open_session(seat)
+  @admit(leader, tag, :process(Process.new(init)))
+  @report(tag, :logged_in(leader))
+  tag
 }
 
 fn Kernel.open_session(edit self, seat: Str) -> Tag {

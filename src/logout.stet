@@ -21,8 +21,13 @@ pub fn Kernel.logout(edit self, seat: Str) {
 
   tag = @tag_at(seat) else fail Refusal.not_logged_in
   if tag == system_tag { fail Refusal.permanent }
+  if @session(tag).stage != :open { fail Refusal.not_logged_in }
+  @close_session(tag)
+}
+
+fn Kernel.close_session(edit self, tag: Tag) {
+  @bookings.swap_remove(tag)
   edit session = @sessions[u32(tag)]
-  if session.stage != :open { fail Refusal.not_logged_in }
   session.stage = :closing
   session.logout_time = @now
   @report(tag, :logged_out)
@@ -95,10 +100,10 @@ fn Kernel.enforce_deadlines(edit self, tag: Tag, time: Duration) {
 
     deadline = @deadline_of(id)
     if deadline > time {
-      @timers.push(Timer { at: deadline, tag }, rings_first)
+      @timers.push(Timer { at: deadline, tag, purpose: :deadline }, rings_first)
 
       // The rest of the queue is due no sooner, so this timer serves it too.
-      prove @timers.items().has(Timer { at: deadline, tag })
+      prove @timers.items().has(Timer { at: deadline, tag, purpose: :deadline })
       prove @none_due_before(tag, deadline)
       return
     }

@@ -8,10 +8,12 @@ pub fn add_event(edit out: Text, event: Event, kernel: Kernel, names: Names) {
   begin_line(edit out, event.at, kernel.session(event.tag).seat)
   match event.change {
     :logged_in(leader) => out.add("session {u32(event.tag)} began with {names.text(leader)}")
+    :booked(booking) => out.add("booked until {timestamp(booking.end)}")
+    :time_up => out.add("time is up")
     :logged_out => out.add("logged out, so every process is asked to exit")
     :extended(id, until, is_saving) => {
       progress = if is_saving { "is saving" } else { "finished its save" }
-      out.add("{names.text(id)} {progress}, and has until {timestamp(until)}")
+      out.add("{names.text(id)} {progress}, and has until {timestamp(until.micros())}")
     }
     :exited(id, unsaved_bytes) => {
       out.add("{names.text(id)} exited")
@@ -122,7 +124,7 @@ fn unsaved(bytes: Size) -> Text { "{bytes.with_noun("byte", "bytes")} unsaved" }
 
 // As in a kernel's log, a line begins with the seconds since the start.
 fn begin_line(edit out: Text, at: Duration, subject: Str) {
-  out.add("[{timestamp(at).pad_start(12)}] {subject}: ")
+  out.add("[{timestamp(at.micros()).pad_start(12)}] {subject}: ")
 }
 
-fn timestamp(at: Duration) -> Text { "{at.seconds()}.{(at.micros() % 1_000_000).zero_pad(6)}" }
+fn timestamp(micros: i128) -> Text { "{micros / 1_000_000}.{Int(micros % 1_000_000).zero_pad(6)}" }

@@ -239,6 +239,8 @@ spec fn reports_exit(id: Id, before: Kernel, after: Kernel) -> Bool {
 spec fn Kernel.bears_out(self, tag: Tag, change: Change) -> Bool {
   match change {
     :logged_in(leader) => @registry.holds(tag, :running, leader)
+    :booked(booking) => @bookings.get(tag) == booking
+    :time_up => @bookings.get(tag)?.end == @now.micros()
     :logged_out => @logout_time(tag) == @now
     :extended(id, until, is_saving) =>
       @deadline(id) == until and is_saving == (@unsaved_bytes(id) > 0)

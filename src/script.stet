@@ -1,5 +1,6 @@
 // Runs a script on a kernel, a line at a time.
 import time
+import ./booking { Length }
 import ./countdown { Policy, Span }
 import ./events { Kind, Refusal }
 import ./kernel { Kernel }
@@ -13,6 +14,7 @@ pub table Mistake | message: Str {
   bad_command     | "unknown command, or the wrong number of words after it"
   bad_kind        | "expected shm, sem, msgq, key, tmp or job"
   bad_time        | "expected a length of time, such as 250ms, 1.5s or 10m"
+  bad_length      | "expected a length of time, from 1s to 24h"
   bad_size        | "expected a number of bytes, from 0 to 2^56"
   clock_overflow  | "the clock can't pass 10,000 years"
 }
@@ -39,7 +41,7 @@ pub fn Runner.run_line(edit self, line: [u8], edit out: Text) fails Mistake {
   @report_events(edit out)
 }
 
-// Lets the logouts that are under way run their course, once the script has ended.
+// Lets the logouts and the bookings run their course, once the script has ended.
 pub fn Runner.finish(edit self, edit out: Text) {
   claim @kernel.has_nobody_leaving()
 
@@ -58,6 +60,8 @@ fn Runner.run_command(edit self, words: [Str], edit out: Text) {
     [] => {}
     ["login", seat, leader] => @kernel.login(seat, @names.id(leader))
     ["logout", seat] => @kernel.logout(seat)
+    ["book", visitor, length, _, ..] =>
+      @kernel.book(@names.id(visitor), parse_length(length), words[3..])
     ["wait", length] => @wait_until(time_after(@kernel.now, length))
     ["spawn", parent, child] => @kernel.spawn(@names.id(parent), @names.id(child))
     ["detach", process] => @kernel.detach(@names.id(process))
@@ -109,6 +113,11 @@ fn parse_kind(word: Str) -> Kind { Kind.from_name(word) else fail Mistake.bad_ki
 fn parse_size(word: Str) -> Size {
   number = word.parse_digits(10) else fail Mistake.bad_size
   Size.of(number) else fail Mistake.bad_size
+}
+
+fn parse_length(word: Str) -> Length {
+  length = time.parse_duration(word) else fail Mistake.bad_length
+  Length.of(length) else fail Mistake.bad_length
 }
 
 fn time_after(now: Duration, word: Str) -> Span {

@@ -580,6 +580,57 @@ test "pins don't nest" {
   expect run(each("pin ghost", "unpin ghost")).ends_with("nothing is named ghost")
 }
 
+test "a booking takes the first free seat, and ends as a logout does" {
+  script = """
+    login east staff
+    book ann 1m east west north
+    trap ann
+    wait 59999999us
+    spawn ann editor
+    wait 1us
+    spawn ann late
+    """
+  expect run(script) == """
+    [    0.000000] east: session 1 began with staff
+    [    0.000000] west: session 2 began with ann
+    [    0.000000] west: booked until 60.000000
+    [   60.000000] west: time is up
+    [   60.000000] west: logged out, so every process is asked to exit
+    [   60.000000] west: editor exited
+    [   60.000000] line 7: refused: ann can't start a process after logout
+    [   62.000000] west: lingered: process ann (child of init), forced to exit
+    [   62.000000] west: ready 2s after logout: 1 exited, 1 forced, 0 destroyed, 0 transferred
+    [   62.000000] east: still in use
+    """
+}
+
+test "a logout ends a booking, whose timers then neither end the next session nor move the clock" {
+  expect run("book ann 1h east\nwait 1m\nlogout east\nlogin east staff") == """
+    [    0.000000] east: session 1 began with ann
+    [    0.000000] east: booked until 3600.000000
+    [   60.000000] east: logged out, so every process is asked to exit
+    [   60.000000] east: ann exited
+    [   60.000000] east: ready 0s after logout: 1 exited, 0 forced, 0 destroyed, 0 transferred
+    [   60.000000] east: session 2 began with staff
+    [   60.000000] east: still in use
+    """
+}
+
+test "a booking is for 1s to 24h, at one seat or more" {
+  expect run("book ann 1s east").contains("booked until 1.000000")
+  expect run("book ann 24h east").contains("booked until 86400.000000")
+  expect run("book ann 1h") fails Mistake.bad_command
+
+  // A mistake comes before a refusal.
+  length = each("999999us", "24h1us", "0s", "-1m", "5", "soon", "99999y")
+  expect run("book init {length} system") fails Mistake.bad_length
+}
+
+test "an end that's past the clock's 10,000 years never comes" {
+  expect run("wait 87599999h\nbook ann 1h east").contains("[315360000000.000000] east: time is up")
+  expect run("wait 87599999h\nbook ann 1h1us east").ends_with("east: still in use")
+}
+
 // Usually picks a thing that suits the command, and sometimes any name at all.
 fn pick(edit rng: random.Rng, model: Model, suits: fn(Thing) -> Bool) -> Text {
   if rng.below(10) > 0 and rng.choice(model.things.filter(suits)) is some(thing) {

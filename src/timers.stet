@@ -4,7 +4,9 @@
 // each call deals with one session, and finishes with it before the next is looked at.
 part of kernel
 
-type Timer { at: Duration, tag: Tag }
+// A closing session has at most one timer for a deadline.
+type Timer { at: Duration, tag: Tag, purpose: Purpose }
+type Purpose = deadline | end
 
 fn rings_first(a: Timer, b: Timer) -> Bool { (a.at, u32(a.tag)) < (b.at, u32(b.tag)) }
 
@@ -14,15 +16,19 @@ pub fn Kernel.next_timer(self) -> Duration? {
   @timers.peek()?.at
 }
 
-// A timer may ring early, if the process that it was set for has gone or got more time. Then it's
-// just set again, and the clock stays as it was.
+// Timers are never canceled. One for a deadline may ring early, if its process has gone or got more
+// time, and then it's just set again. One for a booking does nothing unless that still ends when it
+// did. In both cases the clock stays as it was.
 pub fn Kernel.ring_next_timer(edit self) {
   proved require @is_watchful()
   claim (old self).next_timer() is some(at) and @now <= at
   claim spares_all_but_overdue(old self, self)
 
-  Timer { at, tag } = @timers.pop(rings_first) else panic("only a timer that's set can ring")
-  @enforce_deadlines(tag, at)
+  Timer { at, tag, purpose } = @timers.pop(rings_first) else panic("no timer is set")
+  match purpose {
+    :deadline => @enforce_deadlines(tag, at)
+    :end => @end_booking(tag, at)
+  }
 }
 
 pub fn Kernel.move_clock(edit self, time: Span) {
