@@ -21,6 +21,20 @@ fn Kernel.set_booking(edit self, tag: Tag, booking: Booking) {
   if booking.when_left(0s) is some(at) {
     @timers.push(Timer { at, tag, purpose: :end }, rings_first)
   }
+
+  if @policy.warning == 0s { return }
+  at = booking.when_left(@policy.warning) else return
+  if at > @now {
+    @timers.push(Timer { at, tag, purpose: :warning }, rings_first)
+  } else {
+    @report(tag, :warned(booking.left_at(@now)))
+  }
+}
+
+fn Kernel.warn(edit self, tag: Tag, time: Duration) {
+  if @bookings.get(tag)?.when_left(@policy.warning) != time { return }
+  @now = time
+  @report(tag, :warned(@policy.warning))
 }
 
 fn Kernel.end_booking(edit self, tag: Tag, time: Duration) {

@@ -23,6 +23,7 @@ pub data Event { at: Duration, tag: Tag, change: Change }
 pub type Change =
   | logged_in(leader: Id)
   | booked(Booking)
+  | warned(left: Duration)
   | time_up
   | logged_out
   | extended(id: Id, until: Duration, is_saving: Bool)  // A save's last write earns time too.
@@ -41,7 +42,7 @@ pub fn Tally.count(edit self, change: Change) {
     :lingered(item) => if item.details is :process(_, _) { @forced += 1 } else { @destroyed += 1 }
     :transferred(_) => @transferred += 1
     :logged_in(_) | :logged_out | :extended(_, _, _) | :released(_) | :ready(_, _) => {}
-    :booked(_) | :time_up => {}
+    :booked(_) | :warned(_) | :time_up => {}
   }
 }
 

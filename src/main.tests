@@ -80,6 +80,17 @@ test "the extension and the final deadline come from their options too" with sce
   })
 }
 
+test "the warning comes from its option" with scenarios {
+  with_tool(() => {
+    booked = "book ann 1h east\n"
+    expect run_command("", input: booked).stdout.contains("[ 3300.000000] east: warning: 300s left")
+    expect run_command("--warning 1m", input: booked).stdout.contains("east: warning: 60s left")
+    expect not run_command("--warning 0s", input: booked).stdout.contains("warning")
+    expect run_command("--warning=-1s", input: booked)
+      is CommandResult { exit_code: 2, stdout: "", .. }
+  })
+}
+
 test "a seat that never becomes ready ends the run with 1" with scenarios {
   with_tool(() => {
     stuck = "{login}pin shell\nlogout east\n"

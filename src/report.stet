@@ -9,6 +9,7 @@ pub fn add_event(edit out: Text, event: Event, kernel: Kernel, names: Names) {
   match event.change {
     :logged_in(leader) => out.add("session {u32(event.tag)} began with {names.text(leader)}")
     :booked(booking) => out.add("booked until {timestamp(booking.end)}")
+    :warned(left) => out.add("warning: {left} left")
     :time_up => out.add("time is up")
     :logged_out => out.add("logged out, so every process is asked to exit")
     :extended(id, until, is_saving) => {

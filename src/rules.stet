@@ -240,6 +240,7 @@ spec fn Kernel.bears_out(self, tag: Tag, change: Change) -> Bool {
   match change {
     :logged_in(leader) => @registry.holds(tag, :running, leader)
     :booked(booking) => @bookings.get(tag) == booking
+    :warned(left) => @bookings.get(tag)?.end == @now.micros() + left.micros()
     :time_up => @bookings.get(tag)?.end == @now.micros()
     :logged_out => @logout_time(tag) == @now
     :extended(id, until, is_saving) =>

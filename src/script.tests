@@ -594,6 +594,7 @@ test "a booking takes the first free seat, and ends as a logout does" {
     [    0.000000] east: session 1 began with staff
     [    0.000000] west: session 2 began with ann
     [    0.000000] west: booked until 60.000000
+    [    0.000000] west: warning: 60s left
     [   60.000000] west: time is up
     [   60.000000] west: logged out, so every process is asked to exit
     [   60.000000] west: editor exited
@@ -626,9 +627,39 @@ test "a booking is for 1s to 24h, at one seat or more" {
   expect run("book init {length} system") fails Mistake.bad_length
 }
 
-test "an end that's past the clock's 10,000 years never comes" {
-  expect run("wait 87599999h\nbook ann 1h east").contains("[315360000000.000000] east: time is up")
-  expect run("wait 87599999h\nbook ann 1h1us east").ends_with("east: still in use")
+fn warnings(script: Str, warning: Span = 5m) -> List<Text> {
+  lines = run(script, Policy { warning }).lines().map(line => copy line)
+  lines.filter(line => line.contains("warning"))
+}
+
+test "the warning comes before the end, or at once if no more than that is left" {
+  expect warnings("book ann 1h east") == ["[ 3300.000000] east: warning: 300s left"]
+  expect warnings("book ann 5m1us east") == ["[    0.000001] east: warning: 300s left"]
+  expect warnings("book ann 5m east") == ["[    0.000000] east: warning: 300s left"]
+  expect warnings("book ann 1.5s east", 87_600_000h) == ["[    0.000000] east: warning: 1.5s left"]
+  expect warnings("book ann 1s east", 0s) == []
+}
+
+test "a warning comes before a logout at the same instant, and never after one" {
+  expect warnings("book ann 1h east\nwait 55m\nlogout east").size == 1
+  expect warnings("book ann 1h east\nwait 54m\nlogout east") == []
+}
+
+test "a warning or an end that's past the clock's 10,000 years never comes" {
+  late = "wait 87599999h\nbook ann"
+  expect run("{late} 1h east").contains("[315360000000.000000] east: time is up")
+  expect run("{late} 1h5m east").lines()[1..] == [
+    "[315359996400.000000] east: booked until 315360000300.000000",
+    "[315360000000.000000] east: warning: 300s left",
+    "[315360000000.000000] east: still in use",
+  ]
+
+  expect run("{late} 1h1us east", Policy { warning: 0s }).lines()[1..] == [
+    "[315359996400.000000] east: booked until 315360000000.000001",
+    "[315359996400.000000] east: still in use",
+  ]
+
+  expect warnings("{late} 1h5m1us east") == []
 }
 
 // Usually picks a thing that suits the command, and sometimes any name at all.

@@ -6,7 +6,7 @@ part of kernel
 
 // A closing session has at most one timer for a deadline.
 type Timer { at: Duration, tag: Tag, purpose: Purpose }
-type Purpose = deadline | end
+type Purpose = deadline | warning | end
 
 fn rings_first(a: Timer, b: Timer) -> Bool { (a.at, u32(a.tag)) < (b.at, u32(b.tag)) }
 
@@ -27,6 +27,7 @@ pub fn Kernel.ring_next_timer(edit self) {
   Timer { at, tag, purpose } = @timers.pop(rings_first) else panic("no timer is set")
   match purpose {
     :deadline => @enforce_deadlines(tag, at)
+    :warning => @warn(tag, at)
     :end => @end_booking(tag, at)
   }
 }
