@@ -21,7 +21,8 @@ pub type Details = process(lineage: Lineage, unsaved_bytes: Size) | object(Kind)
 pub data Event { at: Duration, tag: Tag, change: Change }
 
 pub type Change =
-  | logged_in(leader: Id)
+  | queued(visitor: Id, number: Int)  // The tag is that of the session that has the seat.
+  | logged_in(leader: Id, waited: Duration?)
   | booked(Booking)
   | warned(left: Duration)
   | time_up
@@ -41,8 +42,8 @@ pub fn Tally.count(edit self, change: Change) {
     :exited(_, _) => @exited += 1
     :lingered(item) => if item.details is :process(_, _) { @forced += 1 } else { @destroyed += 1 }
     :transferred(_) => @transferred += 1
-    :logged_in(_) | :logged_out | :extended(_, _, _) | :released(_) | :ready(_, _) => {}
-    :booked(_) | :warned(_) | :time_up => {}
+    :logged_in(_, _) | :logged_out | :extended(_, _, _) | :released(_) | :ready(_, _) => {}
+    :queued(_, _) | :booked(_) | :warned(_) | :time_up => {}
   }
 }
 

@@ -7,6 +7,7 @@ part desk, logout, rules, schedule, terms, timers
 import ./booking { Booking, Length }
 import ./countdown { Countdown, Policy, Span }
 import ./events { Change, Details, Event, Item, Kind, Lineage, Refusal, Tally }
+import ./lines { Lines, Waiter }
 import ./process { Process }
 import ./registry { Id, Queue, Registry, Tag, changed_only, is_unmoved }
 
@@ -37,6 +38,7 @@ pub type Kernel {
   sessions: List<Session> = [],         // By tag.
   seats: Map<Text, Tag> = Map(),        // The latest session at each seat.
   bookings: Map<Tag, Booking> = Map(),  // For the open sessions that were booked.
+  pub readonly lines: Lines = Lines.new(),
   timers: Heap<Timer> = Heap(),
   births: Int = 0,
   cleared_events: ProofOnly<List<Event>> = proof_only([]),
@@ -155,7 +157,7 @@ pub fn Kernel.login(edit self, seat: Str, leader: Id) {
   }
 
   @check_unused(leader)
-  _ = @begin_session(seat, leader)
+  _ = @begin_session(seat, leader, waited: none)
 }
 
 // A closing session can't start processes, so none can get away from its countdown by forking.
@@ -236,6 +238,7 @@ pub fn Kernel.write(edit self, id: Id, bytes: Size) {
     prove @has_timers()
     prove every other: Tag { other == tag or @is_settled(other) }
     @settle(tag)
+    @hand_over(tag)
   } else if new_deadline is some(until) {
     // Every extension is the same length, so the newest ends last, and the queue stays in order.
     @registry.requeue(id, :running)
@@ -263,6 +266,7 @@ pub fn Kernel.exit(edit self, id: Id) {
   prove @is_in_line()
   prove @has_timers()
   @settle(tag)
+  @hand_over(tag)
 }
 
 pub fn Kernel.create(edit self, creator: Id, kind: Kind, id: Id) {
@@ -348,6 +352,7 @@ pub fn Kernel.unpin(edit self, id: Id) {
   prove @is_in_line()
   prove @has_timers()
   @settle(tag)
+  @hand_over(tag)
 }
 
 pub fn Kernel.clear_events(edit self) {
@@ -421,17 +426,17 @@ fn Kernel.check_object(self, id: Id) {
 }
 
 fn Kernel.check_unused(self, id: Id) {
-  if @registry.tag_of(id) is not none { fail Refusal.name_in_use(id) }
+  if @registry.tag_of(id) is not none or @lines.has(id) { fail Refusal.name_in_use(id) }
 }
 
 fn Kernel.check_unpinned(self, id: Id) {
   if @entries[id].is_pinned { fail Refusal.pinned(id) }
 }
 
-fn Kernel.begin_session(edit self, seat: Str, leader: Id) -> Tag {
+fn Kernel.begin_session(edit self, seat: Str, leader: Id, waited: Duration?) -> Tag {
   tag = @open_session(seat)
   @admit(leader, tag, :process(Process.new(init)))
-  @report(tag, :logged_in(leader))
+  @report(tag, :logged_in(leader, waited))
   tag
 }
 

@@ -23,6 +23,7 @@ pub fn Kernel.logout(edit self, seat: Str) {
   if tag == system_tag { fail Refusal.permanent }
   if @session(tag).stage != :open { fail Refusal.not_logged_in }
   @close_session(tag)
+  @hand_over(tag)
 }
 
 fn Kernel.close_session(edit self, tag: Tag) {

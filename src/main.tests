@@ -91,6 +91,22 @@ test "the warning comes from its option" with scenarios {
   })
 }
 
+test "a booking that's too short ends the run, and nobody's time runs its course" with scenarios {
+  with_tool(() => {
+    script = "book ann 24h east\nbook bob 1s east\nbook cy 999ms east\nwait 1s\n"
+    expect run_command("", input: script) == CommandResult {
+      exit_code: 2,
+      stdout: """
+        [    0.000000] east: session 1 began with ann
+        [    0.000000] east: booked until 86400.000000
+        [    0.000000] east: bob is number 1 in line
+
+        """,
+      stderr: "clearseat: line 3: expected a length of time, from 1s to 24h\n",
+    }
+  })
+}
+
 test "a seat that never becomes ready ends the run with 1" with scenarios {
   with_tool(() => {
     stuck = "{login}pin shell\nlogout east\n"

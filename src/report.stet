@@ -2,12 +2,16 @@
 import ./events { Event, Item, Refusal, Tally }
 import ./kernel { Kernel }
 import ./names { Names }
-import ./registry { Tag }
+import ./registry { Id, Tag }
 
 pub fn add_event(edit out: Text, event: Event, kernel: Kernel, names: Names) {
   begin_line(edit out, event.at, kernel.session(event.tag).seat)
   match event.change {
-    :logged_in(leader) => out.add("session {u32(event.tag)} began with {names.text(leader)}")
+    :queued(visitor, number) => add_place(edit out, visitor, number, names)
+    :logged_in(leader, waited) => {
+      out.add("session {u32(event.tag)} began with {names.text(leader)}")
+      if waited is some(length) { out.add(", after waiting {length}") }
+    }
     :booked(booking) => out.add("booked until {timestamp(booking.end)}")
     :warned(left) => out.add("warning: {left} left")
     :time_up => out.add("time is up")
@@ -61,7 +65,7 @@ pub fn add_refusal(edit out: Text, at: Duration, line_number: Int, refusal: Refu
   out.add("refused: {reason}\n")
 }
 
-// Adds a line for each thing that a seat's latest session owns.
+// Adds a line for each thing that a seat's latest session owns, and for each visitor who's waiting.
 pub fn add_inventory(edit out: Text, seat: Str, kernel: Kernel, names: Names) {
   items = if kernel.tag_at(seat) is some(tag) { kernel.inventory(tag) } else { [] }
   if items.is_empty() {
@@ -75,9 +79,11 @@ pub fn add_inventory(edit out: Text, seat: Str, kernel: Kernel, names: Names) {
     add_item(edit out, item, names)
     out.push('\n')
   }
+
+  add_waiting_line(edit out, seat, kernel, names)
 }
 
-// Says why a seat isn't ready at the end of the script. Adds nothing if it is.
+// Says why a seat isn't ready at the end of the script, and who's waiting. Adds nothing if it is.
 pub fn add_ending(edit out: Text, tag: Tag, kernel: Kernel, names: Names) {
   session = kernel.session(tag)
   match session.stage {
@@ -93,6 +99,20 @@ pub fn add_ending(edit out: Text, tag: Tag, kernel: Kernel, names: Names) {
       out.push('\n')
     }
   }
+
+  add_waiting_line(edit out, session.seat, kernel, names)
+}
+
+fn add_waiting_line(edit out: Text, seat: Str, kernel: Kernel, names: Names) {
+  for index, visitor in kernel.lines.list(seat) {
+    begin_line(edit out, kernel.now, seat)
+    add_place(edit out, visitor, index + 1, names)
+    out.push('\n')
+  }
+}
+
+fn add_place(edit out: Text, visitor: Id, number: Int, names: Names) {
+  out.add("{names.text(visitor)} is number {number} in line")
 }
 
 fn add_ready(edit out: Text, after: Duration, tally: Tally) {

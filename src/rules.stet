@@ -238,7 +238,8 @@ spec fn reports_exit(id: Id, before: Kernel, after: Kernel) -> Bool {
 // The details that an event shows are the kernel's own, as they are now.
 spec fn Kernel.bears_out(self, tag: Tag, change: Change) -> Bool {
   match change {
-    :logged_in(leader) => @registry.holds(tag, :running, leader)
+    :queued(visitor, _) => @lines.has(visitor)
+    :logged_in(leader, _) => @registry.holds(tag, :running, leader)
     :booked(booking) => @bookings.get(tag) == booking
     :warned(left) => @bookings.get(tag)?.end == @now.micros() + left.micros()
     :time_up => @bookings.get(tag)?.end == @now.micros()

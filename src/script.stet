@@ -41,7 +41,8 @@ pub fn Runner.run_line(edit self, line: [u8], edit out: Text) fails Mistake {
   @report_events(edit out)
 }
 
-// Lets the logouts and the bookings run their course, once the script has ended.
+// Lets the logouts and the bookings run their course, and serves the lines, once the script has
+// ended.
 pub fn Runner.finish(edit self, edit out: Text) {
   claim @kernel.has_nobody_leaving()
 

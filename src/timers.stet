@@ -30,6 +30,8 @@ pub fn Kernel.ring_next_timer(edit self) {
     :warning => @warn(tag, at)
     :end => @end_booking(tag, at)
   }
+
+  @hand_over(tag)
 }
 
 pub fn Kernel.move_clock(edit self, time: Span) {
