@@ -14,6 +14,12 @@ pub fn Booking.start(now: Duration, length: Length) -> Booking {
   Booking { end: i128(now.micros()) + length.micros() }
 }
 
+pub fn Booking.renewed(self, length: Length) -> Booking {
+  claim result.end == @end + length.micros()
+
+  Booking { end: @end + length.micros() }
+}
+
 pub fn Booking.left_at(self, now: Duration) -> Duration { Int(@end - now.micros()) * 1us }
 
 // Returns the time at which this much is left, or none if that's past the clock's 10,000 years.

@@ -21,6 +21,19 @@ pub fn Kernel.book(edit self, visitor: Id, length: Length, seats: [Str]) {
   }
 }
 
+// Adds time to the end of a seat's booking, unless that would keep someone waiting.
+pub fn Kernel.renew(edit self, seat: Str, length: Length) {
+  tag = @tag_at(seat) else fail Refusal.not_booked
+  booking = @bookings.get(tag) else fail Refusal.not_booked
+  if @lines.first(seat) is not none { fail Refusal.seat_wanted }
+  @set_booking(tag, booking.renewed(length))
+}
+
+pub fn Kernel.leave(edit self, visitor: Id) {
+  if not @lines.has(visitor) { fail Refusal.not_waiting(visitor) }
+  _ = @lines.remove(visitor)
+}
+
 fn Kernel.is_free(self, seat: Str) -> Bool {
   previous = @tag_at(seat) else return true
   @session(previous).stage == :ready

@@ -68,3 +68,6 @@ pub type Refusal =
   | already_saving
   | not_saving
   | beyond_save
+  | not_booked
+  | seat_wanted
+  | not_waiting(Id)

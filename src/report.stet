@@ -60,6 +60,9 @@ pub fn add_refusal(edit out: Text, at: Duration, line_number: Int, refusal: Refu
     :already_saving => "a save is already under way"
     :not_saving => "no save is under way"
     :beyond_save => "that's more than is left to save"
+    :not_booked => "no booked session is open there"
+    :seat_wanted => "someone is waiting for that seat"
+    :not_waiting(id) => "nobody named {names.text(id)} is waiting"
   }
 
   out.add("refused: {reason}\n")

@@ -63,6 +63,8 @@ fn Runner.run_command(edit self, words: [Str], edit out: Text) {
     ["logout", seat] => @kernel.logout(seat)
     ["book", visitor, length, _, ..] =>
       @kernel.book(@names.id(visitor), parse_length(length), words[3..])
+    ["renew", seat, length] => @kernel.renew(seat, parse_length(length))
+    ["leave", visitor] => @kernel.leave(@names.id(visitor))
     ["wait", length] => @wait_until(time_after(@kernel.now, length))
     ["spawn", parent, child] => @kernel.spawn(@names.id(parent), @names.id(child))
     ["detach", process] => @kernel.detach(@names.id(process))

@@ -625,6 +625,7 @@ test "a booking is for 1s to 24h, at one seat or more" {
   // A mistake comes before a refusal.
   length = each("999999us", "24h1us", "0s", "-1m", "5", "soon", "99999y")
   expect run("book init {length} system") fails Mistake.bad_length
+  expect run("renew system {length}") fails Mistake.bad_length
 }
 
 fn warnings(script: Str, warning: Span = 5m) -> List<Text> {
@@ -834,6 +835,148 @@ test "a seat that's ready past the clock's 10,000 years is still handed over, fo
   ]
 
   expect warnings("{script} 5m east") == []
+}
+
+test "a renewal moves the end and its warning, unless someone is waiting" {
+  script = """
+    book ann 10m east
+    wait 9.5m
+    renew east 10s
+    renew east 5m
+    book bob 30s east
+    renew east 5m
+    leave bob
+    leave bob
+    book cy 45s east
+    wait 30s
+    logout east
+    """
+  expect run(script, Policy { warning: 1m }) == """
+    [    0.000000] east: session 1 began with ann
+    [    0.000000] east: booked until 600.000000
+    [  540.000000] east: warning: 60s left
+    [  570.000000] east: booked until 610.000000
+    [  570.000000] east: warning: 40s left
+    [  570.000000] east: booked until 910.000000
+    [  570.000000] east: bob is number 1 in line
+    [  570.000000] line 6: refused: someone is waiting for that seat
+    [  570.000000] line 8: refused: nobody named bob is waiting
+    [  570.000000] east: cy is number 1 in line
+    [  600.000000] east: logged out, so every process is asked to exit
+    [  600.000000] east: ann exited
+    [  600.000000] east: ready 0s after logout: 1 exited, 0 forced, 0 destroyed, 0 transferred
+    [  600.000000] east: session 2 began with cy, after waiting 30s
+    [  600.000000] east: booked until 645.000000
+    [  600.000000] east: warning: 45s left
+    [  645.000000] east: time is up
+    [  645.000000] east: logged out, so every process is asked to exit
+    [  645.000000] east: cy exited
+    [  645.000000] east: ready 0s after logout: 1 exited, 0 forced, 0 destroyed, 0 transferred
+    """
+}
+
+test "a pinned seat keeps its line waiting, and lists it at the end" {
+  script = """
+    book ann 1m east
+    book bob 1m west
+    create ann shm frame
+    pin frame
+    book cy 2m east west
+    book di 1m east
+    wait 1m
+    renew east 1m
+    wait 30s
+    unpin frame
+    create di shm tape
+    pin tape
+    book ed 1m east
+    """
+  expect run(script, Policy { warning: 0s }) == """
+    [    0.000000] east: session 1 began with ann
+    [    0.000000] east: booked until 60.000000
+    [    0.000000] west: session 2 began with bob
+    [    0.000000] west: booked until 60.000000
+    [    0.000000] east: cy is number 1 in line
+    [    0.000000] west: cy is number 1 in line
+    [    0.000000] east: di is number 2 in line
+    [   60.000000] east: time is up
+    [   60.000000] east: logged out, so every process is asked to exit
+    [   60.000000] east: ann exited
+    [   60.000000] east: lingered: pinned shared memory frame, destroyed once it's unpinned
+    [   60.000000] west: time is up
+    [   60.000000] west: logged out, so every process is asked to exit
+    [   60.000000] west: bob exited
+    [   60.000000] west: ready 0s after logout: 1 exited, 0 forced, 0 destroyed, 0 transferred
+    [   60.000000] west: session 3 began with cy, after waiting 60s
+    [   60.000000] west: booked until 180.000000
+    [   60.000000] line 8: refused: no booked session is open there
+    [   90.000000] east: frame was unpinned, and is gone
+    [   90.000000] east: ready 30s after logout: 1 exited, 0 forced, 1 destroyed, 0 transferred
+    [   90.000000] east: session 4 began with di, after waiting 90s
+    [   90.000000] east: booked until 150.000000
+    [   90.000000] east: ed is number 1 in line
+    [  150.000000] east: time is up
+    [  150.000000] east: logged out, so every process is asked to exit
+    [  150.000000] east: di exited
+    [  150.000000] east: lingered: pinned shared memory tape, destroyed once it's unpinned
+    [  180.000000] west: time is up
+    [  180.000000] west: logged out, so every process is asked to exit
+    [  180.000000] west: cy exited
+    [  180.000000] west: ready 0s after logout: 1 exited, 0 forced, 0 destroyed, 0 transferred
+    [  180.000000] east: never became ready, because of pinned shared memory tape
+    [  180.000000] east: ed is number 1 in line
+    """
+}
+
+test "a waiting visitor's name is taken but unknown, until they leave" {
+  script = """
+    login east staff
+    book bob 1h east
+    book bob 1h west
+    book staff 1h west
+    book staff 1h west system
+    login west bob
+    spawn staff bob
+    trap bob
+    renew east 1m
+    renew west 1m
+    renew system 1m
+    leave staff
+    book cy 1h east
+    leave bob
+    spawn staff bob
+    show east
+    """
+  expect run(script) == """
+    [    0.000000] east: session 1 began with staff
+    [    0.000000] east: bob is number 1 in line
+    [    0.000000] line 3: refused: the name bob is in use
+    [    0.000000] line 4: refused: the name staff is in use
+    [    0.000000] line 5: refused: the system never ends
+    [    0.000000] line 6: refused: the name bob is in use
+    [    0.000000] line 7: refused: the name bob is in use
+    [    0.000000] line 8: refused: no process named bob is running
+    [    0.000000] line 9: refused: no booked session is open there
+    [    0.000000] line 10: refused: no booked session is open there
+    [    0.000000] line 11: refused: no booked session is open there
+    [    0.000000] line 12: refused: nobody named staff is waiting
+    [    0.000000] east: cy is number 2 in line
+    [    0.000000] east: owns process staff (child of init)
+    [    0.000000] east: owns process bob (child of staff)
+    [    0.000000] east: cy is number 1 in line
+    [    0.000000] east: still in use
+    [    0.000000] east: cy is number 1 in line
+    """
+}
+
+test "a renewal exactly at the end is too late" {
+  expect run("book ann 1m east\nwait 59999999us\nrenew east 1s").contains("until 61.000000")
+  expect run("book ann 1m east\nwait 1m\nrenew east 1s")
+    .ends_with("no booked session is open there")
+}
+
+test "a warning that's due at the old end is given once, and the old warning isn't" {
+  expect warnings("book ann 1h east\nrenew east 5m") == ["[ 3600.000000] east: warning: 300s left"]
 }
 
 // Usually picks a thing that suits the command, and sometimes any name at all.
