@@ -16,6 +16,8 @@ pub data Thing {
 
 data Visit {
   seat: Text,
+  end: Duration? = none,
+  is_warned: Bool = false,
   logout: Duration? = none,
   is_ready: Bool = false,
   exited: Int = 0,
@@ -24,13 +26,16 @@ data Visit {
   transferred: Int = 0,
 }
 
-pub data Limits { grace: Duration, extension: Duration, deadline: Duration }
+pub data Request { name: Text, length: Duration, seats: List<Text>, since: Duration }
+pub data Limits { grace: Duration, extension: Duration, deadline: Duration, warning: Duration = 5m }
 data Refused { reason: Text }
 
 pub type Model {
   policy: Limits,
   pub readonly things: List<Thing>,
   visits: List<Visit>,
+  pub readonly requests: List<Request> = [],
+  births: Int = 0,
   pub readonly now: Duration = 0s,
   line_number: Int = 0,
   pub readonly report: Text = "",
@@ -59,13 +64,15 @@ pub fn Model.finish(edit self) {
     } else {
       for thing in @owned(session) { @say(seat, "never became ready, because of {thing.text()}") }
     }
+
+    @list_line(seat)
   }
 }
 
 fn Model.run_command(edit self, words: [Str]) {
   match words {
     ["wait", time] => {
-      end = @now + number(time.trim_suffix("us")) * 1us
+      end = @now + micros(time)
       while @now < end { @move_clock(min(@next_deadline() else end, end)) }
     }
     ["login", seat, name] => {
@@ -74,21 +81,30 @@ fn Model.run_command(edit self, words: [Str]) {
         if not @owned(last).is_empty() { refuse("the seat isn't ready") }
       }
 
-      @add(name, @visits.size, "process", "child of init")
-      @say(seat, "session {@visits.size} began with {name}")
-      @visits.push(Visit { seat })
+      @begin(seat, name, "")
+    }
+    ["book", name, time, ..] => @book(name, micros(time), words[3..])
+    ["renew", seat, time] => {
+      session = @visits.find_where(visit => visit.seat == seat and visit.booked_end() is not none)
+        else fail Refused { reason: "no booked session is open there" }
+      if not @line(seat).is_empty() { refuse("someone is waiting for that seat") }
+      @book_until(session, (@visits[session].end else 0s) + micros(time))
+    }
+    ["leave", name] => {
+      if not @is_waiting(name) { refuse("nobody named {name} is waiting") }
+      @requests.retain(request => request.name != name)
     }
     ["logout", seat] => {
       if seat == "system" { refuse("the system never ends") }
       session = @visits.find_where(visit => visit.seat == seat and visit.logout is none)
         else fail Refused { reason: "nobody is logged in there" }
-      @visits[session].logout = @now
-      @say(seat, "logged out, so every process is asked to exit")
+      @log_out(session)
     }
     ["show", seat] => {
       owned = if @session_at(seat) is some(session) { @owned(session) } else { [] }
       if owned.is_empty() { @say(seat, "owns nothing") }
       for thing in owned { @say(seat, "owns {thing.text()}") }
+      @list_line(seat)
     }
     ["approve", name] => {
       edit job = @things[@object(name)]
@@ -105,6 +121,79 @@ fn Model.run_command(edit self, words: [Str]) {
     else => @run_call(words)
   }
 }
+
+fn Model.begin(edit self, seat: Str, name: Str, remark: Str) {
+  @add(name, @visits.size, "process", "child of init")
+  @say(seat, "session {@visits.size} began with {name}{remark}")
+  @visits.push(Visit { seat })
+}
+
+fn Model.log_out(edit self, session: Int) {
+  @visits[session].logout = @now
+  @say(@visits[session].seat, "logged out, so every process is asked to exit")
+}
+
+fn Model.book(edit self, name: Str, length: Duration, seats: [Str]) {
+  if seats.has("system") { refuse("the system never ends") }
+  @check_name(name)
+  for seat in seats {
+    if @visits.all(visit => visit.seat != seat or visit.is_ready) {
+      @begin(seat, name, "")
+      @book_until(@visits.size - 1, @now + length)
+      return
+    }
+  }
+
+  var request = Request { name, length, seats: [], since: @now }
+  for seat in seats {
+    if request.seats.has(seat) { continue }
+    request.seats.push(seat)
+    @say(seat, "{name} is number {@line(seat).size + 1} in line")
+  }
+
+  @requests.push(request)
+}
+
+fn Model.book_until(edit self, session: Int, end: Duration) {
+  @visits[session].end = end
+  @visits[session].is_warned = @policy.warning == 0s
+  @say(@visits[session].seat, "booked until {stamp(end)}")
+  @watch_clock(session)
+}
+
+fn Model.watch_clock(edit self, session: Int) {
+  visit = copy @visits[session]
+  end = visit.booked_end() else return
+  if not visit.is_warned and end - @now <= @policy.warning {
+    @visits[session].is_warned = true
+    @say(visit.seat, "warning: {end - @now} left")
+  }
+
+  if end == @now {
+    @say(visit.seat, "time is up")
+    @log_out(session)
+  }
+}
+
+fn Model.serve_line(edit self, seat: Str) {
+  first = copy @line(seat).first() else return
+  @requests.retain(request => request.name != first.name)
+  @begin(seat, first.name, ", after waiting {@now - first.since}") catch _ {
+    panic("a waiting visitor's name is kept for them")
+  }
+
+  @book_until(@visits.size - 1, @now + first.length)
+}
+
+fn Model.line(self, seat: Str) -> List<Request> {
+  @requests.filter(request => request.seats.has(seat))
+}
+
+fn Model.list_line(edit self, seat: Str) {
+  for at, request in @line(seat) { @say(seat, "{request.name} is number {at + 1} in line") }
+}
+
+fn Model.is_waiting(self, name: Str) -> Bool { @requests.any(request => request.name == name) }
 
 // Runs a command whose second word is the process that acts.
 fn Model.run_call(edit self, words: [Str]) {
@@ -167,8 +256,14 @@ fn Model.deadline(self, thing: Thing) -> Duration? {
   min(max(logout + @policy.grace, earned), logout + @policy.deadline)
 }
 
+// Returns the time of the next deadline, warning or end.
 pub fn Model.next_deadline(self) -> Duration? {
-  @things.filter(thing => thing.is_running()).filter_map(thing => @deadline(thing)).min()
+  deadlines = @things.filter(thing => thing.is_running()).filter_map(thing => @deadline(thing))
+  alarms = @visits.filter_map(visit => {
+    visit.booked_end().map(end => if visit.is_warned { end } else { end - @policy.warning })
+  })
+
+  (deadlines + alarms).min()
 }
 
 fn Model.move_clock(edit self, time: Duration) {
@@ -178,6 +273,7 @@ fn Model.move_clock(edit self, time: Duration) {
 
 fn Model.apply_rules(edit self) {
   for session in 0..@visits.size {
+    @watch_clock(session)
     if @visits[session].logout is some(logout) and not @visits[session].is_ready {
       @close(session, logout)
     }
@@ -217,6 +313,7 @@ fn Model.close(edit self, session: Int, logout: Duration) {
     Visit { exited, forced, destroyed, transferred, .. } = @visits[session]
     tally = "{exited} exited, {forced} forced, {destroyed} destroyed, {transferred} transferred"
     @say(seat, "ready {@now - logout} after logout: {tally}")
+    @serve_line(seat)
   }
 }
 
@@ -238,8 +335,15 @@ fn Model.condemn(edit self, thing: Thing, fate: Str) {
 }
 
 fn Model.add(edit self, name: Str, session: Int, kind: Str, lineage: Str) {
-  if @things.any(thing => thing.name == name) { refuse("the name {name} is in use") }
-  @things.push(Thing { name, session, kind, born: @line_number, lineage })
+  @check_name(name)
+  @births += 1
+  @things.push(Thing { name, session, kind, born: @births, lineage })
+}
+
+fn Model.check_name(self, name: Str) {
+  if @things.any(thing => thing.name == name) or @is_waiting(name) {
+    refuse("the name {name} is in use")
+  }
 }
 
 fn Model.drop(edit self, name: Str) {
@@ -279,6 +383,10 @@ fn Model.say(edit self, subject: Str, message: Str) {
   @report.add("[{stamp(@now).pad_start(12)}] {subject}: {message}\n")
 }
 
+fn Visit.booked_end(self) -> Duration? {
+  if @logout is none { @end } else { none }
+}
+
 pub fn Thing.is_running(self) -> Bool { @kind == "process" and not @is_condemned }
 
 fn Thing.stays(self) -> Bool { @traps or @unsaved > 0 or @is_pinned }
@@ -309,6 +417,8 @@ fn stamp(time: Duration) -> Text {
 }
 
 fn refuse(reason: Str) { fail Refused { reason } }
+
+fn micros(word: Str) -> Duration { number(word.trim_suffix("us")) * 1us }
 
 fn number(word: Str) -> Int {
   word.to_int() else panic("the tests only write whole numbers")

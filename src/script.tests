@@ -1038,16 +1038,40 @@ fn random_line(edit rng: random.Rng, model: Model, unit: Duration) -> Text {
   }
 }
 
+// On a booked day, some of the lines are the desk's.
+fn random_booked_line(edit rng: random.Rng, model: Model, unit: Duration) -> Text {
+  seats = List.filled_by(1 + rng.below(3), _ => ["east", "west", "north"][rng.below(3)])
+  length = "{(1s.round_up(unit) + rng.below(4) * unit).micros()}us"
+  fresh = "n{rng.below(40)}"
+  waiting = rng.choice(model.requests.map(request => copy request.name)) else fresh
+  match rng.below(60) {
+    0..=7 => "book {fresh} {length} {seats.join(" ")}"
+    8..=12 => "renew {seats[0]} {length}"
+    13..=15 => "leave {waiting}"
+    16 =>
+      "{["leave {fresh}", "book {waiting} {length} east system", "trap {waiting}"][rng.below(3)]}"
+    17..=21 => "wait {random_wait(edit rng, model, unit).micros()}us"
+    else => random_line(edit rng, model, unit)
+  }
+}
+
+type Day = plain | booked
+
 // Runs a random day at three seats, whose logouts overlap, and returns its report.
-fn compare_with_model(seed: u64) -> Text {
+fn compare_with_model(seed: u64, day: Day = :plain) -> Text {
   var rng = random.new(seed), report = ""
   unit = units[rng.below(units.size)]
   (grace, extension) = (rng.below(4) * unit, rng.below(5) * unit)
   deadline = grace + rng.below(7) * unit
-  var model = Model.new(Limits { grace, extension, deadline })
-  var runner = Runner.new(Policy { grace, extension, deadline })
+  warning = if day == :booked { rng.below(4) * unit + rng.below(2) * 1s } else { 5m }
+  var model = Model.new(Limits { grace, extension, deadline, warning })
+  var runner = Runner.new(Policy { grace, extension, deadline, warning })
   for _ in 0..300 {
-    line = random_line(edit rng, model, unit)
+    line = match day {
+      :plain => random_line(edit rng, model, unit)
+      :booked => random_booked_line(edit rng, model, unit)
+    }
+
     model.run_line(line)
     runner.run_line(line, edit report)
     expect report == model.report
@@ -1086,6 +1110,93 @@ test "the random days reach the rare cases" {
   }
 
   for kind in Kind.all { expect reports.contains("lingered: {kind.title} ") }
+}
+
+test "so does the report of a booked day" (seed: u64) { _ = compare_with_model(seed, :booked) }
+
+test "the booked days reach the rare cases" {
+  reports = List.filled_by(30, seed => compare_with_model(u64(seed), :booked)).join("")
+  for phrase in [
+    "time is up",
+    "warning: ",
+    "is number 4 in line",
+    "after waiting 0s",
+    "is saving, and has until",
+    "forced to exit",
+    "is gone",
+    "never became ready",
+    "no booked session",
+    "someone is waiting",
+    "nobody named",
+  ] {
+    expect reports.contains(phrase)
+  }
+}
+
+// What a visitor is owed, going only by the commands that were accepted.
+data Ticket { name: Text, length: Duration, seats: List<Text> }
+type Ledger { waiting: List<Ticket> = [], ends: Map<Text, Duration> = Map() }
+
+// Checks one command's lines of the report against what the visitors are owed.
+fn Ledger.audit(edit self, command: Str, report: Str) {
+  words = command.words().list()
+  length = time.parse_duration(words.get(2) else "") else 0s
+  if not report.contains("refused") {
+    match words {
+      ["book", name, ..] =>
+        @waiting.push(Ticket { name, length, seats: words[3..].map(seat => copy seat) })
+      ["leave", name] => @waiting.retain(ticket => ticket.name != name)
+      ["renew", seat, _] => @ends[seat] += length
+      ["logout", seat] => _ = @ends.swap_remove(seat)
+      else => {}
+    }
+  }
+
+  lines = report.lines().map(line => line.trim_chars(ascii_set("[ ")).words().list())
+  for at, line in lines {
+    now = time.parse_duration("{line[0].trim_suffix("]")}s") else panic("every line has a time")
+    seat = line[1].trim_suffix(":")
+    first = copy @waiting.first_where(ticket => ticket.seats.has(seat))
+    match line[2..] {
+      ["ready", ..] => if first is not none {
+        expect lines[at + 1][..3] == [line[0], line[1], "session"]
+      }
+      ["session", _, "began", "with", name, ..] => if first is some(ticket) {
+        expect name.trim_suffix(",") == ticket.name and not @ends.has(seat)
+        expect command.starts_with("book") or lines[at - 1][1..3] == [line[1], "ready"]
+        @waiting.retain(other => other.name != ticket.name)
+        @ends[seat] = now + ticket.length
+      } else {
+        expect words == ["login", seat, name]
+      }
+      ["time", "is", "up"] => expect @ends.swap_remove(seat) == now
+      ["logged", "out,", ..] => expect not @ends.has(seat)
+      else => {}
+    }
+  }
+}
+
+// This reads the printed lines, and only uses the model to pick commands.
+test "nobody is passed over, seated twice, forgotten or given the wrong time" (seed: u64) {
+  var rng = random.new(seed), ledger = Ledger {}
+  var model = Model.new(Limits { grace: 1s, extension: 1s, deadline: 2s, warning: 1s })
+  var runner = Runner.new(Policy { grace: 1s, extension: 1s, deadline: 2s, warning: 1s })
+  for _ in 0..300 {
+    command = random_booked_line(edit rng, model, 1s)
+    model.run_line(command)
+    var report = ""
+    runner.run_line(command, edit report)
+    ledger.audit(command, report)
+    expect ledger.ends.all((_, end) => end > runner.kernel.now)
+  }
+
+  var ending = ""
+  runner.finish(edit ending)
+  ledger.audit("", ending)
+  expect ledger.ends.is_empty()
+  for ticket in ledger.waiting {
+    for seat in ticket.seats { expect ending.contains("{seat}: {ticket.name} is number") }
+  }
 }
 
 fn everything_in(kernel: Kernel) -> List<events.Item> {
