@@ -12,13 +12,13 @@ pub fn add_event(edit out: Text, event: Event, kernel: Kernel, names: Names) {
       out.add("session {u32(event.tag)} began with {names.text(leader)}")
       if waited is some(length) { out.add(", after waiting {length}") }
     }
-    :booked(booking) => out.add("booked until {timestamp(booking.end)}")
+    :booked(booking) => out.add("booked until {wide_timestamp(booking.end)}")
     :warned(left) => out.add("warning: {left} left")
     :time_up => out.add("time is up")
     :logged_out => out.add("logged out, so every process is asked to exit")
     :extended(id, until, is_saving) => {
       progress = if is_saving { "is saving" } else { "finished its save" }
-      out.add("{names.text(id)} {progress}, and has until {timestamp(until.micros())}")
+      out.add("{names.text(id)} {progress}, and has until {timestamp(until)}")
     }
     :exited(id, unsaved_bytes) => {
       out.add("{names.text(id)} exited")
@@ -148,7 +148,12 @@ fn unsaved(bytes: Size) -> Text { "{bytes.with_noun("byte", "bytes")} unsaved" }
 
 // As in a kernel's log, a line begins with the seconds since the start.
 fn begin_line(edit out: Text, at: Duration, subject: Str) {
-  out.add("[{timestamp(at.micros()).pad_start(12)}] {subject}: ")
+  out.add("[{timestamp(at).pad_start(12)}] {subject}: ")
 }
 
-fn timestamp(micros: i128) -> Text { "{micros / 1_000_000}.{Int(micros % 1_000_000).zero_pad(6)}" }
+fn timestamp(at: Duration) -> Text { "{at.seconds()}.{(at.micros() % 1_000_000).zero_pad(6)}" }
+
+// The same for a booking's end. Every line has a timestamp, and an i128 would slow them all down.
+fn wide_timestamp(micros: i128) -> Text {
+  "{micros / 1_000_000}.{Int(micros % 1_000_000).zero_pad(6)}"
+}
