@@ -48,3 +48,23 @@ quitters='
   for (i = 0; i < 200000; i++) print "remove p" i " j" i "\nexit p" i'
 expect_lines 200000 'exited with 2,000 bytes unsaved' "$quitters"
 expect_lines 200000 'went to the system' "$quitters"
+
+# A long line, in which everyone is served once the script has ended.
+expect_lines 200000 'after waiting' '
+  for (i = 0; i <= 200000; i++) print "book p" i " 1m east"'
+
+# A long line that empties from the back, so neither a leave nor a show can afford to walk it.
+expect_lines 200000 'first is number 1 in line' '
+  print "login east staff\nbook first 1m east"
+  for (i = 0; i < 200000; i++) print "book p" i " 1m east"
+  for (i = 199999; i >= 0; i--) print "leave p" i
+  for (i = 2; i < 200000; i++) print "show east"'
+
+# Many booked seats that all end at once, each with a renewal and a line, and one visitor who waits
+# for them all.
+expect_lines 400001 'time is up' '
+  for (i = 0; i < 200000; i++) {
+    print "book p" i " 1h seat" i "\nrenew seat" i " 1h\nbook q" i " 1h seat" i
+  }
+  printf "book anywhere 1h"
+  for (i = 0; i < 200000; i++) printf " seat" i'
