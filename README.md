@@ -1,7 +1,8 @@
 # clearseat
 
 A session manager for shared library computers, on a simulated kernel. It runs a script of visitors'
-sessions, ends each one in stages, and reports what lingered and when the seat became ready.
+sessions, ends each one in stages, and reports what lingered and when the seat became ready. It also
+times booked sessions, and keeps a waiting line for each seat.
 
     stet build -o tmp/clearseat
     tmp/clearseat examples/library.txt
@@ -42,6 +43,76 @@ Every process and object carries the tag of the session that it descends from. A
 5. **The seat is ready** when the session owns nothing. Something that a device has pinned delays
    that until it's unpinned.
 
+## Booked time
+`book` asks for 1s to 24h at any one of the seats that it names. It takes the first that's free, or
+else the visitor joins the back of each one's line. A seat goes to the first in its line at the
+instant that it's ready. They leave their other lines, and their time starts then.
+
+A warning comes `--warning` (5m) before the end, or at once if no more than that is left. With
+`--warning 0s` there's none. When the time is up, the session is logged out. A session begun by
+`login` has no limit. When the script ends, bookings run their course and the lines are still served.
+
+Here is a busy day, examples/busy-day.txt:
+
+    # Two seats, and more visitors than that.
+    book ann 30m east west
+    book bob 20m east west
+    save ann 3000
+
+    wait 16m
+    renew west 20m           # Nobody is waiting yet.
+    book cy 1h east west
+    book di 15m east
+    book ed 15m west
+    renew east 10m
+
+    wait 14m                 # Ann's time is up, in the middle of a save.
+    leave ed
+    show east
+    wait 800ms
+    write ann 3000
+
+It prints:
+
+    [    0.000000] east: session 1 began with ann
+    [    0.000000] east: booked until 1800.000000
+    [    0.000000] west: session 2 began with bob
+    [    0.000000] west: booked until 1200.000000
+    [  900.000000] west: warning: 300s left
+    [  960.000000] west: booked until 2400.000000
+    [  960.000000] east: cy is number 1 in line
+    [  960.000000] west: cy is number 1 in line
+    [  960.000000] east: di is number 2 in line
+    [  960.000000] west: ed is number 2 in line
+    [  960.000000] line 11: refused: someone is waiting for that seat
+    [ 1500.000000] east: warning: 300s left
+    [ 1800.000000] east: time is up
+    [ 1800.000000] east: logged out, so every process is asked to exit
+    [ 1800.000000] east: owns process ann (child of init, 3,000 bytes unsaved)
+    [ 1800.000000] east: cy is number 1 in line
+    [ 1800.000000] east: di is number 2 in line
+    [ 1800.800000] east: ann exited
+    [ 1800.800000] east: ready 800ms after logout: 1 exited, 0 forced, 0 destroyed, 0 transferred
+    [ 1800.800000] east: session 3 began with cy, after waiting 840.8s
+    [ 1800.800000] east: booked until 5400.800000
+    [ 2100.000000] west: warning: 300s left
+    [ 2400.000000] west: time is up
+    [ 2400.000000] west: logged out, so every process is asked to exit
+    [ 2400.000000] west: bob exited
+    [ 2400.000000] west: ready 0s after logout: 1 exited, 0 forced, 0 destroyed, 0 transferred
+    [ 5100.800000] east: warning: 300s left
+    [ 5400.800000] east: time is up
+    [ 5400.800000] east: logged out, so every process is asked to exit
+    [ 5400.800000] east: cy exited
+    [ 5400.800000] east: ready 0s after logout: 1 exited, 0 forced, 0 destroyed, 0 transferred
+    [ 5400.800000] east: session 4 began with di, after waiting 4440.8s
+    [ 5400.800000] east: booked until 6300.800000
+    [ 6000.800000] east: warning: 300s left
+    [ 6300.800000] east: time is up
+    [ 6300.800000] east: logged out, so every process is asked to exit
+    [ 6300.800000] east: di exited
+    [ 6300.800000] east: ready 0s after logout: 1 exited, 0 forced, 0 destroyed, 0 transferred
+
 ## Scripts
 A script has one command on each line, and `#` starts a comment. Time only passes in a `wait`. If
 the kernel refuses a command, the report says why, and the script goes on.
@@ -50,6 +121,9 @@ the kernel refuses a command, the report says why, and the script goes on.
 |-|-|
 | `login SEAT PROCESS` | A session begins, with one process. |
 | `logout SEAT` | The stages above begin. |
+| `book PROCESS TIME SEAT...` | A session of that length begins at the first free seat, or the visitor waits for them all. |
+| `renew SEAT TIME` | The seat's booking gets 1s to 24h more, unless someone is waiting for it. |
+| `leave PROCESS` | A waiting visitor leaves every line. |
 | `wait TIME` | Time passes, such as `250ms`, `1.5s` or `30m`. |
 | `spawn PROCESS CHILD` | A process starts another. |
 | `detach PROCESS` | It leaves its parent, as a daemon does. |
@@ -62,7 +136,7 @@ the kernel refuses a command, the report says why, and the script goes on.
 | `remove PROCESS OBJECT` | It destroys an object of its own session's, unless that's an approved job and the visitor has logged out. |
 | `approve JOB` | The staff approve a print job. |
 | `pin NAME`, `unpin NAME` | A device holds a process or an object, and lets go. Meanwhile it can't run or be freed. |
-| `show SEAT` | The report lists what the seat's session owns. |
+| `show SEAT` | The report lists what the seat's session owns, and then its line. |
 
 The system is the seat `system`, and starts with the process `init`.
 

@@ -21,6 +21,8 @@ expect_text() {
 examples=$(dirname "$0")/../examples
 expect_exit 0 "$PROGRAM" "$examples/library.txt"
 diff "$examples/library.out" out
+expect_exit 0 "$PROGRAM" "$examples/busy-day.txt"
+diff "$examples/busy-day.out" out
 
 printf 'login east shell\npin shell\nlogout east\n' > stuck
 expect_exit 1 "$PROGRAM" < stuck
