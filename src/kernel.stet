@@ -5,9 +5,9 @@
 part desk, logout, rules, schedule, terms, timers
 
 import ./booking { Booking, Length }
-import ./countdown { Countdown, Policy, Span }
+import ./countdown { Countdown, Policy, Span, longest_span }
 import ./events { Change, Details, Event, Item, Kind, Lineage, Refusal, Tally }
-import ./lines { Lines, Waiter }
+import ./lines { Lines, Waiter, changed_only_waiter }
 import ./process { Process }
 import ./registry { Id, Queue, Registry, Tag, changed_only, is_unmoved }
 
@@ -45,6 +45,7 @@ pub type Kernel {
 }
   claim @sessions.size == @registry.tag_count()
   claim if @sessions.first() is some(system) { system.stage == :open }
+  claim @now >= 0s
 
   // A seat is only declared ready if its session owns nothing, and the session never owns anything
   // again.
@@ -63,10 +64,10 @@ pub type Kernel {
   claim every pub method except [pin, unpin] { keeps_pins(old self, self) }
 
   // Countdowns run from their session's logout, by the kernel's policy. Only a write changes one,
-  // and nothing is taken from a visitor before its time.
+  // and nothing is taken from a visitor before its time, not even a booked seat.
   claim every id: Id { @has_fair_countdown(id) }
   claim every pub method except [write] { keeps_countdowns(old self, self) }
-  claim every pub method except [logout] { logs_nobody_out(old self, self) }
+  claim every pub method except [logout] { only_ends_on_time(old self, self) }
   claim every pub method except [exit] { cuts_nobody_off(old self, self) }
   claim every pub method except [remove] { clears_nothing_early(old self, self) }
 
@@ -77,7 +78,9 @@ pub type Kernel {
   // Deadlines are enforced. The schedule is broken partway through a call, so each call restores
   // it, and Runner claims that it holds between calls and that nothing runs late.
   claim every id: Id { @is_filed(id) }
-  claim every timer in @timers.items() { @logout_time(timer.tag) is not none and timer.at >= @now }
+  claim every timer in @timers.items() {
+    timer.at >= @now and (timer.purpose != :deadline or @logout_time(timer.tag) is not none)
+  }
   claim is_heap(@timers.items(), rings_first)
   claim every pub method {
     if (old self).is_watchful() { @is_watchful() }
@@ -91,7 +94,7 @@ pub type Kernel {
   // Only an approved print job ever leaves its session, and so outlives it. Nothing else can turn
   // into one, and only `remove` can end one. From the logout on, not even that can.
   claim every pub method { keeps_tags(old self, self) and keeps_kinds(old self, self) }
-  claim every pub method except [login, spawn, create] { creates_nothing(old self, self) }
+  claim every pub method except [login, book, spawn, create] { creates_nothing(old self, self) }
   claim every pub method except [approve] { approves_nothing(old self, self) }
   claim every pub method except [remove] { keeps_approved_jobs(old self, self) }
   claim every pub method { delivers_approved_jobs(old self, self) }
@@ -111,6 +114,19 @@ pub type Kernel {
   claim every event in @events {
     if event.change is :ready(after, _) { @is_after_logout(event.tag, event.at, by: after) }
   }
+
+  // A waiting visitor's name is kept for them, and so is their place, until they're seated in their
+  // turn or leave. Each session that begins by itself takes exactly one visitor out of the lines.
+  claim every id: Id { not (@lines.has(id) and @exists(id)) }
+  claim @lines.all_came_by(@now)
+  claim every pub method except [book, leave] { serves_in_turn(old self, self) }
+  claim every pub method except [login, book, leave] {
+    @sessions.size - old @sessions.size == old @lines.size() - @lines.size()
+  }
+
+  // Only a visitor's open session has a booking, and only a renewal changes it.
+  claim every tag, _ in @bookings { @is_open(tag) and tag != system_tag }
+  claim every pub method except [renew] { keeps_bookings(old self, self) }
 
   // A call that's refused changes nothing.
   claim every pub method { succeeds or identical(self, old self) }
@@ -145,8 +161,9 @@ pub fn Kernel.login(edit self, seat: Str, leader: Id) {
     true
   }
 
-  claim succeeds == (is_free and not (old self).exists(leader))
+  claim succeeds == (is_free and not (old self).is_taken(leader))
   claim if succeeds { @is_plain_process(leader) }
+  claim identical(@bookings, old @bookings)
 
   if @tag_at(seat) is some(previous) {
     match @session(previous).stage {
@@ -165,7 +182,7 @@ pub fn Kernel.spawn(edit self, parent: Id, child: Id) {
   claim succeeds
     == ((old self).can_act(parent)
       and not (old self).is_leaving(parent)
-      and not (old self).exists(child))
+      and not (old self).is_taken(child))
   claim if succeeds { @inherited(child, from: parent) and @is_plain_process(child) }
   claim changed_only(child, old @registry, @registry)
 
@@ -227,21 +244,34 @@ pub fn Kernel.write(edit self, id: Id, bytes: Size) {
     @deadline(id) == if bytes > 0 { max(was.deadline, earned) } else { was.deadline }
   }
 
-  claim changed_only_entry(id, old self, self) and stays_in_session_of(id, old self, self)
+  claim spares_other_entries(id, old self, self) and stays_in_session_of(id, old self, self)
 
   tag = @caller_tag(id)
   (now, extension) = (Span(@now), @policy.extension)
   new_deadline = @process(id).write(bytes, now, extension)
   if @obeys_exit_request(id) {
+    prove @is_closing(tag) and @is_willing(id)
     @end_process(id)
     prove @is_in_line()
     prove @has_timers()
     prove every other: Tag { other == tag or @is_settled(other) }
+    prove reports_all(old self, self)
     @settle(tag)
+    prove spares_others(tag, old self, self)
+    prove cuts_nobody_off(old self, self)
+    prove reports_all(old self, self)
+    spec ready = self
     @hand_over(tag)
+    proof handover_keeps_the_rules(old self, ready, self)
   } else if new_deadline is some(until) {
     // Every extension is the same length, so the newest ends last, and the queue stays in order.
+    prove @deadline(id) == until and @is_leaving(id)
+    prove every other: Id {
+      if @registry.holds(tag, :running, other) { @deadline(other) is some(at) and at <= until }
+    }
+
     @registry.requeue(id, :running)
+    prove @is_in_line()
     @report(tag, :extended(id, until, is_saving: @process(id).unsaved_bytes > 0))
     prove @is_in_line()
     prove @has_timers()
@@ -255,7 +285,7 @@ pub fn Kernel.exit(edit self, id: Id) {
   claim succeeds == ((old self).can_act(id) and id != init)
   claim if succeeds { not @exists(id) and reports_exit(id, old self, self) }
   claim every other: Id {
-    other == id or @is_running(other) == (old self).is_running(other)
+    other == id or (old @lines).has(other) or @is_running(other) == (old self).is_running(other)
   }
 
   claim stays_in_session_of(id, old self, self)
@@ -266,11 +296,15 @@ pub fn Kernel.exit(edit self, id: Id) {
   prove @is_in_line()
   prove @has_timers()
   @settle(tag)
+  prove spares_others(tag, old self, self)
+  prove reports_exit(id, old self, self)
+  spec ready = self
   @hand_over(tag)
+  proof handover_keeps_the_rules(old self, ready, self)
 }
 
 pub fn Kernel.create(edit self, creator: Id, kind: Kind, id: Id) {
-  claim succeeds == ((old self).can_act(creator) and not (old self).exists(id))
+  claim succeeds == ((old self).can_act(creator) and not (old self).is_taken(id))
   claim if succeeds { @inherited(id, from: creator) and @kind_of(id) == kind }
   claim changed_only(id, old @registry, @registry)
 
@@ -336,7 +370,7 @@ pub fn Kernel.unpin(edit self, id: Id) {
     if (old self).exists(other) and @is_pinned(other) { @exists(other) }
   }
 
-  claim changed_only_entry(id, old self, self)
+  claim spares_other_entries(id, old self, self)
   claim stays_in_session_of(id, old self, self)
 
   tag = @registry.tag_of(id) else fail Refusal.no_entry(id)
@@ -351,8 +385,13 @@ pub fn Kernel.unpin(edit self, id: Id) {
 
   prove @is_in_line()
   prove @has_timers()
+  prove reports_all(old self, self)
   @settle(tag)
+  prove spares_others(tag, old self, self)
+  prove reports_all(old self, self)
+  spec ready = self
   @hand_over(tag)
+  proof handover_keeps_the_rules(old self, ready, self)
 }
 
 pub fn Kernel.clear_events(edit self) {
@@ -434,6 +473,10 @@ fn Kernel.check_unpinned(self, id: Id) {
 }
 
 fn Kernel.begin_session(edit self, seat: Str, leader: Id, waited: Duration?) -> Tag {
+  proved require @has_no_session(seat) and not @is_taken(leader)
+  claim begins_one(seat, leader, old self, self) and @tag_at(seat) == result
+  claim reports_no_ending(old self, self)
+
   tag = @open_session(seat)
   @admit(leader, tag, :process(Process.new(init)))
   @report(tag, :logged_in(leader, waited))
@@ -450,7 +493,7 @@ fn Kernel.open_session(edit self, seat: Str) -> Tag {
 }
 
 fn Kernel.admit(edit self, id: Id, tag: Tag, body: Body) {
-  proved require not @is_ready(tag)
+  proved require not @is_ready(tag) and not @lines.has(id)
   proved require if body is :process(process) { process.countdown is none }
 
   entry = Entry { born: @births, body }

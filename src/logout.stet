@@ -17,16 +17,32 @@ pub fn Kernel.logout(edit self, seat: Str) {
   }
 
   claim @now == old @now
-  claim if (old self).tag_at(seat) is some(own) { spares_others(own, old self, self) }
+  claim if (old self).tag_at(seat) is some(own) { stays_in_session(own, old self, self) }
 
   tag = @tag_at(seat) else fail Refusal.not_logged_in
   if tag == system_tag { fail Refusal.permanent }
   if @session(tag).stage != :open { fail Refusal.not_logged_in }
   @close_session(tag)
+  spec ready = self
   @hand_over(tag)
+  proof handover_keeps_the_rules(old self, ready, self)
 }
 
 fn Kernel.close_session(edit self, tag: Tag) {
+  proved require @is_open(tag) and tag != system_tag
+  proved require @is_in_line() and @has_timers() and @all_settled()
+  claim @is_in_line() and @has_timers() and @all_settled()
+  claim @logout_time(tag) == @now and @now == old @now
+  claim every id: Id {
+    if (old @registry).holds(tag, :running, id) { @has_only_grace(id) }
+  }
+
+  claim @end_of(tag) is none
+    and every other: Tag { other == tag or @end_of(other) == (old self).end_of(other) }
+  claim only_added_timers(old self, self)
+  claim only_closed(old self, self) and spares_others(tag, old self, self)
+  claim reports_all(old self, self)
+
   @bookings.swap_remove(tag)
   edit session = @sessions[u32(tag)]
   session.stage = :closing

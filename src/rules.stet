@@ -57,12 +57,6 @@ spec fn begins_no_save(before: Kernel, after: Kernel) -> Bool {
   }
 }
 
-spec fn logs_nobody_out(before: Kernel, after: Kernel) -> Bool {
-  every tag: Tag {
-    if before.is_open(tag) { after.is_open(tag) }
-  }
-}
-
 // A process is due once its deadline has come, and an object once its session has been logged out
 // and has no process running.
 spec fn was_due(id: Id, before: Kernel, after: Kernel) -> Bool {
@@ -141,9 +135,10 @@ spec fn keeps_tags(before: Kernel, after: Kernel) -> Bool {
   }
 }
 
+// Nothing is new, unless it's a waiting visitor's process.
 spec fn creates_nothing(before: Kernel, after: Kernel) -> Bool {
   every id: Id {
-    if after.exists(id) { before.exists(id) }
+    if after.exists(id) { before.is_taken(id) }
   }
 }
 
@@ -195,17 +190,25 @@ spec fn spares_others(own: Tag, before: Kernel, after: Kernel) -> Bool {
   every tag: Tag { tag == own or is_spared(tag, before, after) }
 }
 
-// For a call about one process or object.
-spec fn stays_in_session_of(id: Id, before: Kernel, after: Kernel) -> Bool {
+// For a whole call, which may also begin a session by handing the seat over.
+spec fn stays_in_session(own: Tag?, before: Kernel, after: Kernel) -> Bool {
   every tag: Tag {
-    before.registry.tag_of(id) == tag or is_spared(tag, before, after)
+    own == tag or not before.has_begun(tag) or is_spared(tag, before, after)
   }
 }
 
-// A timer only touches a session that had a process whose deadline has now come.
+// For a call about one process or object.
+spec fn stays_in_session_of(id: Id, before: Kernel, after: Kernel) -> Bool {
+  stays_in_session(before.registry.tag_of(id), before, after)
+}
+
+// A timer only touches a session whose booking's end, or whose process's deadline, has now come.
 spec fn spares_all_but_overdue(before: Kernel, after: Kernel) -> Bool {
   every tag: Tag {
-    before.has_overdue(tag, after.now) or is_spared(tag, before, after)
+    before.has_overdue(tag, after.now)
+      or before.end_of(tag) == after.now.micros()
+      or not before.has_begun(tag)
+      or is_spared(tag, before, after)
   }
 }
 
@@ -275,4 +278,66 @@ spec fn Kernel.has_true_tally(self, tag: Tag) -> Bool {
     and tally.forced == @total(tag, :forced)
     and tally.destroyed == @total(tag, :destroyed)
     and tally.transferred == @total(tag, :transferred)
+}
+
+// Rule 9: a seat goes to whoever has waited longest, as soon as it's ready.
+
+// Nobody is waiting for a seat that's free.
+pub spec fn Kernel.keeps_nobody_waiting(self) -> Bool {
+  every id: Id {
+    every seat: Text { not (@lines.waits_for(id, seat) and @has_no_session(seat)) }
+  }
+}
+
+// Nobody joins a line, and whoever was waiting either keeps their place in each or has been seated.
+spec fn serves_in_turn(before: Kernel, after: Kernel) -> Bool {
+  every id: Id {
+    identical(after.lines.waiter(id), before.lines.waiter(id)) or was_served(id, before, after)
+  }
+}
+
+// The visitor has left every line for a seat that they asked for, and nobody who wanted it had
+// waited longer.
+spec fn was_served(id: Id, before: Kernel, after: Kernel) -> Bool {
+  waiter = before.lines.waiter(id) else return false
+  tag = after.registry.tag_of(id) else return false
+  seat = after.seat_of(tag) else return false
+  waiter.seats.has(seat)
+    and not before.has_begun(tag)
+    and after.has_just_sat_down(id, seat, waiter.length)
+    and every other: Id {
+      other == id or not before.lines.waits_for(other, seat) or before.lines.came_before(id, other)
+    }
+}
+
+// Rule 10: a booked visitor gets exactly their time.
+
+// The visitor's process is running in the seat's open session, which has all of this time ahead.
+spec fn Kernel.has_just_sat_down(self, id: Id, seat: Str, length: Length) -> Bool {
+  @tag_at(seat) is some(tag)
+    and @registry.tag_of(id) == tag
+    and @is_plain_process(id)
+    and @end_of(tag) == @now.micros() + length.micros()
+}
+
+spec fn keeps_bookings(before: Kernel, after: Kernel) -> Bool {
+  every tag: Tag {
+    if before.is_open(tag) and after.is_open(tag) { after.end_of(tag) == before.end_of(tag) }
+  }
+}
+
+// A session is only logged out at the very end of its booking.
+spec fn only_ends_on_time(before: Kernel, after: Kernel) -> Bool {
+  every tag: Tag {
+    if before.is_open(tag) and not after.is_open(tag) {
+      after.logout_time(tag) == after.now and before.end_of(tag) == after.now.micros()
+    }
+  }
+}
+
+// No session is open once the end of its booking has come, if the clock reaches that far.
+pub spec fn Kernel.lets_nobody_overstay(self) -> Bool {
+  every tag: Tag {
+    if @end_of(tag) is some(end) { end > @now.micros() or end > longest_span.micros() }
+  }
 }

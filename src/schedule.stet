@@ -1,9 +1,14 @@
-// Why the rules hold: what's true of the queues and the timers, and what each stage of a logout may
-// change. Only the proofs depend on this.
+// Why the rules hold: what's true of the queues and the timers, and what each stage of a logout or
+// a handover may change. Only the proofs depend on this.
 part of kernel
 
-// Every logout that's under way is being enforced. This holds even between two timers that tie.
-pub spec fn Kernel.is_watchful(self) -> Bool { @is_in_line() and @has_timers() and @all_settled() }
+// Every logout and every booking is being enforced, and no free seat has a line. This holds even
+// between two timers that tie.
+pub spec fn Kernel.is_watchful(self) -> Bool { @is_enforcing() and @keeps_nobody_waiting() }
+
+spec fn Kernel.is_enforcing(self) -> Bool {
+  @is_open(system_tag) and @is_in_line() and @has_timers() and @all_settled() and @has_end_timers()
+}
 
 // And all that's due by now has been done.
 pub spec fn Kernel.is_on_schedule(self) -> Bool {
@@ -34,7 +39,21 @@ spec fn Kernel.has_timers(self) -> Bool {
 // A timer will ring for the process's session by its deadline.
 spec fn Kernel.has_timer(self, id: Id) -> Bool {
   deadline = @deadline(id) else return false
-  any timer in @timers.items() { @registry.tag_of(id) == timer.tag and timer.at <= deadline }
+  any timer in @timers.items() {
+    timer.purpose == :deadline and @registry.tag_of(id) == timer.tag and timer.at <= deadline
+  }
+}
+
+spec fn Kernel.has_end_timers(self) -> Bool {
+  every tag: Tag { @has_end_timer(tag) }
+}
+
+// A timer will ring at the very end of the session's booking, if the clock reaches that far.
+spec fn Kernel.has_end_timer(self, tag: Tag) -> Bool {
+  end = @end_of(tag) else return true
+  end > longest_span.micros() or any timer in @timers.items() {
+    timer.purpose == :end and timer.tag == tag and timer.at.micros() == end
+  }
 }
 
 spec fn Kernel.none_due_before(self, tag: Tag, time: Duration) -> Bool {
@@ -113,6 +132,12 @@ spec fn clears_one(own: Tag, id: Id, before: Kernel, after: Kernel) -> Bool {
     }
 }
 
+spec fn logs_nobody_out(before: Kernel, after: Kernel) -> Bool {
+  every tag: Tag {
+    if before.is_open(tag) { after.is_open(tag) }
+  }
+}
+
 // What the later stages of a logout may do. This holds across a series of steps if it holds across
 // each.
 spec fn only_cleared(before: Kernel, after: Kernel) -> Bool {
@@ -123,4 +148,126 @@ spec fn only_cleared(before: Kernel, after: Kernel) -> Bool {
       is_unmoved(id, before.registry, after.registry)
         or (was_cleared(id, before, after) and was_due(id, before, after))
     }
+}
+
+// What a logout may do at once, whether it's asked for or the time is up.
+spec fn only_closed(before: Kernel, after: Kernel) -> Bool {
+  after.entries.size == before.entries.size
+    and after.sessions.size == before.sessions.size
+    and keeps_the_past(before, after)
+    and keeps_pins(before, after)
+    and keeps_countdowns(before, after)
+    and cuts_nobody_off(before, after)
+    and clears_nothing_early(before, after)
+    and keeps_traps(before, after)
+    and begins_no_save(before, after)
+    and revives_nothing(before, after)
+    and keeps_tags(before, after)
+    and keeps_kinds(before, after)
+    and approves_nothing(before, after)
+    and keeps_approved_jobs(before, after)
+    and delivers_approved_jobs(before, after)
+    and every id: Id { before.exists(id) or not after.exists(id) }
+}
+
+// A session has begun at the seat with one process, and nothing that was there has changed.
+spec fn begins_one(seat: Str, leader: Id, before: Kernel, after: Kernel) -> Bool {
+  own = after.tag_at(seat) else return false
+  u32(own) == before.sessions.size
+    and after.sessions.size == before.sessions.size + 1
+    and after.is_open(own)
+    and after.seat_of(own) == seat
+    and after.registry.tag_of(leader) == own
+    and after.is_plain_process(leader)
+    and (every other: Text { other == seat or after.tag_at(other) == before.tag_at(other) })
+    and (every tag: Tag {
+      tag == own
+        or (after.sessions.get(u32(tag)) == before.sessions.get(u32(tag))
+          and after.end_of(tag) == before.end_of(tag))
+    })
+    and every id: Id { id == leader or is_untouched(id, before, after) }
+}
+
+spec fn is_untouched(id: Id, before: Kernel, after: Kernel) -> Bool {
+  is_unmoved(id, before.registry, after.registry)
+    and (id >= before.entries.size or after.entries.get(id) == before.entries.get(id))
+}
+
+// What handing a seat over may do to the sessions and their entries.
+spec fn only_seated(before: Kernel, after: Kernel) -> Bool {
+  after.now == before.now
+    and after.policy == before.policy
+    and (every tag: Tag {
+      if before.has_begun(tag) {
+        after.sessions.get(u32(tag)) == before.sessions.get(u32(tag))
+          and after.end_of(tag) == before.end_of(tag)
+      } else {
+        not after.has_begun(tag) or after.is_open(tag)
+      }
+    })
+    and every id: Id {
+      if before.lines.has(id) and after.exists(id) {
+        after.is_plain_process(id)
+          and after.registry.tag_of(id) is some(tag)
+          and not before.has_begun(tag)
+      } else {
+        is_untouched(id, before, after)
+      }
+    }
+}
+
+// The report has gained no outcome and no ready seat.
+spec fn reports_no_ending(before: Kernel, after: Kernel) -> Bool {
+  (every outcome: Outcome { times_reported(outcome, before, after) == 0 })
+    and every tag: Tag { after.times_announced(tag) == before.times_announced(tag) }
+}
+
+// The timers that were set are still set, and any others are for later.
+spec fn only_added_timers(before: Kernel, after: Kernel) -> Bool {
+  (every timer in before.timers.items() { after.timers.items().has(timer) })
+    and every timer in after.timers.items() {
+      timer.at > after.now or before.timers.items().has(timer)
+    }
+}
+
+// Nobody is waiting for a free seat, unless it's this session's.
+spec fn Kernel.is_only_free_seat(self, tag: Tag) -> Bool {
+  every id: Id {
+    every seat: Text {
+      if @lines.waits_for(id, seat) and @has_no_session(seat) { @seat_of(tag) == seat }
+    }
+  }
+}
+
+// A call that has kept a rule as far as its seat's being ready still keeps it after the handover.
+proof fn handover_keeps_the_rules(start: Kernel, ready: Kernel, after: Kernel) {
+  require identical(ready.lines, start.lines) and keeps_the_past(start, ready)
+  require ready.entries.size == start.entries.size and ready.sessions.size == start.sessions.size
+  require every id: Id { start.exists(id) or not ready.exists(id) }
+  require only_seated(ready, after) and serves_in_turn(ready, after)
+  require reports_no_ending(ready, after)
+  claim keeps_the_past(start, after) and creates_nothing(start, after)
+  claim serves_in_turn(start, after)
+  claim if keeps_pins(start, ready) { keeps_pins(start, after) }
+  claim if keeps_countdowns(start, ready) { keeps_countdowns(start, after) }
+  claim if cuts_nobody_off(start, ready) { cuts_nobody_off(start, after) }
+  claim if clears_nothing_early(start, ready) { clears_nothing_early(start, after) }
+  claim if keeps_traps(start, ready) { keeps_traps(start, after) }
+  claim if begins_no_save(start, ready) { begins_no_save(start, after) }
+  claim if revives_nothing(start, ready) { revives_nothing(start, after) }
+  claim if keeps_tags(start, ready) { keeps_tags(start, after) }
+  claim if keeps_kinds(start, ready) { keeps_kinds(start, after) }
+  claim if approves_nothing(start, ready) { approves_nothing(start, after) }
+  claim if keeps_approved_jobs(start, ready) { keeps_approved_jobs(start, after) }
+  claim if delivers_approved_jobs(start, ready) { delivers_approved_jobs(start, after) }
+  claim if reports_all(start, ready) { reports_all(start, after) }
+  claim every id: Id {
+    if start.exists(id) and reports_exit(id, start, ready) { reports_exit(id, start, after) }
+  }
+
+  claim if keeps_bookings(start, ready) { keeps_bookings(start, after) }
+  claim if only_ends_on_time(start, ready) { only_ends_on_time(start, after) }
+  claim every tag: Tag {
+    if start.has_begun(tag) and is_spared(tag, start, ready) { is_spared(tag, start, after) }
+  }
 }

@@ -27,6 +27,9 @@ pub type Runner { kernel: Kernel, names: Names, pub readonly line_number: Int = 
   claim @kernel.is_on_schedule()
   claim @kernel.runs_nothing_late()
 
+  // Nor is anyone waiting for a free seat, or still at one after the end of their booking.
+  claim @kernel.keeps_nobody_waiting() and @kernel.lets_nobody_overstay()
+
 pub fn Runner.new(policy: Policy) -> Runner {
   Runner { kernel: Kernel.new(policy), names: Names.new() }
 }

@@ -3,6 +3,8 @@ part of kernel
 
 // Sessions
 
+spec fn Kernel.has_begun(self, tag: Tag) -> Bool { u32(tag) < @sessions.size }
+
 spec fn Kernel.is_open(self, tag: Tag) -> Bool { @sessions.get(u32(tag))?.stage == :open }
 
 spec fn Kernel.is_closing(self, tag: Tag) -> Bool { @sessions.get(u32(tag))?.stage == :closing }
@@ -10,6 +12,14 @@ spec fn Kernel.is_closing(self, tag: Tag) -> Bool { @sessions.get(u32(tag))?.sta
 spec fn Kernel.is_ready(self, tag: Tag) -> Bool {
   @sessions.get(u32(tag)) is some(session) and session.stage == :ready
 }
+
+// The seat has never been used, or its latest session is over.
+spec fn Kernel.has_no_session(self, seat: Str) -> Bool {
+  if @tag_at(seat) is some(latest) { @is_ready(latest) } else { true }
+}
+
+// Returns the end of an open session's booking, in microseconds.
+spec fn Kernel.end_of(self, tag: Tag) -> i128? { @bookings.get(tag)?.end }
 
 spec fn Kernel.seat_of(self, tag: Tag) -> Text? { @sessions.get(u32(tag))?.seat }
 
@@ -36,6 +46,8 @@ spec fn Kernel.has_overdue(self, tag: Tag, time: Duration) -> Bool {
 // Processes and objects
 
 spec fn Kernel.exists(self, id: Id) -> Bool { @registry.tag_of(id) is not none }
+
+spec fn Kernel.is_taken(self, id: Id) -> Bool { @exists(id) or @lines.has(id) }
 
 spec fn Kernel.is_pinned(self, id: Id) -> Bool { @entries.get(id)?.is_pinned == true }
 
@@ -106,6 +118,12 @@ spec fn Kernel.is_willing(self, id: Id) -> Bool {
 spec fn changed_only_entry(id: Id, before: Kernel, after: Kernel) -> Bool {
   every other: Id {
     other == id or after.entries.get(other) == before.entries.get(other)
+  }
+}
+
+spec fn spares_other_entries(id: Id, before: Kernel, after: Kernel) -> Bool {
+  every other: Id {
+    other == id or not before.exists(other) or after.entries.get(other) == before.entries.get(other)
   }
 }
 
