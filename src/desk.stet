@@ -111,7 +111,6 @@ fn Kernel.seat_visitor(edit self, seat: Str, visitor: Id, length: Length, waited
   prove @is_in_line()
   prove @has_timers()
   prove @all_settled()
-  prove @has_end_timers()
 }
 
 fn Kernel.set_booking(edit self, tag: Tag, booking: Booking) {

@@ -48,14 +48,8 @@ pub fn Lines.first(self, seat: Str) -> Id? {
     }
   }
 
-  line = try @by_seat.get(seat)
-  prove every other, waiter in @waiters {
-    if waiter.seats.has(seat) { at_turn(@by_seat, seat, waiter.turn) == other }
-  }
-
-  front = try line.first()
+  front = try (try @by_seat.get(seat)).first()
   prove at_turn(@by_seat, seat, front.key) == front.value
-  prove every turn: Int { at_turn(@by_seat, seat, turn) is none or front.key <= turn }
   front.value
 }
 

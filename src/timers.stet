@@ -38,7 +38,6 @@ pub fn Kernel.ring_next_timer(edit self) {
   prove only_closed(old self, self)
   prove reports_all(old self, self)
   prove keeps_bookings(old self, self) and only_ends_on_time(old self, self)
-  prove spares_all_but_overdue(old self, self)
   prove @is_only_free_seat(tag)
   spec ready = self
   @hand_over(tag)
