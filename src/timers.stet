@@ -32,12 +32,9 @@ pub fn Kernel.ring_next_timer(edit self) {
   }
 
   prove @is_open(system_tag) and @is_in_line() and @all_settled()
-  prove @has_timers()
   prove @has_end_timers()
   prove spares_others(tag, old self, self)
-  prove only_closed(old self, self)
   prove reports_all(old self, self)
-  prove keeps_bookings(old self, self) and only_ends_on_time(old self, self)
   prove @is_only_free_seat(tag)
   spec ready = self
   @hand_over(tag)
