@@ -27,6 +27,7 @@ pub fn Kernel.book(edit self, visitor: Id, length: Length, seats: [Str]) {
   }
 
   claim changed_only_waiter(visitor, old @lines, @lines) and @now == old @now
+  claim @sessions.size - old @sessions.size == Int(succeeds and not @lines.has(visitor))
   claim every id: Id { id == visitor or @exists(id) == (old self).exists(id) }
 
   if seats.has(system_seat) { fail Refusal.permanent }

@@ -112,6 +112,11 @@ test "a seat that never becomes ready ends the run with 1" with scenarios {
     stuck = "{login}pin shell\nlogout east\n"
     expect run_command("", input: stuck).exit_code == 1
     expect run_command("", input: "{stuck}wait 1h\nunpin shell").exit_code == 0
+
+    // The same goes for a booking that ends after the script, but someone left in line isn't
+    // enough.
+    expect run_command("", input: "book ann 1m east\npin ann\nbook bob 1m east").exit_code == 1
+    expect run_command("", input: "{login}book bob 1m east").exit_code == 0
   })
 }
 
