@@ -19,8 +19,8 @@
 7. All that a logout ends, forces, destroys or transfers is reported once, and counted.
 8. Whenever a process ends after its visitor's logout with part of a save unwritten, the report says
    how many bytes were lost.
-9. A seat goes to whoever has waited longest for it, at the instant that it's ready and never sooner.
-   Nobody is seated twice, or dropped from a line without being seated or leaving.
+9. A seat goes to whoever has waited longest for it, at the instant that it's ready and never
+   sooner. Nobody is seated twice, or dropped from a line without being seated or leaving.
 10. Unless they log out first, a booked visitor gets exactly their time and its renewals, counted
     from when they sit down.
 

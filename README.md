@@ -144,12 +144,17 @@ The system is the seat `system`, and starts with the process `init`.
 src/registry.stet threads each session's entries onto its own doubly linked lists, so cleanup takes
 time in proportion to that session alone. src/logout.stet has the stages. It keeps a session's
 processes in order of deadline, with one timer for each closing session. src/kernel.stet has the
-other calls, and src/process.stet and src/countdown.stet decide who gets extra time. The claims
-are on `Kernel` and its calls. src/rules.stet spells out each rule in the words of src/terms.stet,
-and src/schedule.stet has what the proofs need to know about the queues and the timers.
+other calls, and src/process.stet and src/countdown.stet decide who gets extra time. src/desk.stet
+has the bookings and the handovers, and src/lines.stet keeps the lines. Deadlines, warnings and ends
+share the timers in src/timers.stet, and a wait rings them one call at a time.
+
+The claims are on `Kernel` and its calls. src/rules.stet spells out each rule in the words of
+src/terms.stet, and src/schedule.stet has what the proofs need to know about the queues and timers.
 
 A script of 1.9 million lines, with 100,000 logouts beside a million unrelated entries, takes about
-0.4 s and 165 MB. Memory grows with the number of logins and of different names.
+0.4 s and 165 MB. Serving a line of 200,000 visitors takes 0.5 s and 250 MB, and 200,000 booked seats
+with a line at each take 2 s and 500 MB. Memory grows with the number of sessions, of renewals and of
+different names, and with the report of a single wait.
 
 ## What's proved
 These hold for every policy and every series of calls to the kernel. The numbers are those of the
@@ -179,9 +184,9 @@ rules in NOTES.md.
    after it is the system's by the time that its seat is ready, and with 1 and 4, nothing else is
    left. In every other case, a process can remove its session's objects, if neither is pinned.
 6. **Other sessions.** A logout, a write, an exit or an unpin leaves every other session's stage,
-   tally, processes and objects as they were, though the system may gain print jobs. A wait does the
-   same for every session in which no deadline comes. A session's lists only lead to its own
-   entries, and skip none.
+   tally, processes and objects as they were, though the system may gain print jobs, and a waiting
+   visitor's session may begin. Each step of a wait does the same for every session in which no
+   deadline or end comes. A session's lists only lead to its own entries, and skip none.
 7. **The report.** Whatever exits after a logout, or is forced, destroyed, transferred or released,
    gets exactly one event, which names it, its session and what happened. So does a seat that
    becomes ready, and its tally counts just those events. There are no false events of these kinds.
@@ -191,25 +196,42 @@ rules in NOTES.md.
    lingers is given with its true kind, pin and unsaved bytes.
 8. **Lost saves.** When a process exits or is forced after its visitor's logout, its event has
    exactly the bytes that were left of its save. Only its own writes make that number smaller.
+9. **The lines.** `book` gives the first free seat of those named, or else a place behind everyone
+   else in just those seats' lines. No call ends with someone waiting for a free seat, so a seat is
+   handed over in the very call that makes it ready, and with 1, never sooner. It goes to a visitor
+   who asked for it, and who came before everyone else in its line. They leave every line, and get
+   one session. Only that and their own `leave` take a visitor out of a line, and until then nothing
+   else can have their name.
+10. **Booked time.** A booking ends at exactly the time asked for after the visitor sits down. Only
+    `renew` moves that, by exactly its time, and it's accepted just when a booked session is open at
+    the seat and nobody is waiting for it. Apart from `logout`, a session is only logged out at the
+    very end of its booking, so never if it began by `login`. After every line of a script, no
+    session is open whose end has come, unless that's past the clock's 10,000 years. The events for
+    a booking, a warning and the time's being up agree with the booking's true end.
 
 A call that the kernel refuses changes nothing.
 
 The proofs stop at the kernel's calls and events, and are about calls that return. They take the
-registry's `tag_of` and the kernel's `tag_at`, which are one line each, to mean what they say.
+registry's `tag_of`, the kernel's `tag_at` and the lines' `has`, which are one line each, to mean
+what they say.
 
 ## What's only tested
 - That each line of a script makes the right call, that the options reach the kernel, that every
   event is printed and worded rightly, and the exit codes.
-- The order of the events, the times of those other than a logout and a ready seat, that each login,
-  logout and extension gets an event, the reason for a refusal, and what `show` lists.
+- The order of the events and of sessions that tie, the times of events other than those above, that
+  each login, booking, end, logout and extension gets an event, the reason for a refusal, and what
+  `show` lists.
+- When a warning comes, the numbers in a line, how long a visitor is said to have waited, and that
+  bookings run their course when the script ends.
 - Who is whose parent, and which changes of parent are accepted.
 - That every call ends without a panic, and that cleanup takes no time over unrelated entries.
 
 The tests compare whole reports with a plain model's on random days at three seats. Those have every
 kind of object, and waits that hit a deadline or miss it by a microsecond. Other random days check
 what the report says of saves, and its refusals, against what the sessions own, and that every save
-that's cut short after a logout is printed with its size. test/scale.sh runs the built program on
-the large scripts.
+that's cut short after a logout is printed with its size. Days with bookings are compared with the
+model too, and their reports are audited for anyone who's passed over, seated twice, forgotten or
+given the wrong time. test/scale.sh runs the built program on the large scripts.
 
 ## What's checked at run time
 Indexes and arithmetic that aren't proved safe are checked as the program runs. So are a few of the
