@@ -1,10 +1,10 @@
 # Notes
 
 ## Open questions
-- At the end of a script, a logout can finish past the clock's 10,000 years, and its seat is then
-  still handed over. Should a short booking that begins there get its warning? For now a warning
-  counts as due `--warning` before the end. So it follows the `booked until` line if that time is
-  within the 10,000 years, and otherwise never comes.
+- Should `print` send a job that the staff haven't approved? The ticket's list of refusals doesn't
+  mention one, and each of its cases approves the job first. But a job that was sent would outlive
+  its session unapproved, which rule 5 forbids, and SPEC.md only gives the system approved jobs. So
+  for now it's refused with `essay isn't approved`, if none of the ticket's refusals applies.
 
 ## Rules that must always hold
 1. Nobody gets a seat while the last visitor still has a process or an object there.
@@ -14,7 +14,8 @@
 4. A process can't leave its session by detaching or changing parents, and all that it starts or
    creates belongs to that session too.
 5. A print job that's approved at its visitor's logout, or at any time after it, goes to the system
-   before the seat is declared ready, whatever the visitor's processes do. Nothing else survives.
+   before the seat is declared ready, whatever the visitor's processes do. Nothing else survives,
+   apart from an approved job that was sent earlier with `print`.
 6. Clearing one session never looks at, or harms, what belongs to another or to the system.
 7. All that a logout ends, forces, destroys or transfers is reported once, and counted.
 8. Whenever a process ends after its visitor's logout with part of a save unwritten, the report says
@@ -23,6 +24,9 @@
    sooner. Nobody is seated twice, or dropped from a line without being seated or leaving.
 10. Unless they log out first, a booked visitor gets exactly their time and its renewals, counted
     from when they sit down.
+11. A job that's sent with `print` reaches the system exactly once, and its visitor's logout neither
+    touches nor counts it.
+12. Sending a job changes nothing else: no other object, and no process, booking or place in line.
 
 ## Other rules
 - The kernel is a simulation with a clock of its own, and touches none of the host's processes.
@@ -56,6 +60,9 @@
 - A process that calls `exit` after the logout is reported with what was left of its save, if
   anything was, and still counts as exited. An exit before the logout prints nothing.
 - A print job goes to the system even while it's pinned, and stays until a system process removes it.
+- `print` is refused for the first of these that applies: the process isn't running or is pinned,
+  the object doesn't exist or is being destroyed, it's another session's, it isn't a print job, it's
+  already the system's, the visitor has logged out, or the job isn't approved.
 - Names are like pids. Processes and objects share one set of them across all seats, they aren't
   secret, and a name is free again once its holder has gone. An unknown name is a refusal, and not a
   mistake, since its holder may have been forced. Any word names a seat.
@@ -68,5 +75,8 @@
   that's finer than that is refused. A save is at most 2^56 bytes.
 - A wait can't take the clock past 10,000 years, and a warning or an end that's due past them never
   comes.
+- At the end of a script, a logout can finish past the 10,000 years, and its seat is still handed
+  over. The warning for a booking that begins there counts as due `--warning` before its end. So it
+  follows the `booked until` line if that time is within the 10,000 years, and otherwise never comes.
 - A line ends with LF or CR LF. Any other line ending is a mistake, even in a comment.
 - A mistake in a line ends the run there, after the report of the lines before it.
