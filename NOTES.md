@@ -77,6 +77,7 @@
   comes.
 - At the end of a script, a logout can finish past the 10,000 years, and its seat is still handed
   over. The warning for a booking that begins there counts as due `--warning` before its end. So it
-  follows the `booked until` line if that time is within the 10,000 years, and otherwise never comes.
+  follows the `booked until` line if that time is within the 10,000 years, and otherwise never
+  comes.
 - A line ends with LF or CR LF. Any other line ending is a mistake, even in a comment.
 - A mistake in a line ends the run there, after the report of the lines before it.

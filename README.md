@@ -113,6 +113,25 @@ It prints:
     [ 6300.800000] east: di exited
     [ 6300.800000] east: ready 0s after logout: 1 exited, 0 forced, 0 destroyed, 0 transferred
 
+## Printing without logging out
+With `print`, any process of an open session sends one of that session's print jobs to the system,
+once the staff have approved it:
+
+    book ann 1h east
+    create ann job essay
+    approve essay
+    wait 1m
+    print ann essay
+
+The report then has:
+
+    [   60.000000] east: print job essay was sent to the system
+
+A pinned job goes too, and stays pinned. From then on it's like any other job of the system's: it
+keeps its name, and the visitor can't remove it. The session carries on, and its ready line doesn't
+count the job. Once the visitor has logged out, or their time is up, `print` is refused, and the
+logout deals with the job.
+
 ## Scripts
 A script has one command on each line, and `#` starts a comment. Time only passes in a `wait`. If
 the kernel refuses a command, the report says why, and the script goes on.
@@ -135,6 +154,7 @@ the kernel refuses a command, the report says why, and the script goes on.
 | `create PROCESS KIND OBJECT` | It creates a `shm`, `sem`, `msgq`, `key`, `tmp` or print `job`. |
 | `remove PROCESS OBJECT` | It destroys an object of its own session's, unless that's an approved job and the visitor has logged out. |
 | `approve JOB` | The staff approve a print job. |
+| `print PROCESS JOB` | The process sends an approved job of its own session's to the system at once, unless the visitor has logged out. |
 | `pin NAME`, `unpin NAME` | A device holds a process or an object, and lets go. Meanwhile it can't run or be freed. |
 | `show SEAT` | The report lists what the seat's session owns, and then its line. |
 

@@ -26,6 +26,7 @@ pub type Change =
   | booked(Booking)
   | warned(left: Duration)
   | time_up
+  | sent(Id)  // A print job went to the system from a session that's still open.
   | logged_out
   | extended(id: Id, until: Duration, is_saving: Bool)  // A save's last write earns time too.
   | exited(id: Id, unsaved_bytes: Size)
@@ -43,7 +44,7 @@ pub fn Tally.count(edit self, change: Change) {
     :lingered(item) => if item.details is :process(_, _) { @forced += 1 } else { @destroyed += 1 }
     :transferred(_) => @transferred += 1
     :logged_in(_, _) | :logged_out | :extended(_, _, _) | :released(_) | :ready(_, _) => {}
-    :queued(_, _) | :booked(_) | :warned(_) | :time_up => {}
+    :queued(_, _) | :booked(_) | :warned(_) | :time_up | :sent(_) => {}
   }
 }
 
@@ -59,6 +60,9 @@ pub type Refusal =
   | name_in_use(Id)
   | other_session(Id)
   | cancel_after_logout(Id)
+  | already_with_system(Id)
+  | print_after_logout(Id)
+  | not_approved(Id)
   | not_older(Id)
   | permanent
   | seat_in_use

@@ -350,6 +350,23 @@ pub fn Kernel.approve(edit self, id: Id) {
   body = :approved_job
 }
 
+// Sends a print job to the system at once, which any process of its session may do until the
+// logout. It has to be approved, since nothing else may outlive a session.
+pub fn Kernel.print(edit self, caller: Id, id: Id) {
+  tag = @caller_tag(caller)
+  @check_object(id)
+  if @registry.tag_of(id) != tag { fail Refusal.other_session(id) }
+  body = @entries[id].body
+  if body is not (:object(:job) | :approved_job) { fail Refusal.not_a_job(id) }
+  if tag == system_tag { fail Refusal.already_with_system(id) }
+  if @session(tag).stage != :open { fail Refusal.print_after_logout(caller) }
+  if body is not :approved_job { fail Refusal.not_approved(id) }
+
+  _ = @registry.remove(id)
+  @registry.add(id, system_tag, :objects)
+  @report(tag, :sent(id))
+}
+
 // A device takes hold of a process or an object, as in an uninterruptible read or a DMA transfer.
 // Until it lets go, the entry can't be freed, and a process can't run.
 pub fn Kernel.pin(edit self, id: Id) {

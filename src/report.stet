@@ -15,6 +15,7 @@ pub fn add_event(edit out: Text, event: Event, kernel: Kernel, names: Names) {
     :booked(booking) => out.add("booked until {wide_timestamp(booking.end)}")
     :warned(left) => out.add("warning: {left} left")
     :time_up => out.add("time is up")
+    :sent(id) => out.add("print job {names.text(id)} was sent to the system")
     :logged_out => out.add("logged out, so every process is asked to exit")
     :extended(id, until, is_saving) => {
       progress = if is_saving { "is saving" } else { "finished its save" }
@@ -51,6 +52,9 @@ pub fn add_refusal(edit out: Text, at: Duration, line_number: Int, refusal: Refu
     :name_in_use(id) => "the name {names.text(id)} is in use"
     :other_session(id) => "{names.text(id)} belongs to another session"
     :cancel_after_logout(id) => "{names.text(id)} is approved, and can't be cancelled after logout"
+    :already_with_system(id) => "{names.text(id)} already belongs to the system"
+    :print_after_logout(id) => "{names.text(id)} can't print after logout"
+    :not_approved(id) => "{names.text(id)} isn't approved"
     :not_older(id) => "{names.text(id)} can only adopt a younger process"
     :permanent => "the system never ends"
     :seat_in_use => "the seat is in use"

@@ -253,7 +253,7 @@ spec fn Kernel.bears_out(self, tag: Tag, change: Change) -> Bool {
     :lingered(item) => @matches(item)
     :ready(after, tally) =>
       @is_after_logout(tag, @now, by: after) and @sessions.get(u32(tag))?.tally == tally
-    :released(_) | :transferred(_) => true
+    :released(_) | :transferred(_) | :sent(_) => true
   }
 }
 

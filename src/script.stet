@@ -80,6 +80,7 @@ fn Runner.run_command(edit self, words: [Str], edit out: Text) {
       @kernel.create(@names.id(process), parse_kind(kind), @names.id(object))
     ["remove", process, object] => @kernel.remove(@names.id(process), @names.id(object))
     ["approve", job] => @kernel.approve(@names.id(job))
+    ["print", process, job] => @kernel.print(@names.id(process), @names.id(job))
     ["pin", name] => @kernel.pin(@names.id(name))
     ["unpin", name] => @kernel.unpin(@names.id(name))
     ["show", seat] => report.add_inventory(edit out, seat, @kernel, @names)
