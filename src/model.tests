@@ -219,6 +219,16 @@ fn Model.run_call(edit self, words: [Str]) {
 
       @drop(name)
     }
+    ["print", _, name] => {
+      job = copy @things[@object(name)]
+      if job.session != caller.session { refuse("{name} belongs to another session") }
+      if not job.kind.ends_with("print job") { refuse("{name} isn't a print job") }
+      if caller.session == 0 { refuse("{name} already belongs to the system") }
+      if @deadline(caller) is not none { refuse("{caller.name} can't print after logout") }
+      if job.kind != "approved print job" { refuse("{name} isn't approved") }
+      @say(@visits[caller.session].seat, "print job {name} was sent to the system")
+      @move_to_back(Thing { ..job, session: 0 })
+    }
     ["detach", name] => if name != "init" { @things[at].lineage = "detached" }
     ["reparent", _, parent] => {
       if @things[@process(parent)].born >= caller.born {

@@ -1243,6 +1243,13 @@ fn random_cancellation(edit rng: random.Rng, model: Model) -> Text {
   "remove {pick(edit rng, model, thing => thing.is_running() and thing.session == session)} {job}"
 }
 
+// The same for any job, whether it's approved or not, and even if the system has it already.
+fn random_print(edit rng: random.Rng, model: Model) -> Text {
+  job = pick(edit rng, model, thing => thing.kind.ends_with("print job"))
+  session = model.things.first_where(thing => thing.name == job)?.session
+  "print {pick(edit rng, model, thing => thing.is_running() and thing.session == session)} {job}"
+}
+
 fn random_line(edit rng: random.Rng, model: Model, unit: Duration) -> Text {
   seat = ["east", "west", "north", "east", "west", "system"][rng.below(6)]
   fresh = "n{rng.below(40)}"
@@ -1250,7 +1257,7 @@ fn random_line(edit rng: random.Rng, model: Model, unit: Duration) -> Text {
   any_process = pick(edit rng, model, thing => thing.is_running())
   object = pick(edit rng, model, thing => thing.kind != "process")
   kind = if rng.below(3) == 0 { "job" } else { Kind.all[rng.below(Kind.all.size)].name }
-  match rng.below(43) {
+  match rng.below(46) {
     0..=2 => "login {seat} {fresh}"
     3..=4 => "logout {seat}"
     5..=9 => "spawn {process} {fresh}"
@@ -1269,6 +1276,8 @@ fn random_line(edit rng: random.Rng, model: Model, unit: Duration) -> Text {
     36 => "approve {pick(edit rng, model, thing => thing.kind == "print job")}"
     37 => random_cancellation(edit rng, model)
     38 => "exit {pick(edit rng, model, thing => thing.unsaved > 0)}"
+    39..=40 => random_print(edit rng, model)
+    41 => "print {any_process} {object}"
     else => "wait {random_wait(edit rng, model, unit).micros()}us"
   }
 }
@@ -1340,6 +1349,10 @@ test "the random days reach the rare cases" {
     "can't be cancelled",
     "isn't a print job",
     "already being destroyed",
+    "was sent to the system",
+    "already belongs to the system",
+    "can't print after logout",
+    "isn't approved",
   ] {
     expect reports.contains(phrase)
   }
@@ -1363,6 +1376,8 @@ test "the booked days reach the rare cases" {
     "no booked session",
     "someone is waiting",
     "nobody named",
+    "was sent to the system",
+    "can't print after logout",
   ] {
     expect reports.contains(phrase)
   }
@@ -1497,6 +1512,7 @@ fn Runner.bears_out(self, line: Str) -> Bool {
     ["refused:", name, "is", "already", "being", "destroyed"] =>
       @has_object(name) and @shown(name)?.is_pinned == true
     ["refused:", name, "is", "approved,", ..] => @shown(name)?.details == :approved_job
+    ["refused:", name, "isn't", "approved"] => @shown(name)?.details == :object(:job)
     ["refused:", name, "isn't", "a", "print", "job"] =>
       @shown(name)?.details is some(:object(kind)) and kind != :job
 
@@ -1537,6 +1553,53 @@ test "a save that's cut short after a logout is reported with its size" (seed: u
       if command == "write {saver.name} {saver.unsaved}" { continue }
       mentions = report.lines().filter(line => line.contains(" {saver.name} "))
       expect mentions.any(line => line.contains(" {saver.unsaved} byte"))
+    }
+  }
+}
+
+// Returns what `show` would list for the three seats and the system, without the times.
+fn Runner.show_all(self) -> List<Text> {
+  var out = ""
+  for seat in ["east", "west", "north", "system"] {
+    report.add_inventory(edit out, seat, @kernel, @names)
+  }
+
+  out.lines().map(line => copy line[15..])
+}
+
+// This reads the printed lines, and only uses the model to pick commands.
+test "a job that's sent reaches the system once, and nothing else changes" (seed: u64) {
+  var rng = random.new(seed), sent = Set<Text>()
+  var model = Model.new(Limits { grace: 1s, extension: 1s, deadline: 2s, warning: 1s })
+  var runner = Runner.new(Policy { grace: 1s, extension: 1s, deadline: 2s, warning: 1s })
+  for _ in 0..300 {
+    command = random_booked_line(edit rng, model, 1s)
+    model.run_line(command)
+    var expected = runner.show_all(), out = ""
+    runner.run_line(command, edit out)
+    shown = runner.show_all()
+    match command.words().list() {
+      ["print", _, job] => {
+        if not out.contains("refused") {
+          expect not sent.has(job)
+          sent.add(job)
+          at = expected.find_where(line => line.ends_with("approved print job {job}"))
+            else panic("only an approved job can be sent")
+          (seat, some(item)) = expected.remove(at).cut(':') else panic("every line has a subject")
+          expect out[15..] == "{seat}: print job {job} was sent to the system\n"
+          expected.push("system:{item}")
+        }
+
+        expect shown == expected
+      }
+      ["remove", "init", job] => if out.is_empty() { _ = sent.swap_remove(job) }
+      else => {}
+    }
+
+    for job in sent {
+      expect not out.contains("print job {job} went") and not out.contains("print job {job},")
+      listings = shown.filter(line => line.ends_with("print job {job}"))
+      expect listings.size == 1 and listings[0].starts_with("system: ")
     }
   }
 }
