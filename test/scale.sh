@@ -68,3 +68,14 @@ expect_lines 400001 'time is up' '
   }
   printf "book anywhere 1h"
   for (i = 0; i < 200000; i++) printf " seat" i'
+
+# Many jobs that are sent from the back of a session's list, so a print can't afford to walk it or
+# the system's.
+printers='
+  print "book ann 1h east"
+  for (i = 0; i < 200000; i++) print "create ann job j" i "\napprove j" i
+  for (i = 199999; i >= 0; i--) print "print ann j" i
+  print "logout east\nshow system"'
+expect_lines 200000 'was sent to the system' "$printers"
+expect_lines 200000 'system: owns approved print job' "$printers"
+expect_lines 1 'ready 0s after logout: 1 exited, 0 forced, 0 destroyed, 0 transferred' "$printers"
