@@ -69,7 +69,7 @@ pub type Kernel {
   claim every pub method except [write] { keeps_countdowns(old self, self) }
   claim every pub method except [logout] { only_ends_on_time(old self, self) }
   claim every pub method except [exit] { cuts_nobody_off(old self, self) }
-  claim every pub method except [remove] { clears_nothing_early(old self, self) }
+  claim every pub method except [remove, print] { clears_nothing_early(old self, self) }
 
   // A process only has a reason to stay that it chose, and a trap is never taken from it.
   claim every pub method except [trap] { keeps_traps(old self, self) }
@@ -100,7 +100,8 @@ pub type Kernel {
   claim every pub method { delivers_approved_jobs(old self, self) }
 
   // Nothing goes without an event, unless its own session ends it with `exit` or `remove`. A
-  // session's tally counts just those events, and is what its seat announces.
+  // session's tally counts just those events, apart from the jobs that it sent before its logout,
+  // and is what its seat announces.
   claim every pub method except [exit, remove, clear_events] { reports_all(old self, self) }
   claim every tag: Tag { @has_true_tally(tag) }
   claim every event in @events {
@@ -249,9 +250,13 @@ pub fn Kernel.write(edit self, id: Id, bytes: Size) {
   tag = @caller_tag(id)
   (now, extension) = (Span(@now), @policy.extension)
   new_deadline = @process(id).write(bytes, now, extension)
+  spec written = @countdown(id)
   if @obeys_exit_request(id) {
     prove @is_closing(tag) and @is_willing(id)
     @end_process(id)
+    prove outcome_of(id, old self, self) == Outcome { tag, id, fate: :exited }
+    prove every other: Id { other == id or outcome_of(other, old self, self) is none }
+    prove announces_readiness(old self, self)
     prove @is_in_line()
     prove @has_timers()
     prove every other: Tag { other == tag or @is_settled(other) }
@@ -262,6 +267,8 @@ pub fn Kernel.write(edit self, id: Id, bytes: Size) {
     prove reports_all(old self, self)
     spec ready = self
     @hand_over(tag)
+    prove @entries.get(id) == ready.entries.get(id)
+    prove @countdown(id) == written and @now == old @now and @policy == old @policy
     proof handover_keeps_the_rules(old self, ready, self)
   } else if new_deadline is some(until) {
     // Every extension is the same length, so the newest ends last, and the queue stays in order.
@@ -295,6 +302,8 @@ pub fn Kernel.exit(edit self, id: Id) {
   @end_process(id)
   prove @is_in_line()
   prove @has_timers()
+  prove every other: Id { other == id or outcome_of(other, old self, self) is none }
+  prove reports_exit(id, old self, self)
   @settle(tag)
   prove spares_others(tag, old self, self)
   prove reports_exit(id, old self, self)
@@ -353,6 +362,19 @@ pub fn Kernel.approve(edit self, id: Id) {
 // Sends a print job to the system at once, which any process of its session may do until the
 // logout. It has to be approved, since nothing else may outlive a session.
 pub fn Kernel.print(edit self, caller: Id, id: Id) {
+  spec is_sendable = (old self).has_approved_job(id)
+    and (old @registry).tag_of(id) != system_tag
+    and not (old self).is_leaving(caller)
+  claim succeeds
+    == ((old self).can_act(caller) and (old self).inherited(id, from: caller) and is_sendable)
+  claim if succeeds {
+    @registry.holds(system_tag, :objects, id) and @registry.is_last(id)
+  }
+
+  // Nothing changes but the job's owner, and the report.
+  claim changed_only(id, old @registry, @registry)
+  claim identical(self, Kernel { ..old self, registry: @registry, events: @events })
+
   tag = @caller_tag(caller)
   @check_object(id)
   if @registry.tag_of(id) != tag { fail Refusal.other_session(id) }
@@ -365,6 +387,9 @@ pub fn Kernel.print(edit self, caller: Id, id: Id) {
   _ = @registry.remove(id)
   @registry.add(id, system_tag, :objects)
   @report(tag, :sent(id))
+  prove every other: Id { other == id or is_unmoved(other, old @registry, @registry) }
+  prove every other: Tag { not @is_closing(other) or is_spared(other, old self, self) }
+  prove every other: Tag { not (old self).is_settled(other) or @is_settled(other) }
 }
 
 // A device takes hold of a process or an object, as in an uninterruptible read or a DMA transfer.

@@ -212,7 +212,7 @@ spec fn spares_all_but_overdue(before: Kernel, after: Kernel) -> Bool {
   }
 }
 
-// Rules 7 and 8: the report is complete and true.
+// Rules 7, 8 and 11: the report is complete and true.
 
 // Each outcome, with the bytes that it lost, and each seat that became ready, is reported once. No
 // other is.

@@ -129,14 +129,15 @@ spec fn spares_other_entries(id: Id, before: Kernel, after: Kernel) -> Bool {
 
 // The report
 
-// What became of a process or an object after its session's logout, and how much of a save that
-// cost.
-spec type Fate = exited | forced | destroyed | transferred | released
+// What became of a process or an object, and how much of a save that cost. A job is only sent
+// before its session's logout, and the other fates come after it.
+spec type Fate = sent | exited | forced | destroyed | transferred | released
 spec data Outcome { tag: Tag, id: Id, fate: Fate, lost_bytes: Int = 0 }
 
 spec fn outcome_in(event: Event) -> Outcome? {
   tag = event.tag
   match event.change {
+    :sent(id) => Outcome { tag, id, fate: :sent }
     :exited(id, lost_bytes) => Outcome { tag, id, fate: :exited, lost_bytes }
     :lingered(item) => match item.details {
       :process(_, lost_bytes) => Outcome { tag, id: item.id, fate: :forced, lost_bytes }
@@ -155,7 +156,8 @@ spec fn outcome_of(id: Id, before: Kernel, after: Kernel) -> Outcome? {
   if after.registry.holds(tag, queue, id) { return none }
   fate: Fate = match queue {
     :running => if after.is_willing(id) { :exited } else { :forced }
-    :objects => if after.registry.tag_of(id) == system_tag { :transferred } else { :destroyed }
+    :objects if after.registry.tag_of(id) != system_tag => :destroyed
+    :objects => if after.is_open(tag) { :sent } else { :transferred }
     :stuck => :released
   }
 
