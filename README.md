@@ -2,7 +2,8 @@
 
 A session manager for shared library computers, on a simulated kernel. It runs a script of visitors'
 sessions, ends each one in stages, and reports what lingered and when the seat became ready. It also
-times booked sessions, and keeps a waiting line for each seat.
+times booked sessions, keeps a waiting line for each seat, and lets a visitor print without logging
+out.
 
     stet build -o tmp/clearseat
     tmp/clearseat examples/library.txt
@@ -173,8 +174,9 @@ src/terms.stet, and src/schedule.stet has what the proofs need to know about the
 
 A script of 1.9 million lines, with 100,000 logouts beside a million unrelated entries, takes about
 0.4 s and 165 MB. Serving a line of 200,000 visitors takes 0.5 s and 250 MB, and 200,000 booked seats
-with a line at each take 2 s and 500 MB. Memory grows with the number of sessions, of renewals and of
-different names, and with the report of a single wait.
+with a line at each take 2 s and 500 MB. Creating, approving and sending 200,000 jobs takes 0.2 s and
+30 MB. Memory grows with the number of sessions, of renewals and of different names, and with the
+report of a single wait.
 
 ## What's proved
 These hold for every policy and every series of calls to the kernel. The numbers are those of the
@@ -202,7 +204,8 @@ rules in NOTES.md.
    changes its kind. An approved job stays until a process of the session that owns it removes it,
    and from its visitor's logout on, that session can't. So a job that's approved at the logout or
    after it is the system's by the time that its seat is ready, and with 1 and 4, nothing else is
-   left. In every other case, a process can remove its session's objects, if neither is pinned.
+   left but approved jobs that were sent earlier. In every other case, a process can remove its
+   session's objects, if neither is pinned.
 6. **Other sessions.** A logout, a write, an exit or an unpin leaves every other session's stage,
    tally, processes and objects as they were, though the system may gain print jobs, and a waiting
    visitor's session may begin. Each step of a wait does the same for every session in which no
@@ -228,6 +231,13 @@ rules in NOTES.md.
     very end of its booking, so never if it began by `login`. After every line of a script, no
     session is open whose end has come, unless that's past the clock's 10,000 years. The events for
     a booking, a warning and the time's being up agree with the booking's true end.
+11. **Sent jobs.** `print` is accepted just when the process is running and isn't pinned, its
+    visitor hasn't logged out, and the job is an approved one of that visitor's session. The job is
+    then last among the system's objects, and stays the system's until a process there removes it.
+    So it can't be sent again, and no logout touches it. It gets exactly one event, which names the
+    session that it came from, and no tally counts that. No job is falsely said to have been sent.
+12. **Sending changes nothing else.** The job keeps its approval and any pin. Every other object and
+    process, every session, booking, line and timer, and the clock stay as they were.
 
 A call that the kernel refuses changes nothing.
 
@@ -244,14 +254,16 @@ what they say.
 - When a warning comes, the numbers in a line, how long a visitor is said to have waited, and that
   bookings run their course when the script ends.
 - Who is whose parent, and which changes of parent are accepted.
-- That every call ends without a panic, and that cleanup takes no time over unrelated entries.
+- That every call ends without a panic, and that cleanup and `print` take no time over unrelated
+  entries.
 
 The tests compare whole reports with a plain model's on random days at three seats. Those have every
 kind of object, and waits that hit a deadline or miss it by a microsecond. Other random days check
 what the report says of saves, and its refusals, against what the sessions own, and that every save
 that's cut short after a logout is printed with its size. Days with bookings are compared with the
 model too, and their reports are audited for anyone who's passed over, seated twice, forgotten or
-given the wrong time. test/scale.sh runs the built program on the large scripts.
+given the wrong time. Both kinds of day send jobs, and another audit compares what `show` lists
+before and after each `print`. test/scale.sh runs the built program on the large scripts.
 
 ## What's checked at run time
 Indexes and arithmetic that aren't proved safe are checked as the program runs. So are a few of the
