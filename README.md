@@ -179,82 +179,82 @@ with a line at each take 2 s and 500 MB. Creating, approving and sending 200,000
 report of a single wait.
 
 ## What's proved
-These hold for every policy and every series of calls to the kernel. The numbers are those of the
-rules in NOTES.md.
+The proofs are about the simulated kernel, and hold for any options and any series of commands. The
+kernel records *events*, which the program then prints as lines of the report. Reading the script
+and printing those lines are only tested. The numbers below are those of the rules in NOTES.md, and
+a logout includes the one at the end of a booking.
 
-1. **A clean seat.** A seat is only declared ready if its session owns no process or object, and
-   that session never owns one again. After a login, the new process is all that's at the seat.
-   Nothing that's pinned is freed. A seat is also ready as soon as it can be: after any call, a
-   closing session is only waiting for a running process or a pin. A ready seat accepts any login
-   whose name is free.
-2. **Fair time.** A logout gives each process exactly the grace. Only a write of at least a byte of
-   its own save moves a process's deadline, to one extension from then if that's later, and at most
-   to the final deadline. Unless it calls `exit`, a process only stops after its visitor's logout,
-   and then because its deadline has come, or because it isn't saving, pinned or trapping the
-   request. A new process neither traps nor saves until it calls `trap` or `save`, and a trap is
-   never undone. A logout clears no object while a process of that session is running.
-3. **The final deadline.** After every line of a script, no process is running whose final deadline
-   has come. A process is forced at the very instant of its deadline, and if it's pinned, it can
-   never make a call again. For that, a closing session's processes stay in order of deadline, and
-   it always has a timer that rings in time.
-4. **Tags.** A new process or object gets its creator's tag. Detaching and changing parents leave
-   every tag as it was. Nothing ever moves to another session, apart from an approved print job to
-   the system.
-5. **Print jobs.** Only `approve` approves anything, it only accepts a print job, and no object
-   changes its kind. An approved job stays until a process of the session that owns it removes it,
-   and from its visitor's logout on, that session can't. So a job that's approved at the logout or
-   after it is the system's by the time that its seat is ready, and with 1 and 4, nothing else is
-   left but approved jobs that were sent earlier. In every other case, a process can remove its
-   session's objects, if neither is pinned.
-6. **Other sessions.** A logout, a write, an exit or an unpin leaves every other session's stage,
-   tally, processes and objects as they were, though the system may gain print jobs, and a waiting
-   visitor's session may begin. Each step of a wait does the same for every session in which no
-   deadline or end comes. A session's lists only lead to its own entries, and skip none.
-7. **The report.** Whatever exits after a logout, or is forced, destroyed, transferred or released,
-   gets exactly one event, which names it, its session and what happened. So does a seat that
-   becomes ready, and its tally counts just those events. There are no false events of these kinds.
-   Only `remove`, and an `exit` before the logout, end something with no event. A logout's event has
-   the time of that logout. A ready seat's has the clock's time, and how long that is since the
-   logout. An extension's has the process's deadline, and whether it's still saving. Whatever
-   lingers is given with its true kind, pin and unsaved bytes.
-8. **Lost saves.** When a process exits or is forced after its visitor's logout, its event has
+1. **A clean seat.** A seat is only declared ready once its session owns no process or object, and
+   that session never owns one again. A new visitor's process is all that's at their seat. Nothing
+   that's pinned is freed. After a logout, only a running process or a pin can keep the seat from
+   being ready, and a ready seat accepts any login whose name is free.
+2. **Fair time.** A logout gives each process exactly the grace. The only way to get more is to
+   write at least a byte of its own save. It then has until one extension after the write, if that's
+   later, but never past the final deadline. Before the logout, a process only stops if it calls
+   `exit`. After it, it also stops when its time is up, or when it isn't saving, pinned or trapping
+   the request. A process only saves or traps if it asked to, and a trap is never undone. A logout
+   clears no object while one of the session's processes is running.
+3. **The final deadline.** No process is still running once its final deadline has come. One that
+   has to be forced is forced at the very instant that its time is up. If it's pinned then, it never
+   runs again.
+4. **Tags.** A new process or object belongs to its creator's session. Detaching and changing
+   parents don't alter that. Nothing ever changes session, apart from an approved print job that
+   goes to the system.
+5. **Print jobs.** Only a print job can be approved, only `approve` does that, and no object changes
+   its kind. A job that's approved at the logout, or after it, is the system's by the time that the
+   seat is ready. Nothing else outlives a session, apart from approved jobs that were sent earlier.
+   A process can remove any object of its own session's, unless the process or the object is pinned,
+   or it's an approved job and the visitor has logged out. Nothing but `remove` ends an approved
+   job.
+6. **Other sessions.** Clearing a session leaves every other session's processes, objects and counts
+   as they were, and neither logs it out nor makes it ready. The system may gain print jobs, and a
+   waiting visitor may get the seat. The lists that a logout follows hold all of its own session's
+   processes and objects, and nobody else's.
+7. **The report.** Whatever exits after a logout, is forced, destroyed or transferred, or goes at
+   last when it's unpinned, gets exactly one event for that, which names it and its session. Only
+   `remove`, and an `exit` before the logout, end something with no event. A seat that becomes ready
+   gets exactly one event too, whose counts match what was reported. None of these events is ever
+   false, and these details are right:
+   - when a logout happened, when the seat became ready, and how long that took
+   - the new deadline of a process that gets extra time, and whether it's still saving
+   - the kind of whatever lingered, whether it was pinned, and its unsaved bytes
+8. **Lost saves.** When a process exits or is forced after its visitor's logout, its event gives
    exactly the bytes that were left of its save. Only its own writes make that number smaller.
-9. **The lines.** `book` gives the first free seat of those named, or else a place behind everyone
-   else in just those seats' lines. No call ends with someone waiting for a free seat, so a seat is
-   handed over in the very call that makes it ready, and with 1, never sooner. It goes to a visitor
-   who asked for it, and who came before everyone else in its line. They leave every line, and get
-   one session. Only that and their own `leave` take a visitor out of a line, and until then nothing
-   else can have their name.
-10. **Booked time.** A booking ends at exactly the time asked for after the visitor sits down. Only
-    `renew` moves that, by exactly its time, and it's accepted just when a booked session is open at
-    the seat and nobody is waiting for it. Apart from `logout`, a session is only logged out at the
-    very end of its booking, so never if it began by `login`. After every line of a script, no
-    session is open whose end has come, unless that's past the clock's 10,000 years. The events for
-    a booking, a warning and the time's being up agree with the booking's true end.
-11. **Sent jobs.** `print` is accepted just when the process is running and isn't pinned, its
-    visitor hasn't logged out, and the job is an approved one of that visitor's session. The job is
-    then last among the system's objects, and stays the system's until a process there removes it.
-    So it can't be sent again, and no logout touches it. It gets exactly one event, which names the
-    session that it came from, and no tally counts that. No job is falsely said to have been sent.
+9. **The lines.** `book` gives the first free seat of those named, or else the last place in each of
+   their lines and in no other. A seat is handed over at the instant that it's ready, and never
+   sooner, to whoever joined its line first. They get one session, and leave every line. Only that
+   and their own `leave` take a visitor out of a line, and until then their name is kept for them.
+10. **Booked time.** A booking lasts exactly the time asked for, from when the visitor sits down.
+    Only `renew` moves its end, by exactly the time given. That's accepted if a booked session is
+    open at the seat and nobody is waiting for it, and not otherwise. The visitor is logged out at
+    the very end, unless a `logout` comes first or the end is past the clock's 10,000 years. A
+    session begun by `login` only ends by `logout`. Any event for a booking, a warning or the time's
+    being up agrees with the booking's true end.
+11. **Sent jobs.** `print` is accepted if the process is running and isn't pinned, its visitor
+    hasn't logged out, and the job is an approved one of that visitor's, and not otherwise. The job
+    goes to the end of the system's objects, and stays there until a system process removes it. So
+    it can't be sent again, and no logout touches it. It gets exactly one event, which names the
+    session that it came from, and the ready line doesn't count it. No job is falsely said to have
+    been sent.
 12. **Sending changes nothing else.** The job keeps its approval and any pin. Every other object and
-    process, every session, booking, line and timer, and the clock stay as they were.
+    process, every session, booking and line, and the clock stay as they were.
 
-A call that the kernel refuses changes nothing.
+A command that's refused changes nothing.
 
-The proofs stop at the kernel's calls and events, and are about calls that return. They take the
-registry's `tag_of`, the kernel's `tag_at` and the lines' `has`, which are one line each, to mean
-what they say.
+The proofs don't rule out a panic or a command that never ends. They also trust three one-line
+lookups: which session owns something (`tag_of`), which is the latest at a seat (`tag_at`), and
+whether a visitor is waiting (the lines' `has`).
 
 ## What's only tested
-- That each line of a script makes the right call, that the options reach the kernel, that every
-  event is printed and worded rightly, and the exit codes.
+- That each line of a script is read rightly, that different names are kept apart, that the options
+  reach the kernel, that every event is printed and worded rightly, and the exit codes.
 - The order of the events and of sessions that tie, the times of events other than those above, that
   each login, booking, end, logout and extension gets an event, the reason for a refusal, and what
   `show` lists.
-- When a warning comes, the numbers in a line, how long a visitor is said to have waited, and that
-  bookings run their course when the script ends.
+- Whether and when a warning comes, the numbers in a line, how long a visitor is said to have
+  waited, and that bookings run their course when the script ends.
 - Who is whose parent, and which changes of parent are accepted.
-- That every call ends without a panic, and that cleanup and `print` take no time over unrelated
+- That every command ends without a panic, and that cleanup and `print` take no time over unrelated
   entries.
 
 The tests compare whole reports with a plain model's on random days at three seats. Those have every
