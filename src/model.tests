@@ -16,6 +16,7 @@ pub data Thing {
 
 data Visit {
   seat: Text,
+  visitor: Text,
   end: Duration? = none,
   is_warned: Bool = false,
   logout: Duration? = none,
@@ -43,7 +44,7 @@ pub type Model {
 
 pub fn Model.new(policy: Limits) -> Model {
   init = Thing { name: "init", session: 0, kind: "process", born: 0, lineage: "no parent" }
-  Model { policy, things: [init], visits: [Visit { seat: "system" }] }
+  Model { policy, things: [init], visits: [Visit { seat: "system", visitor: "init" }] }
 }
 
 pub fn Model.run_line(edit self, line: Str) {
@@ -84,9 +85,10 @@ fn Model.run_command(edit self, words: [Str]) {
       @begin(seat, name, "")
     }
     ["book", name, time, ..] => @book(name, micros(time), words[3..])
-    ["renew", seat, time] => {
+    ["renew", seat, time, ..] => {
       session = @visits.find_where(visit => visit.seat == seat and visit.booked_end() is not none)
         else fail Refused { reason: "no booked session is open there" }
+      @check_visitor(session, words[3..])
       if not @line(seat).is_empty() { refuse("someone is waiting for that seat") }
       @book_until(session, (@visits[session].end else 0s) + micros(time))
     }
@@ -94,10 +96,11 @@ fn Model.run_command(edit self, words: [Str]) {
       if not @is_waiting(name) { refuse("nobody named {name} is waiting") }
       @requests.retain(request => request.name != name)
     }
-    ["logout", seat] => {
+    ["logout", seat, ..] => {
       if seat == "system" { refuse("the system never ends") }
       session = @visits.find_where(visit => visit.seat == seat and visit.logout is none)
         else fail Refused { reason: "nobody is logged in there" }
+      @check_visitor(session, words[2..])
       @log_out(session)
     }
     ["show", seat] => {
@@ -125,7 +128,18 @@ fn Model.run_command(edit self, words: [Str]) {
 fn Model.begin(edit self, seat: Str, name: Str, remark: Str) {
   @add(name, @visits.size, "process", "child of init")
   @say(seat, "session {@visits.size} began with {name}{remark}")
-  @visits.push(Visit { seat })
+  @visits.push(Visit { seat, visitor: name })
+}
+
+fn Model.check_visitor(self, session: Int, last_words: [Str]) {
+  if last_words is [name] and name != @visits[session].visitor {
+    refuse("{name} isn't the visitor at that seat")
+  }
+}
+
+// Lists all who have sat at a seat, from first to last.
+pub fn Model.visitors(self, seat: Str) -> List<Text> {
+  @visits.filter(visit => visit.seat == seat).map(visit => copy visit.visitor)
 }
 
 fn Model.log_out(edit self, session: Int) {

@@ -1348,6 +1348,15 @@ fn random_print(edit rng: random.Rng, model: Model) -> Text {
   "print {pick(edit rng, model, thing => thing.is_running() and thing.session == session)} {job}"
 }
 
+// Usually picks the seat's latest visitor or the one before, and sometimes any process.
+fn random_visitor(edit rng: random.Rng, model: Model, seat: Str) -> Text {
+  if rng.below(4) > 0 and rng.choice(model.visitors(seat).last_items(2)) is some(name) {
+    return name
+  }
+
+  pick(edit rng, model, thing => thing.is_running())
+}
+
 fn random_line(edit rng: random.Rng, model: Model, unit: Duration) -> Text {
   seat = ["east", "west", "north", "east", "west", "system"][rng.below(6)]
   fresh = "n{rng.below(40)}"
@@ -1355,7 +1364,7 @@ fn random_line(edit rng: random.Rng, model: Model, unit: Duration) -> Text {
   any_process = pick(edit rng, model, thing => thing.is_running())
   object = pick(edit rng, model, thing => thing.kind != "process")
   kind = if rng.below(3) == 0 { "job" } else { Kind.all[rng.below(Kind.all.size)].name }
-  match rng.below(46) {
+  match rng.below(47) {
     0..=2 => "login {seat} {fresh}"
     3..=4 => "logout {seat}"
     5..=9 => "spawn {process} {fresh}"
@@ -1376,6 +1385,7 @@ fn random_line(edit rng: random.Rng, model: Model, unit: Duration) -> Text {
     38 => "exit {pick(edit rng, model, thing => thing.unsaved > 0)}"
     39..=40 => random_print(edit rng, model)
     41 => "print {any_process} {object}"
+    42 => "logout {seat} {random_visitor(edit rng, model, seat)}"
     else => "wait {random_wait(edit rng, model, unit).micros()}us"
   }
 }
@@ -1386,13 +1396,14 @@ fn random_booked_line(edit rng: random.Rng, model: Model, unit: Duration) -> Tex
   length = "{(1s.round_up(unit) + rng.below(4) * unit).micros()}us"
   fresh = "n{rng.below(40)}"
   waiting = rng.choice(model.requests.map(request => copy request.name)) else fresh
-  match rng.below(60) {
+  match rng.below(64) {
     0..=7 => "book {fresh} {length} {seats.join(" ")}"
     8..=12 => "renew {seats[0]} {length}"
     13..=15 => "leave {waiting}"
     16 =>
       "{["leave {fresh}", "book {waiting} {length} east system", "trap {waiting}"][rng.below(3)]}"
     17..=21 => "wait {random_wait(edit rng, model, unit).micros()}us"
+    22..=25 => "renew {seats[0]} {length} {random_visitor(edit rng, model, seats[0])}"
     else => random_line(edit rng, model, unit)
   }
 }
@@ -1451,6 +1462,7 @@ test "the random days reach the rare cases" {
     "already belongs to the system",
     "can't print after logout",
     "isn't approved",
+    "isn't the visitor",
   ] {
     expect reports.contains(phrase)
   }
@@ -1474,6 +1486,7 @@ test "the booked days reach the rare cases" {
     "no booked session",
     "someone is waiting",
     "nobody named",
+    "isn't the visitor",
     "was sent to the system",
     "can't print after logout",
   ] {
@@ -1494,8 +1507,8 @@ fn Ledger.audit(edit self, command: Str, report: Str) {
       ["book", name, ..] =>
         @waiting.push(Ticket { name, length, seats: words[3..].map(seat => copy seat) })
       ["leave", name] => @waiting.retain(ticket => ticket.name != name)
-      ["renew", seat, _] => @ends[seat] += length
-      ["logout", seat] => _ = @ends.swap_remove(seat)
+      ["renew", seat, _, ..] => @ends[seat] += length
+      ["logout", seat, ..] => _ = @ends.swap_remove(seat)
       else => {}
     }
   }
@@ -1545,6 +1558,48 @@ test "nobody is passed over, seated twice, forgotten or given the wrong time" (s
   for ticket in ledger.waiting {
     for seat in ticket.seats { expect ending.contains("{seat}: {ticket.name} is number") }
   }
+}
+
+// A twin runs the same day with no visitor named. It gets the plain command if the report shows
+// that the named visitor was the last to sit down there, and otherwise an empty line. This only
+// uses the model to pick commands.
+test "a logout or a renewal acts on the visitor that it names, and on nobody else" (seed: u64) {
+  var rng = random.new(seed), seated = Map<Text, Text>()
+  var model = Model.new(Limits { grace: 1s, extension: 1s, deadline: 2s, warning: 1s })
+  var runner = Runner.new(Policy { grace: 1s, extension: 1s, deadline: 2s, warning: 1s })
+  var twin = Runner.new(Policy { grace: 1s, extension: 1s, deadline: 2s, warning: 1s })
+  for _ in 0..300 {
+    command = random_booked_line(edit rng, model, 1s)
+    model.run_line(command)
+    plain: Text = match command.words().list() {
+      ["logout", seat, name] | ["renew", seat, _, name] => if seated.get(seat) == name {
+        command.trim_suffix(name)
+      } else {
+        ""
+      }
+      else => command
+    }
+
+    var report = "", expected = ""
+    runner.run_line(command, edit report)
+    twin.run_line(plain, edit expected)
+    if plain.is_empty() {
+      expect report.lines() is [only] and only.contains("refused")
+    } else {
+      expect report == expected
+    }
+
+    for line in report.lines() {
+      if line[15..].words().list() is [seat, "session", _, "began", "with", name, ..] {
+        seated[seat.trim_suffix(":")] = name.trim_suffix(",")
+      }
+    }
+  }
+
+  var ending = "", expected_ending = ""
+  runner.finish(edit ending)
+  twin.finish(edit expected_ending)
+  expect ending == expected_ending
 }
 
 fn everything_in(kernel: Kernel) -> List<events.Item> {
