@@ -27,6 +27,8 @@
 11. A job that's sent with `print` reaches the system exactly once, and its visitor's logout neither
     touches nor counts it.
 12. Sending a job changes nothing else: no other object, and no process, booking or place in line.
+13. A `logout` or `renew` that names a visitor never ends or changes a session that began with
+    another name.
 
 ## Other rules
 - The kernel is a simulation with a clock of its own, and touches none of the host's processes.
@@ -40,10 +42,11 @@
   order that they began, each completely, including its seat's handover, before the next.
 - Visitors who join a line at the same instant are served in the order of their `book` lines.
 - `book` is refused if it names `system`, and failing that, if the name is taken. `renew` is refused
-  if no booked session is open at the seat, and failing that, if the seat has a line. `leave` is
-  refused for anyone who isn't waiting.
+  if no booked session is open at the seat, failing that, if it names the wrong visitor, and failing
+  that, if the seat has a line. `logout` is only refused for naming the wrong visitor if there's no
+  other reason. `leave` is refused for anyone who isn't waiting.
 - A waiting visitor's name is taken, for `login`, `spawn`, `create` and `book`. To the other
-  commands, apart from `leave`, it's unknown.
+  commands that act on a process or an object, it's unknown.
 - If no more than `--warning` is left at a `booked until` line, the warning comes straight after it,
   with what's really left. After a renewal, the warning is due again, for the new end only.
 - A booking lasts until its end or a `logout`, even if all of its processes have exited. Renewals

@@ -140,9 +140,9 @@ the kernel refuses a command, the report says why, and the script goes on.
 | Command | What happens |
 |-|-|
 | `login SEAT PROCESS` | A session begins, with one process. |
-| `logout SEAT` | The stages above begin. |
+| `logout SEAT [VISITOR]` | The stages above begin. |
 | `book PROCESS TIME SEAT...` | A session of that length begins at the first free seat, or the visitor waits for them all. |
-| `renew SEAT TIME` | The seat's booking gets 1s to 24h more, unless someone is waiting for it. |
+| `renew SEAT TIME [VISITOR]` | The seat's booking gets 1s to 24h more, unless someone is waiting for it. |
 | `leave PROCESS` | A waiting visitor leaves every line. |
 | `wait TIME` | Time passes, such as `250ms`, `1.5s` or `30m`. |
 | `spawn PROCESS CHILD` | A process starts another. |
@@ -160,6 +160,13 @@ the kernel refuses a command, the report says why, and the script goes on.
 | `show SEAT` | The report lists what the seat's session owns, and then its line. |
 
 The system is the seat `system`, and starts with the process `init`.
+
+**Without VISITOR, `logout` and `renew` act on whoever is at the seat.** If Ann's time has just
+ended and Bob has sat down, `logout east` throws Bob out, and `renew east 30m` gives him her
+minutes. So name the visitor, as in `logout east ann`. If the seat's open session began with another
+name, that changes nothing, and is refused with `ann isn't the visitor at that seat`. VISITOR is the
+name in the session's `login` or `book` line, even if that process has exited or its name has been
+reused.
 
 ## How it works
 src/registry.stet threads each session's entries onto its own doubly linked lists, so cleanup takes

@@ -48,12 +48,13 @@ pub fn Kernel.book(edit self, visitor: Id, length: Length, seats: [Str]) {
 }
 
 // Adds time to the end of a seat's booking, unless that would keep someone waiting.
-pub fn Kernel.renew(edit self, seat: Str, length: Length) {
+pub fn Kernel.renew(edit self, seat: Str, length: Length, visitor: Id?) {
   proved require @is_on_schedule()
   spec is_wanted = any id: Id { (old @lines).waits_for(id, seat) }
   claim succeeds
     == ((old self).tag_at(seat) is some(own)
       and (old self).end_of(own) is not none
+      and (old self).is_meant(own, visitor)
       and not is_wanted)
   claim every own: Tag {
     if succeeds and (old self).tag_at(seat) == own and (old self).end_of(own) is some(end) {
@@ -65,6 +66,7 @@ pub fn Kernel.renew(edit self, seat: Str, length: Length) {
 
   tag = @tag_at(seat) else fail Refusal.not_booked
   booking = @bookings.get(tag) else fail Refusal.not_booked
+  @check_visitor(tag, visitor)
   if @lines.first(seat) is not none { fail Refusal.seat_wanted }
   @set_booking(tag, booking.renewed(length))
 }

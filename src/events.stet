@@ -68,6 +68,7 @@ pub type Refusal =
   | seat_in_use
   | seat_not_ready
   | not_logged_in
+  | not_the_visitor(Id)
   | closing(Id)
   | already_saving
   | not_saving

@@ -24,6 +24,7 @@ pub type Stage = open | closing | ready
 
 pub type Session {
   pub readonly seat: Text,
+  visitor: Id,  // The name that it began with, whatever has become of that process.
   pub readonly stage: Stage = :open,
   logout_time: Duration = 0s,
   tally: Tally = Tally {},
@@ -137,7 +138,7 @@ pub fn Kernel.new(policy: Policy) -> Kernel {
   claim result.is_on_schedule()
 
   var kernel = Kernel { policy }
-  tag = kernel.open_session(system_seat)
+  tag = kernel.open_session(system_seat, init)
   kernel.admit(init, tag, :process(Process.new(none)))
   kernel
 }
@@ -510,6 +511,11 @@ fn Kernel.check_unused(self, id: Id) {
   if @registry.tag_of(id) is not none or @lines.has(id) { fail Refusal.name_in_use(id) }
 }
 
+// A command that names no visitor is meant for whoever is at the seat.
+fn Kernel.check_visitor(self, tag: Tag, visitor: Id?) {
+  if visitor is some(id) and id != @session(tag).visitor { fail Refusal.not_the_visitor(id) }
+}
+
 fn Kernel.check_unpinned(self, id: Id) {
   if @entries[id].is_pinned { fail Refusal.pinned(id) }
 }
@@ -519,17 +525,17 @@ fn Kernel.begin_session(edit self, seat: Str, leader: Id, waited: Duration?) -> 
   claim begins_one(seat, leader, old self, self) and @tag_at(seat) == result
   claim reports_no_ending(old self, self)
 
-  tag = @open_session(seat)
+  tag = @open_session(seat, leader)
   @admit(leader, tag, :process(Process.new(init)))
   @report(tag, :logged_in(leader, waited))
   tag
 }
 
-fn Kernel.open_session(edit self, seat: Str) -> Tag {
+fn Kernel.open_session(edit self, seat: Str, visitor: Id) -> Tag {
   proved require if @tag_at(seat) is some(previous) { @is_ready(previous) }
 
   tag = @registry.new_tag()
-  @sessions.push(Session { seat })
+  @sessions.push(Session { seat, visitor })
   @seats[seat] = tag
   tag
 }

@@ -6,10 +6,13 @@
 part of kernel
 
 // Asks each of a session's processes to exit, and starts their countdowns.
-pub fn Kernel.logout(edit self, seat: Str) {
+pub fn Kernel.logout(edit self, seat: Str, visitor: Id?) {
   proved require @is_on_schedule()
   claim succeeds
-    == ((old self).tag_at(seat) is some(own) and own != system_tag and (old self).is_open(own))
+    == ((old self).tag_at(seat) is some(own)
+      and own != system_tag
+      and (old self).is_open(own)
+      and (old self).is_meant(own, visitor))
   claim if succeeds and (old self).tag_at(seat) is some(own) {
     @logout_time(own) == old @now and every id: Id {
       if (old @registry).holds(own, :running, id) { @has_only_grace(id) }
@@ -22,6 +25,7 @@ pub fn Kernel.logout(edit self, seat: Str) {
   tag = @tag_at(seat) else fail Refusal.not_logged_in
   if tag == system_tag { fail Refusal.permanent }
   if @session(tag).stage != :open { fail Refusal.not_logged_in }
+  @check_visitor(tag, visitor)
   @close_session(tag)
   spec ready = self
   @hand_over(tag)

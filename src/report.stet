@@ -60,6 +60,7 @@ pub fn add_refusal(edit out: Text, at: Duration, line_number: Int, refusal: Refu
     :seat_in_use => "the seat is in use"
     :seat_not_ready => "the seat isn't ready"
     :not_logged_in => "nobody is logged in there"
+    :not_the_visitor(id) => "{names.text(id)} isn't the visitor at that seat"
     :closing(id) => "{names.text(id)} can't start a process after logout"
     :already_saving => "a save is already under way"
     :not_saving => "no save is under way"

@@ -63,10 +63,13 @@ fn Runner.run_command(edit self, words: [Str], edit out: Text) {
   match words {
     [] => {}
     ["login", seat, leader] => @kernel.login(seat, @names.id(leader))
-    ["logout", seat] => @kernel.logout(seat)
+    ["logout", seat] => @kernel.logout(seat, none)
+    ["logout", seat, visitor] => @kernel.logout(seat, @names.id(visitor))
     ["book", visitor, length, _, ..] =>
       @kernel.book(@names.id(visitor), parse_length(length), words[3..])
-    ["renew", seat, length] => @kernel.renew(seat, parse_length(length))
+    ["renew", seat, length] => @kernel.renew(seat, parse_length(length), none)
+    ["renew", seat, length, visitor] =>
+      @kernel.renew(seat, parse_length(length), @names.id(visitor))
     ["leave", visitor] => @kernel.leave(@names.id(visitor))
     ["wait", length] => @wait_until(time_after(@kernel.now, length))
     ["spawn", parent, child] => @kernel.spawn(@names.id(parent), @names.id(child))

@@ -65,6 +65,7 @@ test "a refusal is reported, and the script goes on" {
 test "a line that makes no sense is a mistake" {
   expect run(each("fly", "login east", "exit a b")) fails Mistake.bad_command
   expect run(each("print init", "print init a b")) fails Mistake.bad_command
+  expect run(each("logout east ann bob", "renew east 1m ann bob")) fails Mistake.bad_command
   expect run("create init socket s") fails Mistake.bad_kind
   expect run("login east \u{1b}[2J") fails Mistake.not_text
   expect run(each("wait 5", "wait -1s", "wait soon")) fails Mistake.bad_time
@@ -627,6 +628,7 @@ test "a booking is for 1s to 24h, at one seat or more" {
   length = each("999999us", "24h1us", "0s", "-1m", "5", "soon", "99999y")
   expect run("book init {length} system") fails Mistake.bad_length
   expect run("renew system {length}") fails Mistake.bad_length
+  expect run("renew system {length} init") fails Mistake.bad_length
 }
 
 fn warnings(script: Str, warning: Span = 5m) -> List<Text> {

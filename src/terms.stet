@@ -23,6 +23,13 @@ spec fn Kernel.end_of(self, tag: Tag) -> i128? { @bookings.get(tag)?.end }
 
 spec fn Kernel.seat_of(self, tag: Tag) -> Text? { @sessions.get(u32(tag))?.seat }
 
+spec fn Kernel.visitor_of(self, tag: Tag) -> Id? { @sessions.get(u32(tag))?.visitor }
+
+// A command names the visitor that the session began with, or nobody.
+spec fn Kernel.is_meant(self, tag: Tag, visitor: Id?) -> Bool {
+  visitor is none or @visitor_of(tag) == visitor
+}
+
 // Returns none until the session has been logged out.
 spec fn Kernel.logout_time(self, tag: Tag) -> Duration? {
   session = try @sessions.get(u32(tag))
