@@ -29,6 +29,16 @@ test "a mistake ends the run with 2, and names its line" with scenarios {
   })
 }
 
+test "a # straight after a time doesn't start a comment" with scenarios {
+  with_tool(() => {
+    expect run_command("", input: "{login}wait 1s#x\nlogout east\n") == CommandResult {
+      exit_code: 2,
+      stdout: began,
+      stderr: "clearseat: line 2: expected a length of time, such as 250ms, 1.5s or 10m\n",
+    }
+  })
+}
+
 test "a script whose lines end with a lone CR isn't taken for one long comment" with scenarios {
   with_tool(() => {
     script = "# A stuck seat.\rlogin east shell\rpin shell\rlogout east\r"

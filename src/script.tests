@@ -90,6 +90,34 @@ test "names are told apart exactly, and printed as they were written" {
   ]
 }
 
+test "a # inside a word is part of it" {
+  script = """
+    # Two seats.
+    book ann 1m pc#1 #pc#3
+    book bob 1m pc#2\t# The other one.
+    create ann job essay
+    create ann job essay#2
+    approve essay#2
+    print ann essay#2
+    logout pc#1
+    """
+  expect run(script, Policy { warning: 0s }) == """
+    [    0.000000] pc#1: session 1 began with ann
+    [    0.000000] pc#1: booked until 60.000000
+    [    0.000000] pc#2: session 2 began with bob
+    [    0.000000] pc#2: booked until 60.000000
+    [    0.000000] pc#1: print job essay#2 was sent to the system
+    [    0.000000] pc#1: logged out, so every process is asked to exit
+    [    0.000000] pc#1: ann exited
+    [    0.000000] pc#1: lingered: print job essay, destroyed
+    [    0.000000] pc#1: ready 0s after logout: 1 exited, 0 forced, 1 destroyed, 0 transferred
+    [   60.000000] pc#2: time is up
+    [   60.000000] pc#2: logged out, so every process is asked to exit
+    [   60.000000] pc#2: bob exited
+    [   60.000000] pc#2: ready 0s after logout: 1 exited, 0 forced, 0 destroyed, 0 transferred
+    """
+}
+
 test "a comment needn't be printable, or UTF-8" {
   expect words_of(concat(["show east # caf", [0xe9, 0x85], "\u{200f}\t#"])) == ["show", "east"]
 }
