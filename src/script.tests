@@ -90,6 +90,44 @@ test "names are told apart exactly, and printed as they were written" {
   ]
 }
 
+// All of printable ASCII but the space, and some characters that look like a gap or like nothing.
+// nothing.
+fn name_characters() -> List<Char> {
+  List.filled_by(94, at => Char(u8('!' + at))) + "\u{a0}\u{301}\u{200b}\u{3000}\u{feff}".char_list()
+}
+
+fn random_text(edit rng: random.Rng, characters: [Char]) -> Text {
+  List.filled_by(1 + rng.below(4), _ => "{characters[rng.below(characters.size)]}").join("")
+}
+
+test "a line reads back as the words that were written, without its comment" (seed: u64) {
+  var rng = random.new(seed)
+  (letters, blanks) = (name_characters(), [' ', '\t'])
+  for _ in 0..200 {
+    words = List
+      .filled_by(rng.below(5), _ => random_text(edit rng, letters))
+      .filter(word => not word.starts_with("#"))
+    var line = if rng.below(2) == 0 { random_text(edit rng, blanks) } else { "" }
+    for word in words { line.add(word + random_text(edit rng, blanks)) }
+    comment = "#{random_text(edit rng, letters)} {random_text(edit rng, letters)}"
+    for whole in [line.trim_end(), line, line + comment] {
+      expect words_of(whole).join("\n") == words.join("\n")
+    }
+  }
+}
+
+test "names that differ by any one character are different seats, visitors and jobs" {
+  character = each(name_characters())
+  name = each("pc{character}", "pc{character}2", "p{character}c")
+  script = "login pc pc\nlogin {name} {name}\nlogout pc {name}"
+  expect run(script).lines()[1..3] == [
+    "[    0.000000] {name}: session 2 began with {name}",
+    "[    0.000000] line 3: refused: {name} isn't the visitor at that seat",
+  ]
+
+  expect run("create init job pc\napprove {name}").ends_with("there's no object named {name}")
+}
+
 test "a # inside a word is part of it" {
   script = """
     # Two seats.
