@@ -29,6 +29,7 @@
 12. Sending a job changes nothing else: no other object, and no process, booking or place in line.
 13. A `logout` or `renew` that names a visitor never ends or changes a session that began with
     another name.
+14. A name is always read whole, so two different names are never taken for one.
 
 ## Other rules
 - The kernel is a simulation with a clock of its own, and touches none of the host's processes.

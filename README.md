@@ -134,8 +134,10 @@ count the job. Once the visitor has logged out, or their time is up, `print` is 
 logout deals with the job.
 
 ## Scripts
-A script has one command on each line, and `#` starts a comment. Time only passes in a `wait`. If
-the kernel refuses a command, the report says why, and the script goes on.
+A script has one command on each line. A `#` starts a comment at the start of a line, or after a
+space or a tab. Anywhere else it's part of its word, so `pc#1` is a name and `wait 1s#x` is a
+mistake. Time only passes in a `wait`. If the kernel refuses a command, the report says why, and the
+script goes on.
 
 | Command | What happens |
 |-|-|

@@ -104,7 +104,7 @@ fn Runner.report_events(edit self, edit out: Text) {
 }
 
 fn words_of(line: [u8]) -> List<Str> {
-  (command, after_hash) = line.cut('#')
+  (command, after_hash) = cut_comment(line)
   if after_hash is some(comment) and other_line_endings.any(ending => comment.contains(ending)) {
     fail Mistake.bad_ending
   }
@@ -116,6 +116,17 @@ fn words_of(line: [u8]) -> List<Str> {
   }
 
   text.words().list()
+}
+
+// A `#` only starts a comment where a word could start. Anywhere else it's part of its word.
+fn cut_comment(line: [u8]) -> ([u8], [u8]?) {
+  for at, byte in line {
+    if byte == '#' and (at == 0 or line[at - 1] is ' ' | '\t') {
+      return (line[..at], line[at + 1..])
+    }
+  }
+
+  (line, none)
 }
 
 fn parse_kind(word: Str) -> Kind { Kind.from_name(word) else fail Mistake.bad_kind }
