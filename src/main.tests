@@ -117,6 +117,34 @@ test "a booking that's too short ends the run, and nobody's time runs its course
   })
 }
 
+test "a space in a booking's time ends the run, though 30 and 2d can be seats" with scenarios {
+  with_tool(() => {
+    script = "book bob 1h 30\nbook cy 1h 2d\nbook ann 1h 30m {each("east", "east,west")}\n"
+    expect run_command("--warning 0s", input: script) == CommandResult {
+      exit_code: 2,
+      stdout: """
+        [    0.000000] 30: session 1 began with bob
+        [    0.000000] 30: booked until 3600.000000
+        [    0.000000] 2d: session 2 began with cy
+        [    0.000000] 2d: booked until 3600.000000
+
+        """,
+      stderr: "clearseat: line 3: write the time without a space, such as 1h30m\n",
+    }
+  })
+}
+
+test "a comma in a booking's seats ends the run" with scenarios {
+  with_tool(() => {
+    script = "login east ann\nbook bob 1h30m west east, north\n"
+    expect run_command("", input: script) == CommandResult {
+      exit_code: 2,
+      stdout: "[    0.000000] east: session 1 began with ann\n",
+      stderr: "clearseat: line 2: separate the seats with spaces, not commas\n",
+    }
+  })
+}
+
 test "a seat that never becomes ready ends the run with 1" with scenarios {
   with_tool(() => {
     stuck = "{login}pin shell\nlogout east\n"
