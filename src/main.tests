@@ -9,6 +9,10 @@ fn with_tool(scene: fn()) {
   scenarios.run(main, autostart: false, files: [("day", login)], scene)
 }
 
+fn first_line_mistake(message: Str) -> CommandResult {
+  CommandResult { exit_code: 2, stderr: "clearseat: line 1: {message}\n" }
+}
+
 test "the script comes from a file or from standard input" with scenarios {
   with_tool(() => {
     expect run_command("day") == CommandResult { stdout: began + in_use }
@@ -142,6 +146,42 @@ test "a comma in a booking's seats ends the run" with scenarios {
       stdout: "[    0.000000] east: session 1 began with ann\n",
       stderr: "clearseat: line 2: separate the seats with spaces, not commas\n",
     }
+  })
+}
+
+// The real option says what counts as one time, even if it goes on to find that too long.
+test "a word after a booking's time is a seat unless an option reads the two as one"
+    with scenarios {
+  length = each("1d", "1hour", "1h30m", "1.0000005s", "+1h", "PT1H")
+  number = each("0", "30", ".5", "-1", "500", "9999999999")
+  word = number + each("", "d", "h", "m", "minutes", "m10s", "M", "us", "ns", "m,")
+  with_tool(() => {
+    option = run_command("--warning='{length} {word}'")
+    outcome = run_command("", input: "book ann {length} {word} east")
+    if option.exit_code == 0 or option.stderr.contains("10,000 years") {
+      expect outcome == first_line_mistake("write the time without a space, such as 1h30m")
+    } else if word.has(',') {
+      expect outcome == first_line_mistake("separate the seats with spaces, not commas")
+    } else {
+      expect outcome.exit_code == 0 and outcome.stdout.contains("] {word}: session 1 began")
+    }
+  })
+}
+
+test "a comma anywhere among the seats is a mistake, before any refusal" with scenarios {
+  seats = "system east west"
+  at = each(0..=seats.size)
+  with_tool(() => {
+    expect run_command("", input: "book init 1h {seats[..at]},{seats[at..]}")
+      == first_line_mistake("separate the seats with spaces, not commas")
+  })
+}
+
+test "a bad time is reported before a space in it or a comma" with scenarios {
+  rest = each("25h 30m east", "0s 500ms east", "1 h east", "1h, east", "soon east,west")
+  with_tool(() => {
+    expect run_command("", input: "book ann {rest}")
+      == first_line_mistake("expected a length of time, from 1s to 24h")
   })
 }
 

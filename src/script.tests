@@ -697,6 +697,13 @@ test "a booking is for 1s to 24h, at one seat or more" {
   expect run("renew system {length} init") fails Mistake.bad_length
 }
 
+test "only a booking's seats are checked for commas, and only its first for being a time" {
+  expect run("book a,b 1h east 30m # west, north").contains("east: session 1 began with a,b")
+  expect run("login east, ann\nlogout east,").contains("east,: ready")
+  expect run("book 30m 1h east\nrenew east 1h 30m").contains("booked until 7200.000000")
+  expect run("book ann 1h east\nrenew east 1h 30m").contains("30m isn't the visitor at that seat")
+}
+
 fn warnings(script: Str, warning: Span = 5m) -> List<Text> {
   lines = run(script, Policy { warning }).lines().map(line => copy line)
   lines.filter(line => line.contains("warning"))
