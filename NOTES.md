@@ -69,7 +69,10 @@
   already the system's, the visitor has logged out, or the job isn't approved.
 - Names are like pids. Processes and objects share one set of them across all seats, they aren't
   secret, and a name is free again once its holder has gone. An unknown name is a refusal, and not a
-  mistake, since its holder may have been forced. Any word names a seat.
+  mistake, since its holder may have been forced.
+- Only `book` checks a seat's name. It takes TIME and the next word for one time even if that's too
+  long for an option, but not if it's finer than a microsecond, which no option reads. So `500ns`
+  can be a seat after `1h`.
 - An object that was cleared while it was pinned can't be approved or removed.
 - Pins don't nest. The system can't be logged out, and `init` can't exit.
 - When the script ends, logouts and bookings run their course, and the lines go on being served.

@@ -49,6 +49,15 @@ Every process and object carries the tag of the session that it descends from. A
 else the visitor joins the back of each one's line. A seat goes to the first in its line at the
 instant that it's ready. They leave their other lines, and their time starts then.
 
+Two slips in a booking are mistakes, which end the run. After a bad TIME, they're reported in this
+order:
+- A space in the time, as in `book ann 1h 30m east`. That's when an option such as `--warning` would
+  read TIME and the next word as one time, so `30` and `2d` can still be seats after `1h`.
+- A comma in any of the seats, as in `book ann 1h east, west`.
+
+Any other word names a seat. There's no list of seats to check it against, so **a misspelled seat is
+a new one:** `book ann 1h eats` starts Ann's hour at `eats`.
+
 A warning comes `--warning` (5m) before the end, or at once if no more than that is left. With
 `--warning 0s` there's none. When the time is up, the session is logged out. A session begun by
 `login` has no limit. When the script ends, bookings run their course and the lines are still served.

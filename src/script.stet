@@ -1,4 +1,5 @@
 // Runs a script on a kernel, a line at a time.
+import cli
 import time
 import ./booking { Length }
 import ./countdown { Policy, Span }
@@ -15,6 +16,8 @@ pub table Mistake | message: Str {
   bad_kind        | "expected shm, sem, msgq, key, tmp or job"
   bad_time        | "expected a length of time, such as 250ms, 1.5s or 10m"
   bad_length      | "expected a length of time, from 1s to 24h"
+  split_time      | "write the time without a space, such as 1h30m"
+  comma_in_seat   | "separate the seats with spaces, not commas"
   bad_size        | "expected a number of bytes, from 0 to 2^56"
   clock_overflow  | "the clock can't pass 10,000 years"
 }
@@ -66,7 +69,7 @@ fn Runner.run_command(edit self, words: [Str], edit out: Text) {
     ["logout", seat] => @kernel.logout(seat, none)
     ["logout", seat, visitor] => @kernel.logout(seat, @names.id(visitor))
     ["book", visitor, length, _, ..] =>
-      @kernel.book(@names.id(visitor), parse_length(length), words[3..])
+      @kernel.book(@names.id(visitor), parse_length(length), parse_seats(words[3..], after: length))
     ["renew", seat, length] => @kernel.renew(seat, parse_length(length), none)
     ["renew", seat, length, visitor] =>
       @kernel.renew(seat, parse_length(length), @names.id(visitor))
@@ -139,6 +142,25 @@ fn parse_size(word: Str) -> Size {
 fn parse_length(word: Str) -> Length {
   length = time.parse_duration(word) else fail Mistake.bad_length
   Length.of(length) else fail Mistake.bad_length
+}
+
+// Any word names a seat, unless it looks like the rest of the booking's time, or like a list.
+fn parse_seats(words: [Str], after: Str) -> [Str] {
+  if is_option_time("{after} {words[0]}") { fail Mistake.split_time }
+  if words.any(word => word.has(',')) { fail Mistake.comma_in_seat }
+  words
+}
+
+data TimeOption { time: Duration }
+
+TimeOption is cli.Cli
+
+// An option reads what `parse_duration` does, apart from a time that's finer than a microsecond. So
+// it has the last word, but it's too slow to ask about every booking.
+fn is_option_time(text: Str) -> Bool {
+  if time.parse_duration(text) is none { return false }
+  _ = cli.parse<TimeOption>("clearseat", ["--time", text]) catch _ { return false }
+  true
 }
 
 fn time_after(now: Duration, word: Str) -> Span {
