@@ -78,8 +78,9 @@
 - When the script ends, logouts and bookings run their course, and the lines go on being served.
   Sessions begun by `login` are left open. A seat that's still in use, or never became ready, then
   lists its line.
-- A time in a script is rounded down to the microsecond before its range is checked, and an option
-  that's finer than that is refused. A save is at most 2^56 bytes.
+- In each part of a time in a script, digits finer than a nanosecond are dropped first. The sum is
+  then rounded down to the microsecond, before its range is checked. An option that's finer than a
+  microsecond is refused. A save is at most 2^56 bytes.
 - A wait can't take the clock past 10,000 years, and a warning or an end that's due past them never
   comes.
 - At the end of a script, a logout can finish past the 10,000 years, and its seat is still handed

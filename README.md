@@ -172,6 +172,9 @@ script goes on.
 
 The system is the seat `system`, and starts with the process `init`.
 
+A time in a script is rounded down to the microsecond. In each part of it, digits finer than a
+nanosecond are dropped first, so `wait 56.999999us0.6ns` waits 56us, and not 57us.
+
 **Without VISITOR, `logout` and `renew` act on whoever is at the seat.** If Ann's time has just
 ended and Bob has sat down, `logout east` throws Bob out, and `renew east 30m` gives him her
 minutes. So name the visitor, as in `logout east ann`. If the seat's open session began with another

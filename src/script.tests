@@ -392,6 +392,11 @@ test "a wait is rounded down to the microsecond" {
   expect run("wait 1999ns\nwait 999ns\nshow east") == "[    0.000001] east: owns nothing"
 }
 
+test "in each part of a time, digits finer than a nanosecond are dropped first" {
+  expect run("wait 56.999999us0.6ns\nshow east") == "[    0.000056] east: owns nothing"
+  expect run("wait 56.999999us1ns\nshow east") == "[    0.000057] east: owns nothing"
+}
+
 test "approved print jobs go to the system, out of the next visitor's reach" {
   script = """
     login east shell
