@@ -1,10 +1,7 @@
 # Notes
 
 ## Open questions
-- Should `print` send a job that the staff haven't approved? The ticket's list of refusals doesn't
-  mention one, and each of its cases approves the job first. But a job that was sent would outlive
-  its session unapproved, which rule 5 forbids, and SPEC.md only gives the system approved jobs. So
-  for now it's refused with `essay isn't approved`, if none of the ticket's refusals applies.
+None.
 
 ## Rules that must always hold
 1. Nobody gets a seat while the last visitor still has a process or an object there.
