@@ -64,6 +64,8 @@ pub fn Kernel.renew(edit self, seat: Str, length: Length, visitor: Id?) {
     }
   }
 
+  claim if visitor is some(named) { spares_other_visitors(named, old self, self) }
+
   tag = @tag_at(seat) else fail Refusal.not_booked
   booking = @bookings.get(tag) else fail Refusal.not_booked
   @check_visitor(tag, visitor)

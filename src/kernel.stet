@@ -165,6 +165,7 @@ pub fn Kernel.login(edit self, seat: Str, leader: Id) {
 
   claim succeeds == (is_free and not (old self).is_taken(leader))
   claim if succeeds { @is_plain_process(leader) }
+  claim if succeeds { @tag_at(seat) is some(tag) and @visitor_of(tag) == leader }
   claim identical(@bookings, old @bookings)
 
   if @tag_at(seat) is some(previous) {

@@ -21,6 +21,7 @@ pub fn Kernel.logout(edit self, seat: Str, visitor: Id?) {
 
   claim @now == old @now
   claim if (old self).tag_at(seat) is some(own) { stays_in_session(own, old self, self) }
+  claim if visitor is some(named) { spares_other_visitors(named, old self, self) }
 
   tag = @tag_at(seat) else fail Refusal.not_logged_in
   if tag == system_tag { fail Refusal.permanent }

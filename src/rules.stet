@@ -105,11 +105,12 @@ pub spec fn Kernel.has_nobody_leaving(self) -> Bool {
   every id: Id { not @is_leaving(id) }
 }
 
-// The policy never changes, the clock never goes back, a session stays at its seat, and a logout is
-// never undone or redated.
+// The policy never changes, the clock never goes back, a session keeps its seat and its visitor,
+// and a logout is never undone or redated.
 spec fn keeps_the_past(before: Kernel, after: Kernel) -> Bool {
   after.policy == before.policy and after.now >= before.now and every tag: Tag {
     (before.seat_of(tag) is none or after.seat_of(tag) == before.seat_of(tag))
+      and (before.visitor_of(tag) is none or after.visitor_of(tag) == before.visitor_of(tag))
       and (before.logout_time(tag) is none or after.logout_time(tag) == before.logout_time(tag))
   }
 }
@@ -315,6 +316,7 @@ spec fn was_served(id: Id, before: Kernel, after: Kernel) -> Bool {
 // The visitor's process is running in the seat's open session, which has all of this time ahead.
 spec fn Kernel.has_just_sat_down(self, id: Id, seat: Str, length: Length) -> Bool {
   @tag_at(seat) is some(tag)
+    and @visitor_of(tag) == id
     and @registry.tag_of(id) == tag
     and @is_plain_process(id)
     and @end_of(tag) == @now.micros() + length.micros()
@@ -339,5 +341,16 @@ spec fn only_ends_on_time(before: Kernel, after: Kernel) -> Bool {
 pub spec fn Kernel.lets_nobody_overstay(self) -> Bool {
   every tag: Tag {
     if @end_of(tag) is some(end) { end > @now.micros() or end > longest_span.micros() }
+  }
+}
+
+// Rule 13: a command that names a visitor reaches nobody else.
+
+// Each session that began with another name is just as it was, and so is its booking.
+spec fn spares_other_visitors(named: Id, before: Kernel, after: Kernel) -> Bool {
+  every tag: Tag {
+    if before.visitor_of(tag) is some(visitor) and visitor != named {
+      is_spared(tag, before, after) and after.end_of(tag) == before.end_of(tag)
+    }
   }
 }

@@ -126,6 +126,7 @@ spec fn clears_one(own: Tag, id: Id, before: Kernel, after: Kernel) -> Bool {
     and after.timers == before.timers
     and after.is_closing(own)
     and after.seat_of(own) == before.seat_of(own)
+    and after.visitor_of(own) == before.visitor_of(own)
     and after.logout_time(own) == before.logout_time(own)
     and every tag: Tag {
       tag == own or after.sessions.get(u32(tag)) == before.sessions.get(u32(tag))
@@ -177,6 +178,7 @@ spec fn begins_one(seat: Str, leader: Id, before: Kernel, after: Kernel) -> Bool
     and after.sessions.size == before.sessions.size + 1
     and after.is_open(own)
     and after.seat_of(own) == seat
+    and after.visitor_of(own) == leader
     and after.registry.tag_of(leader) == own
     and after.is_plain_process(leader)
     and (every other: Text { other == seat or after.tag_at(other) == before.tag_at(other) })
