@@ -79,3 +79,13 @@ printers='
 expect_lines 200000 'was sent to the system' "$printers"
 expect_lines 200000 'system: owns approved print job' "$printers"
 expect_lines 1 'ready 0s after logout: 1 exited, 0 forced, 0 destroyed, 0 transferred' "$printers"
+
+# A long line, in which each visitor logs out twice and then renews. Only the first of those reaches
+# anyone, so nobody after them is thrown out.
+latecomers='
+  for (i = 0; i <= 200000; i++) print "book p#" i " 1h pc#1 # visitor " i
+  for (i = 0; i < 200000; i++) {
+    print "logout pc#1 p#" i "\nlogout pc#1 p#" i "\nrenew pc#1 1h p#" i
+  }'
+expect_lines 400000 "isn't the visitor at that seat" "$latecomers"
+expect_lines 1 'pc#1: time is up' "$latecomers"
