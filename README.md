@@ -247,10 +247,11 @@ a logout includes the one at the end of a booking.
    and their own `leave` take a visitor out of a line, and until then their name is kept for them.
 10. **Booked time.** A booking lasts exactly the time asked for, from when the visitor sits down.
     Only `renew` moves its end, by exactly the time given. That's accepted if a booked session is
-    open at the seat and nobody is waiting for it, and not otherwise. The visitor is logged out at
-    the very end, unless a `logout` comes first or the end is past the clock's 10,000 years. A
-    session begun by `login` only ends by `logout`. Any event for a booking, a warning or the time's
-    being up agrees with the booking's true end.
+    open at the seat, any visitor that it names is that session's, and nobody is waiting for the
+    seat, and not otherwise. The visitor is logged out at the very end, unless a `logout` comes
+    first or the end is past the clock's 10,000 years. A session begun by `login` only ends by
+    `logout`. Any event for a booking, a warning or the time's being up agrees with the booking's
+    true end.
 11. **Sent jobs.** `print` is accepted if the process is running and isn't pinned, its visitor
     hasn't logged out, and the job is an approved one of that visitor's, and not otherwise. The job
     goes to the end of the system's objects, and stays there until a system process removes it. So
@@ -259,6 +260,13 @@ a logout includes the one at the end of a booking.
     been sent.
 12. **Sending changes nothing else.** The job keeps its approval and any pin. Every other object and
     process, every session, booking and line, and the clock stay as they were.
+13. **The visitor who was meant.** A session's visitor is the name in its `login` or `book`, and
+    never changes. A `logout` or `renew` that names a visitor is accepted if it would be without the
+    name and the seat's session is that visitor's, and not otherwise. It leaves every session that
+    began with another name as it was, with its processes, objects and booking. As at any logout,
+    the system may gain print jobs, and a waiting visitor may get the seat.
+14. **Names.** Two different words never stand for the same visitor, process or object. That each
+    word is read whole from its line is only tested.
 
 A command that's refused changes nothing.
 
@@ -267,8 +275,9 @@ lookups: which session owns something (`tag_of`), which is the latest at a seat 
 whether a visitor is waiting (the lines' `has`).
 
 ## What's only tested
-- That each line of a script is read rightly, that different names are kept apart, that the options
-  reach the kernel, that every event is printed and worded rightly, and the exit codes.
+- That each line of a script is read rightly, including where its comment starts and the mistakes in
+  a booking, that the options reach the kernel, that every event is printed and worded rightly, and
+  the exit codes.
 - The order of the events and of sessions that tie, the times of events other than those above, that
   each login, booking, end, logout and extension gets an event, the reason for a refusal, and what
   `show` lists.
@@ -284,7 +293,10 @@ what the report says of saves, and its refusals, against what the sessions own, 
 that's cut short after a logout is printed with its size. Days with bookings are compared with the
 model too, and their reports are audited for anyone who's passed over, seated twice, forgotten or
 given the wrong time. Both kinds of day send jobs, and another audit compares what `show` lists
-before and after each `print`. test/scale.sh runs the built program on the large scripts.
+before and after each `print`. Both name visitors too, and a twin that skips each command meant for
+someone else has to give the same report. Names are tried with every printable ASCII character, and
+the word after a booking's time is checked against what `--warning` reads. test/scale.sh runs the
+built program on the large scripts.
 
 ## What's checked at run time
 Indexes and arithmetic that aren't proved safe are checked as the program runs. So are a few of the
