@@ -10,23 +10,20 @@ None.
 3. Nothing of a visitor's runs past the final deadline.
 4. A process can't leave its session by detaching or changing parents, and all that it starts or
    creates belongs to that session too.
-5. A print job that's approved at its visitor's logout, or at any time after it, goes to the system
-   before the seat is declared ready, whatever the visitor's processes do. Nothing else survives,
-   apart from an approved job that was sent earlier with `print`.
+5. Only an approved print job outlives its session, and it reaches the system exactly once. If it's
+   sent with `print`, no other object, process, booking or place in line changes, and its visitor's
+   logout neither touches nor counts it. If it's approved and unsent at the logout, or is approved
+   after it, it goes before the seat is declared ready, whatever the visitor's processes do.
 6. Clearing one session never looks at, or harms, what belongs to another or to the system.
-7. All that a logout ends, forces, destroys or transfers is reported once, and counted.
-8. Whenever a process ends after its visitor's logout with part of a save unwritten, the report says
-   how many bytes were lost.
-9. A seat goes to whoever has waited longest for it, at the instant that it's ready and never
+7. All that a logout ends, forces, destroys or transfers is reported once, and counted. If a process
+   ends after the logout with part of a save unwritten, the report says how many bytes were lost.
+8. A seat goes to whoever has waited longest for it, at the instant that it's ready and never
    sooner. Nobody is seated twice, or dropped from a line without being seated or leaving.
-10. Unless they log out first, a booked visitor gets exactly their time and its renewals, counted
-    from when they sit down.
-11. A job that's sent with `print` reaches the system exactly once, and its visitor's logout neither
-    touches nor counts it.
-12. Sending a job changes nothing else: no other object, and no process, booking or place in line.
-13. A `logout` or `renew` that names a visitor never ends or changes a session that began with
+9. Unless they log out first, a booked visitor gets exactly their time and its renewals, counted
+   from when they sit down.
+10. A `logout` or `renew` that names a visitor never ends or changes a session that began with
     another name.
-14. A name is always read whole, so two different names are never taken for one.
+11. A name is always read whole, so two different names are never taken for one.
 
 ## Other rules
 - The kernel is a simulation with a clock of its own, and touches none of the host's processes.

@@ -227,6 +227,14 @@ a logout includes the one at the end of a booking.
    A process can remove any object of its own session's, unless the process or the object is pinned,
    or it's an approved job and the visitor has logged out. Nothing but `remove` ends an approved
    job.
+   `print` is accepted if the process is running and isn't pinned, its visitor
+   hasn't logged out, and the job is an approved one of that visitor's, and not otherwise. The job
+   goes to the end of the system's objects, and stays there until a system process removes it. So
+   it can't be sent again, and no logout touches it. It gets exactly one event, which names the
+   session that it came from, and the ready line doesn't count it. No job is falsely said to have
+   been sent.
+   The job keeps its approval and any pin. Every other object and
+   process, every session, booking and line, and the clock stay as they were.
 6. **Other sessions.** Clearing a session leaves every other session's processes, objects and counts
    as they were, and neither logs it out nor makes it ready. The system may gain print jobs, and a
    waiting visitor may get the seat. The lists that a logout follows hold all of its own session's
@@ -239,33 +247,26 @@ a logout includes the one at the end of a booking.
    - when a logout happened, when the seat became ready, and how long that took
    - the new deadline of a process that gets extra time, and whether it's still saving
    - the kind of whatever lingered, whether it was pinned, and its unsaved bytes
-8. **Lost saves.** When a process exits or is forced after its visitor's logout, its event gives
+
+   When a process exits or is forced after its visitor's logout, its event gives
    exactly the bytes that were left of its save. Only its own writes make that number smaller.
-9. **The lines.** `book` gives the first free seat of those named, or else the last place in each of
+8. **The lines.** `book` gives the first free seat of those named, or else the last place in each of
    their lines and in no other. A seat is handed over at the instant that it's ready, and never
    sooner, to whoever joined its line first. They get one session, and leave every line. Only that
    and their own `leave` take a visitor out of a line, and until then their name is kept for them.
-10. **Booked time.** A booking lasts exactly the time asked for, from when the visitor sits down.
+9. **Booked time.** A booking lasts exactly the time asked for, from when the visitor sits down.
     Only `renew` moves its end, by exactly the time given. That's accepted if a booked session is
     open at the seat, any visitor that it names is that session's, and nobody is waiting for the
     seat, and not otherwise. The visitor is logged out at the very end, unless a `logout` comes
     first or the end is past the clock's 10,000 years. A session begun by `login` only ends by
     `logout`. Any event for a booking, a warning or the time's being up agrees with the booking's
     true end.
-11. **Sent jobs.** `print` is accepted if the process is running and isn't pinned, its visitor
-    hasn't logged out, and the job is an approved one of that visitor's, and not otherwise. The job
-    goes to the end of the system's objects, and stays there until a system process removes it. So
-    it can't be sent again, and no logout touches it. It gets exactly one event, which names the
-    session that it came from, and the ready line doesn't count it. No job is falsely said to have
-    been sent.
-12. **Sending changes nothing else.** The job keeps its approval and any pin. Every other object and
-    process, every session, booking and line, and the clock stay as they were.
-13. **The visitor who was meant.** A session's visitor is the name in its `login` or `book`, and
+10. **The visitor who was meant.** A session's visitor is the name in its `login` or `book`, and
     never changes. A `logout` or `renew` that names a visitor is accepted if it would be without the
     name and the seat's session is that visitor's, and not otherwise. It leaves every session that
     began with another name as it was, with its processes, objects and booking. As at any logout,
     the system may gain print jobs, and a waiting visitor may get the seat.
-14. **Names.** Two different words never stand for the same visitor, process or object. That each
+11. **Names.** Two different words never stand for the same visitor, process or object. That each
     word is read whole from its line is only tested.
 
 A command that's refused changes nothing.

@@ -213,7 +213,7 @@ spec fn spares_all_but_overdue(before: Kernel, after: Kernel) -> Bool {
   }
 }
 
-// Rules 7, 8 and 11: the report is complete and true.
+// Rule 7: the report is complete and true.
 
 // Each outcome, with the bytes that it lost, and each seat that became ready, is reported once. No
 // other is.
@@ -281,7 +281,7 @@ spec fn Kernel.has_true_tally(self, tag: Tag) -> Bool {
     and tally.transferred == @total(tag, :transferred)
 }
 
-// Rule 9: a seat goes to whoever has waited longest, as soon as it's ready.
+// Rule 8: a seat goes to whoever has waited longest, as soon as it's ready.
 
 // Nobody is waiting for a seat that's free.
 pub spec fn Kernel.keeps_nobody_waiting(self) -> Bool {
@@ -311,7 +311,7 @@ spec fn was_served(id: Id, before: Kernel, after: Kernel) -> Bool {
     }
 }
 
-// Rule 10: a booked visitor gets exactly their time.
+// Rule 9: a booked visitor gets exactly their time.
 
 // The visitor's process is running in the seat's open session, which has all of this time ahead.
 spec fn Kernel.has_just_sat_down(self, id: Id, seat: Str, length: Length) -> Bool {
@@ -344,7 +344,7 @@ pub spec fn Kernel.lets_nobody_overstay(self) -> Bool {
   }
 }
 
-// Rule 13: a command that names a visitor reaches nobody else.
+// Rule 10: a command that names a visitor reaches nobody else.
 
 // Each session that began with another name is just as it was, and so is its booking.
 spec fn spares_other_visitors(named: Id, before: Kernel, after: Kernel) -> Bool {
