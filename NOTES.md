@@ -1,8 +1,5 @@
 # Notes
 
-## Open questions
-None.
-
 ## Rules that must always hold
 1. Nobody gets a seat while the last visitor still has a process or an object there.
 2. Only a process that is making progress on a save gets extra time, and it isn't cut off while it
@@ -26,60 +23,63 @@ None.
 11. A name is always read whole, so two different names are never taken for one.
 
 ## Other rules
-- The kernel is a simulation with a clock of its own, and touches none of the host's processes.
-- A pin keeps the seat closed, even past the final deadline, and for ever if need be. A pinned
-  process is still forced on time, and never runs again. Its unsaved bytes are reported then, and
-  not again when it's unpinned.
-- Any write of at least a byte is progress, including a save's last write and a save begun after the
-  logout. The final deadline is the only limit on that.
-- A warning, an end or a deadline comes before a command at the same instant, so a write or a
-  renewal exactly on it is too late. Sessions with something due at one instant are handled in the
-  order that they began, each completely, including its seat's handover, before the next.
-- Visitors who join a line at the same instant are served in the order of their `book` lines.
-- `book` is refused if it names `system`, and failing that, if the name is taken. `renew` is refused
-  if no booked session is open at the seat, failing that, if it names the wrong visitor, and failing
-  that, if the seat has a line. `logout` is only refused for naming the wrong visitor if there's no
-  other reason. `leave` is refused for anyone who isn't waiting.
-- A waiting visitor's name is taken, for `login`, `spawn`, `create` and `book`. To the other
-  commands that act on a process or an object, it's unknown.
-- If no more than `--warning` is left at a `booked until` line, the warning comes straight after it,
-  with what's really left. After a renewal, the warning is due again, for the new end only.
+These are the ones that neither SPEC.md nor README.md gives.
+
+### Logouts and saves
+- A process makes one save at a time, of at most 2^56 bytes, and can't write more than is left of
+  it. A save of 0 bytes is complete at once.
+- Writes before the logout earn no time. A save's last write does, and so does a save that's begun
+  after the logout.
+- A process that has put off the request to exit, without trapping it, exits as soon as its save is
+  complete and it isn't pinned.
+- After the logout, a session can still begin saves and create objects, and its print jobs can be
+  approved until its objects are cleared.
+- A process that abandons its save with `exit` still counts as exited. An accepted `remove` prints
+  nothing, and nor does an `exit` before the logout.
+- The system can't be logged out, and `init` can't exit.
+
+### Pins
+- Pins don't nest.
+- A pinned process's unsaved bytes are reported when it's forced, and not again when it's unpinned.
+- An object that was cleared while it was pinned can't be approved or removed.
+
+### Bookings
 - A booking lasts until its end or a `logout`, even if all of its processes have exited. Renewals
   can add up to any length.
-- Writes before the logout earn nothing. A process that doesn't trap the request exits as soon as
-  its save is complete and it isn't pinned.
-- A process makes one save at a time, and can't write more than is left of it. A save of 0 bytes is
-  complete at once.
-- A closing session can still begin saves and create objects, and its print jobs can be approved
-  until its objects are cleared.
-- A session can cancel an approved print job before its logout, but not from then on. That refusal
-  is only given when there's no other, such as that the job is pinned. Unapproved jobs and other
-  objects can still be removed, and a `remove` that's accepted prints nothing.
-- A process that calls `exit` after the logout is reported with what was left of its save, if
-  anything was, and still counts as exited. An exit before the logout prints nothing.
-- A print job goes to the system even while it's pinned, and stays until a system process removes it.
-- `print` is refused for the first of these that applies: the process isn't running or is pinned,
-  the object doesn't exist or is being destroyed, it's another session's, it isn't a print job, it's
-  already the system's, the visitor has logged out, or the job isn't approved.
+- A warning that comes at once follows the `booked until` line, and gives what's really left. After
+  a renewal, the warning is due again, for the new end only.
+
+### Names
 - Names are like pids. Processes and objects share one set of them across all seats, they aren't
   secret, and a name is free again once its holder has gone. An unknown name is a refusal, and not a
   mistake, since its holder may have been forced.
-- Only `book` checks a seat's name. It takes TIME and the next word for one time even if that's too
-  long for an option, but not if it's finer than a microsecond, which no option reads. So `500ns`
-  can be a seat after `1h`.
-- An object that was cleared while it was pinned can't be approved or removed.
-- Pins don't nest. The system can't be logged out, and `init` can't exit.
-- When the script ends, logouts and bookings run their course, and the lines go on being served.
-  Sessions begun by `login` are left open. A seat that's still in use, or never became ready, then
-  lists its line.
-- In each part of a time in a script, digits finer than a nanosecond are dropped first. The sum is
-  then rounded down to the microsecond, before its range is checked. An option that's finer than a
-  microsecond is refused. A save is at most 2^56 bytes.
+- A waiting visitor's name is taken, for `login`, `spawn`, `create` and `book`. To the other
+  commands that act on a process or an object, it's unknown. `leave` is refused for any other name.
+
+### Which refusal is given
+- `book` is refused if it names `system`, and failing that, if the name is taken.
+- `renew` is refused if no booked session is open at the seat, failing that, if it names the wrong
+  visitor, and failing that, if the seat has a line.
+- `logout` is only refused for naming the wrong visitor, and `remove` for cancelling an approved job
+  after the logout, if there's no other reason.
+- `print` is refused for the first of these that applies: the process isn't running or is pinned,
+  the object doesn't exist or is being destroyed, it's another session's, it isn't a print job, it's
+  already the system's, the visitor has logged out, or the job isn't approved.
+
+### The clock
+- A warning, an end or a deadline comes before a command at the same instant, so a write or a
+  renewal exactly on it is too late. Sessions with something due at one instant are handled in the
+  order that they began, each completely, including its seat's handover, before the next.
 - A wait can't take the clock past 10,000 years, and a warning or an end that's due past them never
   comes.
 - At the end of a script, a logout can finish past the 10,000 years, and its seat is still handed
   over. The warning for a booking that begins there counts as due `--warning` before its end. So it
   follows the `booked until` line if that time is within the 10,000 years, and otherwise never
   comes.
+
+### Reading a script
 - A line ends with LF or CR LF. Any other line ending is a mistake, even in a comment.
-- A mistake in a line ends the run there, after the report of the lines before it.
+- A time is rounded before its range is checked.
+- Only `book` checks a seat's name. It takes TIME and the next word for one time even if that's too
+  long for an option, but not if it's finer than a microsecond, which no option reads. So `500ns`
+  can be a seat after `1h`.

@@ -3,7 +3,7 @@
 A session manager for shared library computers, on a simulated kernel. It runs a script of visitors'
 sessions, ends each one in stages, and reports what lingered and when the seat became ready. It also
 times booked sessions, keeps a waiting line for each seat, and lets a visitor print without logging
-out.
+out. The kernel has a clock of its own, and touches none of your computer's processes.
 
     stet build -o tmp/clearseat
     tmp/clearseat examples/library.txt
@@ -40,9 +40,10 @@ Every process and object carries the tag of the session that it descends from. A
    `--deadline` (10s) from the logout.
 3. **The rest are forced,** each when its own time is up.
 4. **The objects are cleared,** once no process is running. Approved print jobs go to the system,
-   and the others are destroyed. Until then, the session can't cancel an approved job.
+   even if they're pinned, and the other objects are destroyed. From the logout on, the session
+   can't cancel an approved job.
 5. **The seat is ready** when the session owns nothing. Something that a device has pinned delays
-   that until it's unpinned.
+   that until it's unpinned, even past the final deadline, and for ever if need be.
 
 ## Booked time
 `book` asks for 1s to 24h at any one of the seats that it names. It takes the first that's free, or
@@ -60,7 +61,7 @@ a new one:** `book ann 1h eats` starts Ann's hour at `eats`.
 
 A warning comes `--warning` (5m) before the end, or at once if no more than that is left. With
 `--warning 0s` there's none. When the time is up, the session is logged out. A session begun by
-`login` has no limit. When the script ends, bookings run their course and the lines are still served.
+`login` has no limit.
 
 Here is a busy day, examples/busy-day.txt:
 
@@ -138,15 +139,20 @@ The report then has:
     [   60.000000] east: print job essay was sent to the system
 
 A pinned job goes too, and stays pinned. From then on it's like any other job of the system's: it
-keeps its name, and the visitor can't remove it. The session carries on, and its ready line doesn't
-count the job. Once the visitor has logged out, or their time is up, `print` is refused, and the
-logout deals with the job.
+keeps its name, and stays until one of the system's processes removes it. The session carries on,
+and its ready line doesn't count the job. Once the visitor has logged out, or their time is up,
+`print` is refused, and the logout deals with the job.
 
 ## Scripts
 A script has one command on each line. A `#` starts a comment at the start of a line, or after a
 space or a tab. Anywhere else it's part of its word, so `pc#1` is a name and `wait 1s#x` is a
 mistake. Time only passes in a `wait`. If the kernel refuses a command, the report says why, and the
-script goes on.
+script goes on. A line that makes no sense is a *mistake*, which ends the run there, after the
+report of the lines before it.
+
+When the script ends, logouts and bookings run their course, and the lines go on being served.
+Sessions begun by `login` are left open. The report then lists each seat that's still in use or
+never became ready, with its line.
 
 | Command | What happens |
 |-|-|
@@ -173,7 +179,8 @@ script goes on.
 The system is the seat `system`, and starts with the process `init`.
 
 A time in a script is rounded down to the microsecond. In each part of it, digits finer than a
-nanosecond are dropped first, so `wait 56.999999us0.6ns` waits 56us, and not 57us.
+nanosecond are dropped first, so `wait 56.999999us0.6ns` waits 56us, and not 57us. An option
+that's finer than a microsecond is refused.
 
 **Without VISITOR, `logout` and `renew` act on whoever is at the seat.** If Ann's time has just
 ended and Bob has sat down, `logout east` throws Bob out, and `renew east 30m` gives him her
