@@ -30,6 +30,12 @@ test "a mistake ends the run with 2, and names its line" with scenarios {
       stdout: began,
       stderr: "clearseat: line 3: expected shm, sem, msgq, key, tmp or job\n",
     }
+
+    expect run_command("", input: "{login}create shell socket s\nlogout east\n") == CommandResult {
+      exit_code: 2,
+      stdout: began,
+      stderr: "clearseat: line 2: expected shm, sem, msgq, key, tmp or job\n",
+    }
   })
 }
 
@@ -50,6 +56,13 @@ test "a script whose lines end with a lone CR isn't taken for one long comment" 
       exit_code: 2,
       stderr: "clearseat: line 1: a line has to end with LF or CR LF\n",
     }
+
+    expect run_command("", input: "{login}# A stuck seat.\rpin shell\rlogout east\n")
+      == CommandResult {
+        exit_code: 2,
+        stdout: began,
+        stderr: "clearseat: line 2: a line has to end with LF or CR LF\n",
+      }
   })
 }
 
@@ -82,6 +95,14 @@ test "the options set the policy, which has to make sense" with scenarios {
     ] {
       expect run_command(options, input: stubborn) is CommandResult { exit_code: 2, stdout: "", .. }
     }
+  })
+}
+
+test "a grace that's longer than the final deadline is refused by name" with scenarios {
+  with_tool(() => {
+    outcome = run_command("--grace 11s", input: login)
+    expect outcome is CommandResult { exit_code: 2, stdout: "", .. }
+    expect outcome.stderr.contains("--grace is longer than --deadline")
   })
 }
 
@@ -215,5 +236,185 @@ test "one stuck seat ends the run with 1, whatever became of the others" with sc
     script = visit("east", east) + visit("north", north) + visit("west", west)
     expect run_command("", input: script).exit_code
       == if [east, north, west].has(:stuck) { 1 } else { 0 }
+  })
+}
+
+test "a process is cleared with its own session, whoever has adopted it" with scenarios {
+  script = """
+    login west bob
+    login east ann
+    spawn ann agent
+    spawn ann updater
+    spawn updater helper
+    reparent agent bob
+    detach updater
+    reparent bob agent
+    create agent key token
+    trap agent
+    exit updater
+    show east
+    logout east
+    wait 2s
+    show west
+
+    """
+  stdout = """
+    [    0.000000] west: session 1 began with bob
+    [    0.000000] east: session 2 began with ann
+    [    0.000000] line 8: refused: agent can only adopt a younger process
+    [    0.000000] east: owns process ann (child of init)
+    [    0.000000] east: owns process agent (child of bob)
+    [    0.000000] east: owns process helper (orphaned)
+    [    0.000000] east: owns key token
+    [    0.000000] east: logged out, so every process is asked to exit
+    [    0.000000] east: ann exited
+    [    0.000000] east: helper exited
+    [    2.000000] east: lingered: process agent (child of bob), forced to exit
+    [    2.000000] east: lingered: key token, destroyed
+    [    2.000000] east: ready 2s after logout: 2 exited, 1 forced, 1 destroyed, 0 transferred
+    [    2.000000] west: owns process bob (child of init)
+    [    2.000000] west: still in use
+
+    """
+  with_tool(() => {
+    expect run_command("", input: script) == CommandResult { stdout }
+  })
+}
+
+test "a save that keeps moving is forced at --deadline, and one that pretends at its grace"
+    with scenarios {
+  script = """
+    login east hog
+    spawn hog faker
+    save hog 100
+    save faker 100
+    logout east
+    wait 1.5s
+    write hog 1
+    write faker 0
+    wait 900ms
+    write hog 1
+    wait 500ms
+    write hog 1
+    wait 100ms
+    write hog 1
+
+    """
+  stdout = """
+    [    0.000000] east: session 1 began with hog
+    [    0.000000] east: logged out, so every process is asked to exit
+    [    1.500000] east: hog is saving, and has until 2.500000
+    [    2.000000] east: lingered: process faker (child of hog, 100 bytes unsaved), forced to exit
+    [    2.400000] east: hog is saving, and has until 3.000000
+    [    3.000000] east: lingered: process hog (child of init, 97 bytes unsaved), forced to exit
+    [    3.000000] east: ready 3s after logout: 0 exited, 2 forced, 0 destroyed, 0 transferred
+    [    3.000000] line 14: refused: no process named hog is running
+
+    """
+  with_tool(() => {
+    expect run_command("--deadline 3s", input: script) == CommandResult { stdout }
+  })
+}
+
+test "a pinned process is never used again, and a pinned job keeps the seat closed" with scenarios {
+  script = """
+    login east reader
+    save reader 5
+    create reader job draft
+    pin reader
+    pin draft
+    logout east
+    wait 1m
+    approve draft
+    login east next
+    unpin reader
+    exit reader
+
+    """
+  stdout = """
+    [    0.000000] east: session 1 began with reader
+    [    0.000000] east: logged out, so every process is asked to exit
+    [    2.000000] east: lingered: pinned process reader (child of init, 5 bytes unsaved), forced to exit once it's unpinned
+    [    2.000000] east: lingered: pinned print job draft, destroyed once it's unpinned
+    [   60.000000] line 8: refused: draft is already being destroyed
+    [   60.000000] line 9: refused: the seat isn't ready
+    [   60.000000] east: reader was unpinned, and is gone
+    [   60.000000] line 11: refused: no process named reader is running
+    [   60.000000] east: never became ready, because of pinned print job draft
+
+    """
+  with_tool(() => {
+    expect run_command("", input: script) == CommandResult { exit_code: 1, stdout }
+  })
+}
+
+test "with --grace 0s a seat is cleared at the logout, in a script whose lines end with CR LF"
+    with scenarios {
+  script = """
+    login east shell
+    trap shell
+    create shell sem lock
+    create shell msgq inbox
+    create shell tmp scratch
+    approve scratch
+    logout east
+    login east shell
+
+    """
+  stdout = """
+    [    0.000000] east: session 1 began with shell
+    [    0.000000] line 6: refused: scratch isn't a print job
+    [    0.000000] east: logged out, so every process is asked to exit
+    [    0.000000] east: lingered: process shell (child of init), forced to exit
+    [    0.000000] east: lingered: semaphore lock, destroyed
+    [    0.000000] east: lingered: message queue inbox, destroyed
+    [    0.000000] east: lingered: temporary file scratch, destroyed
+    [    0.000000] east: ready 0s after logout: 0 exited, 1 forced, 3 destroyed, 0 transferred
+    [    0.000000] east: session 2 began with shell
+    [    0.000000] east: still in use
+
+    """
+  with_tool(() => {
+    expect run_command("--grace 0s", input: script.replace("\n", "\r\n"))
+      == CommandResult { stdout }
+  })
+}
+
+test "a run goes on past its refusals, and a save's last write earns time" with scenarios {
+  script = """
+    login east editor
+    trap editor
+    write editor 1
+    save editor 5
+    save editor 5
+    write editor 6
+    unpin editor
+    pin ghost
+    exit init
+    logout east
+    spawn editor heir
+    wait 1.5s
+    write editor 5
+    show west
+
+    """
+  stdout = """
+    [    0.000000] east: session 1 began with editor
+    [    0.000000] line 3: refused: no save is under way
+    [    0.000000] line 5: refused: a save is already under way
+    [    0.000000] line 6: refused: that's more than is left to save
+    [    0.000000] line 7: refused: editor isn't pinned
+    [    0.000000] line 8: refused: nothing is named ghost
+    [    0.000000] line 9: refused: the system never ends
+    [    0.000000] east: logged out, so every process is asked to exit
+    [    0.000000] line 11: refused: editor can't start a process after logout
+    [    1.500000] east: editor finished its save, and has until 2.500000
+    [    1.500000] west: owns nothing
+    [    2.500000] east: lingered: process editor (child of init), forced to exit
+    [    2.500000] east: ready 2.5s after logout: 0 exited, 1 forced, 0 destroyed, 0 transferred
+
+    """
+  with_tool(() => {
+    expect run_command("", input: script) == CommandResult { stdout }
   })
 }
