@@ -1,6 +1,6 @@
 import random
-import ./model { Limits, Model, Thing }
 import ./registry { Tag }
+import ./tests/random_days { Day, short_limits }
 
 // Runs a whole script, and returns the lines of its report.
 fn run(script: Str, policy: Policy = Policy {}) -> Text {
@@ -1392,188 +1392,6 @@ test "a print is refused for the first reason that applies, and a missing approv
   expect run("{setup}\n{command}").contains("line 14: refused: {reason}\n")
 }
 
-// Usually picks a thing that suits the command, and sometimes any name at all.
-fn pick(edit rng: random.Rng, model: Model, suits: fn(Thing) -> Bool) -> Text {
-  if rng.below(10) > 0 and rng.choice(model.things.filter(suits)) is some(thing) {
-    return thing.name
-  }
-
-  "n{rng.below(40)}"
-}
-
-// A day's limits and most of its waits are a few of one unit, so that deadlines often tie.
-const units = [1us, 7us, 1ms, 333_333us, 1s]
-
-// Some waits aim at the next deadline, and hit it or miss it by a microsecond.
-fn random_wait(edit rng: random.Rng, model: Model, unit: Duration) -> Duration {
-  to_deadline = (model.next_deadline() else model.now + unit) - model.now
-  match rng.below(8) {
-    0..=1 => rng.below(6) * unit
-    2..=3 => to_deadline + (rng.below(3) - 1) * 1us
-    else => unit
-  }
-}
-
-// A process usually aims at an approved job of its own session's.
-fn random_cancellation(edit rng: random.Rng, model: Model) -> Text {
-  job = pick(edit rng, model, thing => thing.kind == "approved print job" and thing.session != 0)
-  session = model.things.first_where(thing => thing.name == job)?.session
-  "remove {pick(edit rng, model, thing => thing.is_running() and thing.session == session)} {job}"
-}
-
-// The same for any job, whether it's approved or not, and even if the system has it already.
-fn random_print(edit rng: random.Rng, model: Model) -> Text {
-  job = pick(edit rng, model, thing => thing.kind.ends_with("print job"))
-  session = model.things.first_where(thing => thing.name == job)?.session
-  "print {pick(edit rng, model, thing => thing.is_running() and thing.session == session)} {job}"
-}
-
-// Usually picks the seat's latest visitor or the one before, and sometimes any process.
-fn random_visitor(edit rng: random.Rng, model: Model, seat: Str) -> Text {
-  if rng.below(4) > 0 and rng.choice(model.visitors(seat).last_items(2)) is some(name) {
-    return name
-  }
-
-  pick(edit rng, model, thing => thing.is_running())
-}
-
-fn random_line(edit rng: random.Rng, model: Model, unit: Duration) -> Text {
-  seat = ["east", "west", "north", "east", "west", "system"][rng.below(6)]
-  fresh = "n{rng.below(40)}"
-  process = pick(edit rng, model, thing => thing.is_running() and thing.session != 0)
-  any_process = pick(edit rng, model, thing => thing.is_running())
-  object = pick(edit rng, model, thing => thing.kind != "process")
-  kind = if rng.below(3) == 0 { "job" } else { Kind.all[rng.below(Kind.all.size)].name }
-  match rng.below(47) {
-    0..=2 => "login {seat} {fresh}"
-    3..=4 => "logout {seat}"
-    5..=9 => "spawn {process} {fresh}"
-    10 => "detach {any_process}"
-    11 => "reparent {process} {any_process}"
-    12..=13 => "trap {process}"
-    14 => "exit {any_process}"
-    15..=17 => "create {process} {kind} {fresh}"
-    18 => "remove {any_process} {object}"
-    19 => "approve {object}"
-    20..=23 => "save {process} {rng.below(9)}"
-    24..=31 => "write {pick(edit rng, model, thing => thing.unsaved > 0)} {rng.below(3)}"
-    32 => "pin {if rng.below(2) == 0 { process } else { object }}"
-    33..=34 => "unpin {pick(edit rng, model, thing => thing.is_pinned)}"
-    35 => "show {seat}"
-    36 => "approve {pick(edit rng, model, thing => thing.kind == "print job")}"
-    37 => random_cancellation(edit rng, model)
-    38 => "exit {pick(edit rng, model, thing => thing.unsaved > 0)}"
-    39..=40 => random_print(edit rng, model)
-    41 => "print {any_process} {object}"
-    42 => "logout {seat} {random_visitor(edit rng, model, seat)}"
-    else => "wait {random_wait(edit rng, model, unit).micros()}us"
-  }
-}
-
-// On a booked day, some of the lines are the desk's.
-fn random_booked_line(edit rng: random.Rng, model: Model, unit: Duration) -> Text {
-  seats = List.filled_by(1 + rng.below(3), _ => ["east", "west", "north"][rng.below(3)])
-  length = "{(1s.round_up(unit) + rng.below(4) * unit).micros()}us"
-  fresh = "n{rng.below(40)}"
-  waiting = rng.choice(model.requests.map(request => copy request.name)) else fresh
-  match rng.below(64) {
-    0..=7 => "book {fresh} {length} {seats.join(" ")}"
-    8..=12 => "renew {seats[0]} {length}"
-    13..=15 => "leave {waiting}"
-    16 =>
-      "{["leave {fresh}", "book {waiting} {length} east system", "trap {waiting}"][rng.below(3)]}"
-    17..=21 => "wait {random_wait(edit rng, model, unit).micros()}us"
-    22..=25 => "renew {seats[0]} {length} {random_visitor(edit rng, model, seats[0])}"
-    else => random_line(edit rng, model, unit)
-  }
-}
-
-type Day = plain | booked
-
-// Runs a random day at three seats, whose logouts overlap, and returns its report.
-fn compare_with_model(seed: u64, day: Day = :plain) -> Text {
-  var rng = random.new(seed), report = ""
-  unit = units[rng.below(units.size)]
-  (grace, extension) = (rng.below(4) * unit, rng.below(5) * unit)
-  deadline = grace + rng.below(7) * unit
-  warning = if day == :booked { rng.below(4) * unit + rng.below(2) * 1s } else { 5m }
-  var model = Model.new(Limits { grace, extension, deadline, warning })
-  var runner = Runner.new(Policy { grace, extension, deadline, warning })
-  for _ in 0..300 {
-    line = match day {
-      :plain => random_line(edit rng, model, unit)
-      :booked => random_booked_line(edit rng, model, unit)
-    }
-
-    model.run_line(line)
-    runner.run_line(line, edit report)
-    expect report == model.report
-  }
-
-  model.finish()
-  runner.finish(edit report)
-  expect report == model.report
-  report
-}
-
-test "the whole report matches the plain model's" (seed: u64) { _ = compare_with_model(seed) }
-
-test "the random days reach the rare cases" {
-  reports = List.filled_by(30, seed => compare_with_model(u64(seed))).join("")
-  for phrase in [
-    "is saving, and has until",
-    "finished its save, and has until",
-    "unsaved), forced",
-    "exited with 1 byte unsaved",
-    " bytes unsaved\n",
-    "(detached), forced",
-    "exit once it's unpinned",
-    "destroyed once it's unpinned",
-    "is gone",
-    "went to the system",
-    "isn't ready",
-    "never became ready",
-    "after logout\n",
-    "another session",
-    "can't be cancelled",
-    "isn't a print job",
-    "already being destroyed",
-    "was sent to the system",
-    "already belongs to the system",
-    "can't print after logout",
-    "isn't approved",
-    "isn't the visitor",
-  ] {
-    expect reports.contains(phrase)
-  }
-
-  for kind in Kind.all { expect reports.contains("lingered: {kind.title} ") }
-}
-
-test "so does the report of a booked day" (seed: u64) { _ = compare_with_model(seed, :booked) }
-
-test "the booked days reach the rare cases" {
-  reports = List.filled_by(30, seed => compare_with_model(u64(seed), :booked)).join("")
-  for phrase in [
-    "time is up",
-    "warning: ",
-    "is number 4 in line",
-    "after waiting 0s",
-    "is saving, and has until",
-    "forced to exit",
-    "is gone",
-    "never became ready",
-    "no booked session",
-    "someone is waiting",
-    "nobody named",
-    "isn't the visitor",
-    "was sent to the system",
-    "can't print after logout",
-  ] {
-    expect reports.contains(phrase)
-  }
-}
-
 // What a visitor is owed, going only by the commands that were accepted.
 data Ticket { name: Text, length: Duration, seats: List<Text> }
 type Ledger { waiting: List<Ticket> = [], ends: Map<Text, Duration> = Map() }
@@ -1619,20 +1437,13 @@ fn Ledger.audit(edit self, command: Str, report: Str) {
 
 // This reads the printed lines, and only uses the model to pick commands.
 test "nobody is passed over, seated twice, forgotten or given the wrong time" (seed: u64) {
-  var rng = random.new(seed), ledger = Ledger {}
-  var model = Model.new(Limits { grace: 1s, extension: 1s, deadline: 2s, warning: 1s })
-  var runner = Runner.new(Policy { grace: 1s, extension: 1s, deadline: 2s, warning: 1s })
-  for _ in 0..300 {
-    command = random_booked_line(edit rng, model, 1s)
-    model.run_line(command)
-    var report = ""
-    runner.run_line(command, edit report)
-    ledger.audit(command, report)
-    expect ledger.ends.all((_, end) => end > runner.kernel.now)
+  var day = Day(seed, :booked, short_limits), ledger = Ledger {}
+  while day.next_command() is some(command) {
+    ledger.audit(command, day.run(command))
+    expect ledger.ends.all((_, end) => end > day.runner.kernel.now)
   }
 
-  var ending = ""
-  runner.finish(edit ending)
+  ending = day.finish()
   ledger.audit("", ending)
   expect ledger.ends.is_empty()
   for ticket in ledger.waiting {
@@ -1644,13 +1455,9 @@ test "nobody is passed over, seated twice, forgotten or given the wrong time" (s
 // that the named visitor was the last to sit down there, and otherwise an empty line. This only
 // uses the model to pick commands.
 test "a logout or a renewal acts on the visitor that it names, and on nobody else" (seed: u64) {
-  var rng = random.new(seed), seated = Map<Text, Text>()
-  var model = Model.new(Limits { grace: 1s, extension: 1s, deadline: 2s, warning: 1s })
-  var runner = Runner.new(Policy { grace: 1s, extension: 1s, deadline: 2s, warning: 1s })
-  var twin = Runner.new(Policy { grace: 1s, extension: 1s, deadline: 2s, warning: 1s })
-  for _ in 0..300 {
-    command = random_booked_line(edit rng, model, 1s)
-    model.run_line(command)
+  var day = Day(seed, :booked, short_limits), twin = Runner.new(short_limits)
+  var seated = Map<Text, Text>()
+  while day.next_command() is some(command) {
     plain: Text = match command.words().list() {
       ["logout", seat, name] | ["renew", seat, _, name] => if seated.get(seat) == name {
         command.trim_suffix(name)
@@ -1660,8 +1467,8 @@ test "a logout or a renewal acts on the visitor that it names, and on nobody els
       else => command
     }
 
-    var report = "", expected = ""
-    runner.run_line(command, edit report)
+    report = day.run(command)
+    var expected = ""
     twin.run_line(plain, edit expected)
     if plain.is_empty() {
       expect report.lines() is [only] and only.contains("refused")
@@ -1676,10 +1483,9 @@ test "a logout or a renewal acts on the visitor that it names, and on nobody els
     }
   }
 
-  var ending = "", expected_ending = ""
-  runner.finish(edit ending)
+  var expected_ending = ""
   twin.finish(edit expected_ending)
-  expect ending == expected_ending
+  expect day.finish() == expected_ending
 }
 
 fn everything_in(kernel: Kernel) -> List<events.Item> {
@@ -1689,28 +1495,25 @@ fn everything_in(kernel: Kernel) -> List<events.Item> {
 // The model restates the rules, and would share a mistake in them. This only uses it to pick
 // commands, and looks at the real kernel for what would hurt a visitor.
 test "nothing but a pin outlasts the time allowed, and no approved job is lost" (seed: u64) {
-  var rng = random.new(seed), model = Model.new(Limits { grace: 2s, extension: 2s, deadline: 5s })
-  var runner = Runner.new(Policy { grace: 2s, extension: 2s, deadline: 5s }), report = ""
+  var day = Day(seed, :plain, Policy { grace: 2s, extension: 2s, deadline: 5s })
   var logouts = Map<Tag, Duration>()
-  for _ in 0..300 {
-    jobs = everything_in(runner.kernel).filter(item => item.details is :approved_job)
-    left_behind = logouts.keys().flat_map(tag => runner.kernel.inventory(tag))
-    line = random_line(edit rng, model, 1s)
-    model.run_line(line)
-    runner.run_line(line, edit report)
+  while day.next_command() is some(command) {
+    jobs = everything_in(day.runner.kernel).filter(item => item.details is :approved_job)
+    left_behind = logouts.keys().flat_map(tag => day.runner.kernel.inventory(tag))
+    _ = day.run(command)
 
-    left = everything_in(runner.kernel).map(item => item.id)
-    expect line.starts_with("remove") or jobs.all(job => left.has(job.id))
+    left = everything_in(day.runner.kernel).map(item => item.id)
+    expect command.starts_with("remove") or jobs.all(job => left.has(job.id))
 
     // Once its visitor has gone, not even a remove can end one.
     expect left_behind.all(item => item.details is not :approved_job or left.has(item.id))
 
-    for tag in runner.kernel.visitor_tags() {
-      if runner.kernel.session(tag).stage == :open { continue }
-      waited = runner.kernel.now - logouts.get_or_insert(tag, runner.kernel.now)
-      items = runner.kernel.inventory(tag)
+    for tag in day.runner.kernel.visitor_tags() {
+      if day.runner.kernel.session(tag).stage == :open { continue }
+      waited = day.runner.kernel.now - logouts.get_or_insert(tag, day.runner.kernel.now)
+      items = day.runner.kernel.inventory(tag)
       if waited >= 5s { expect items.all(item => item.is_pinned) }
-      if items.is_empty() { expect runner.kernel.session(tag).stage == :ready }
+      if items.is_empty() { expect day.runner.kernel.session(tag).stage == :ready }
     }
   }
 }
@@ -1758,31 +1561,23 @@ fn Runner.bears_out(self, line: Str) -> Bool {
 
 // The model words its report as the program does, so the two could tell the same untruth.
 test "the report never contradicts what the sessions own" (seed: u64) {
-  var rng = random.new(seed), model = Model.new(Limits { grace: 2s, extension: 3s, deadline: 9s })
-  var runner = Runner.new(Policy { grace: 2s, extension: 3s, deadline: 9s })
-  for _ in 0..300 {
-    command = random_line(edit rng, model, 1s)
-    model.run_line(command)
-    var report = ""
-    runner.run_line(command, edit report)
-    for line in report.lines() { expect runner.bears_out(line) }
+  var day = Day(seed, :plain, Policy { grace: 2s, extension: 3s, deadline: 9s })
+  while day.next_command() is some(command) {
+    report = day.run(command)
+    for line in report.lines() { expect day.runner.bears_out(line) }
   }
 }
 
 // However a save is cut short, the staff can tell. This looks at the printed lines, which the
 // proofs don't reach, and only uses the model to pick commands and to tell which savers stopped.
 test "a save that's cut short after a logout is reported with its size" (seed: u64) {
-  var rng = random.new(seed), model = Model.new(Limits { grace: 2s, extension: 2s, deadline: 5s })
-  var runner = Runner.new(Policy { grace: 2s, extension: 2s, deadline: 5s })
-  for _ in 0..300 {
-    savers = model.things.filter(thing => thing.is_running() and thing.unsaved > 0)
-    command = random_line(edit rng, model, 1s)
-    model.run_line(command)
-    var report = ""
-    runner.run_line(command, edit report)
+  var day = Day(seed, :plain, Policy { grace: 2s, extension: 2s, deadline: 5s })
+  while day.next_command() is some(command) {
+    savers = day.model.things.filter(thing => thing.is_running() and thing.unsaved > 0)
+    report = day.run(command)
     for saver in savers {
-      if runner.kernel.session(Tag(u32(saver.session))).stage == :open { continue }
-      if model.things.any(thing => thing.name == saver.name and thing.is_running()) { continue }
+      if day.runner.kernel.session(Tag(u32(saver.session))).stage == :open { continue }
+      if day.model.things.any(thing => thing.name == saver.name and thing.is_running()) { continue }
       if command == "write {saver.name} {saver.unsaved}" { continue }
       mentions = report.lines().filter(line => line.contains(" {saver.name} "))
       expect mentions.any(line => line.contains(" {saver.unsaved} byte"))
@@ -1802,15 +1597,11 @@ fn Runner.show_all(self) -> List<Text> {
 
 // This reads the printed lines, and only uses the model to pick commands.
 test "a job that's sent reaches the system once, and nothing else changes" (seed: u64) {
-  var rng = random.new(seed), sent = Set<Text>()
-  var model = Model.new(Limits { grace: 1s, extension: 1s, deadline: 2s, warning: 1s })
-  var runner = Runner.new(Policy { grace: 1s, extension: 1s, deadline: 2s, warning: 1s })
-  for _ in 0..300 {
-    command = random_booked_line(edit rng, model, 1s)
-    model.run_line(command)
-    var expected = runner.show_all(), out = ""
-    runner.run_line(command, edit out)
-    shown = runner.show_all()
+  var day = Day(seed, :booked, short_limits), sent = Set<Text>()
+  while day.next_command() is some(command) {
+    var expected = day.runner.show_all()
+    out = day.run(command)
+    shown = day.runner.show_all()
     match command.words().list() {
       ["print", _, job] => {
         if not out.contains("refused") {
