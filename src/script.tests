@@ -1,14 +1,7 @@
 import random
 import ./registry { Tag }
 import ./tests/random_days { Day, short_limits }
-
-// Runs a whole script, and returns the lines of its report.
-fn run(script: Str, policy: Policy = Policy {}) -> Text {
-  var runner = Runner.new(policy), out = ""
-  for line in script.lines() { runner.run_line(line, edit out) }
-  runner.finish(edit out)
-  out.trim_suffix("\n")
-}
+import ./tests/reports { ReportLine, read_report, run }
 
 test "a session owns all that descends from its login, however it got away" {
   script = """
@@ -91,7 +84,6 @@ test "names are told apart exactly, and printed as they were written" {
 }
 
 // All of printable ASCII but the space, and some characters that look like a gap or like nothing.
-// nothing.
 fn name_characters() -> List<Char> {
   List.filled_by(94, at => Char(u8('!' + at))) + "\u{a0}\u{301}\u{200b}\u{3000}\u{feff}".char_list()
 }
@@ -891,7 +883,7 @@ test "whatever makes a seat ready also hands it over" {
     ("trap ann", "wait 2s"),
   )
   script = "login east ann\nbook bob 1h east\n{hold}\nlogout east\n{release}\nlogin east pushy"
-  lines = run(script).lines().map(line => copy line[15..])
+  lines = read_report(run(script)).map(line => line.without_time())
   ready = lines.find_where(line => line.starts_with("east: ready")) else panic("it's never ready")
   expect lines[ready + 1].starts_with("east: session 2 began with bob, after waiting ")
   expect lines[ready + 3] == "line 6: refused: the seat is in use"
@@ -1411,22 +1403,23 @@ fn Ledger.audit(edit self, command: Str, report: Str) {
     }
   }
 
-  lines = report.lines().map(line => line.trim_chars(ascii_set("[ ")).words().list())
+  lines = read_report(report)
   for at, line in lines {
-    now = time.parse_duration("{line[0].trim_suffix("]")}s") else panic("every line has a time")
-    seat = line[1].trim_suffix(":")
+    ReportLine { time: now, subject: seat, .. } = line
     first = copy @waiting.first_where(ticket => ticket.seats.has(seat))
-    match line[2..] {
+    match line.words() {
       ["ready", ..] => if first is not none {
-        expect lines[at + 1][..3] == [line[0], line[1], "session"]
+        next = lines[at + 1]
+        expect next.time == now and next.subject == seat and next.new_visitor() is not none
       }
-      ["session", _, "began", "with", name, ..] => if first is some(ticket) {
-        expect name.trim_suffix(",") == ticket.name and not @ends.has(seat)
-        expect command.starts_with("book") or lines[at - 1][1..3] == [line[1], "ready"]
+      ["session", ..] => if first is some(ticket) {
+        expect line.new_visitor() == ticket.name and not @ends.has(seat)
+        expect command.starts_with("book")
+          or lines[at - 1].without_time().starts_with("{seat}: ready ")
         @waiting.retain(other => other.name != ticket.name)
         @ends[seat] = now + ticket.length
       } else {
-        expect words == ["login", seat, name]
+        expect line.new_visitor() is some(name) and words == ["login", seat, name]
       }
       ["time", "is", "up"] => expect @ends.swap_remove(seat) == now
       ["logged", "out,", ..] => expect not @ends.has(seat)
@@ -1476,10 +1469,8 @@ test "a logout or a renewal acts on the visitor that it names, and on nobody els
       expect report == expected
     }
 
-    for line in report.lines() {
-      if line[15..].words().list() is [seat, "session", _, "began", "with", name, ..] {
-        seated[seat.trim_suffix(":")] = name.trim_suffix(",")
-      }
+    for line in read_report(report) {
+      if line.new_visitor() is some(name) { seated[line.subject] = name }
     }
   }
 
@@ -1535,9 +1526,8 @@ fn Runner.shown(self, name: Str) -> events.Item? {
 }
 
 // Whether a line that has just been reported agrees with what `show` would list.
-fn Runner.bears_out(self, line: Str) -> Bool {
-  message = line.cut_text(": ").1 else panic("every line has a subject")
-  match message.words().list() {
+fn Runner.bears_out(self, line: ReportLine) -> Bool {
+  match line.words() {
     [name, "is", "saving,", ..] => @unsaved_bytes(name) is some(left) and left > 0
     [name, "finished", "its", "save,", ..] => @unsaved_bytes(name) == 0
     ["refused:", "there's", "no", "object", "named", name] => not @has_object(name)
@@ -1564,7 +1554,7 @@ test "the report never contradicts what the sessions own" (seed: u64) {
   var day = Day(seed, :plain, Policy { grace: 2s, extension: 3s, deadline: 9s })
   while day.next_command() is some(command) {
     report = day.run(command)
-    for line in report.lines() { expect day.runner.bears_out(line) }
+    for line in read_report(report) { expect day.runner.bears_out(line) }
   }
 }
 
@@ -1585,14 +1575,14 @@ test "a save that's cut short after a logout is reported with its size" (seed: u
   }
 }
 
-// Returns what `show` would list for the three seats and the system, without the times.
-fn Runner.show_all(self) -> List<Text> {
+// Returns what `show` would list for the three seats and the system.
+fn Runner.show_all(self) -> List<ReportLine> {
   var out = ""
   for seat in ["east", "west", "north", "system"] {
     report.add_inventory(edit out, seat, @kernel, @names)
   }
 
-  out.lines().map(line => copy line[15..])
+  read_report(out)
 }
 
 // This reads the printed lines, and only uses the model to pick commands.
@@ -1607,11 +1597,12 @@ test "a job that's sent reaches the system once, and nothing else changes" (seed
         if not out.contains("refused") {
           expect not sent.has(job)
           sent.add(job)
-          at = expected.find_where(line => line.ends_with("approved print job {job}"))
+          at = expected.find_where(line => line.message.ends_with("approved print job {job}"))
             else panic("only an approved job can be sent")
-          (seat, some(item)) = expected.remove(at).cut(':') else panic("every line has a subject")
-          expect out[15..] == "{seat}: print job {job} was sent to the system\n"
-          expected.push("system:{item}")
+          listing = expected.remove(at)
+          message = "print job {job} was sent to the system"
+          expect read_report(out) == [ReportLine { ..listing, message }] and out.ends_with("\n")
+          expected.push(ReportLine { ..listing, subject: "system" })
         }
 
         expect shown == expected
@@ -1622,8 +1613,8 @@ test "a job that's sent reaches the system once, and nothing else changes" (seed
 
     for job in sent {
       expect not out.contains("print job {job} went") and not out.contains("print job {job},")
-      listings = shown.filter(line => line.ends_with("print job {job}"))
-      expect listings.size == 1 and listings[0].starts_with("system: ")
+      listings = shown.filter(line => line.message.ends_with("print job {job}"))
+      expect listings.size == 1 and listings[0].subject == "system"
     }
   }
 }
