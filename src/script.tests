@@ -1,59 +1,8 @@
 import random
+import ./events { Item }
 import ./registry { Tag }
 import ./tests/random_days { Day, short_limits }
 import ./tests/reports { ReportLine, read_report, run }
-
-test "a session owns all that descends from its login, however it got away" {
-  script = """
-    login east shell
-    spawn shell browser  # A comment can follow a command.
-    spawn browser helper
-    spawn browser updater
-    spawn shell agent
-
-    detach updater
-    reparent agent init
-    create updater shm cache
-    exit browser
-    show east
-    show west
-    """
-  expect run(script) == """
-    [    0.000000] east: session 1 began with shell
-    [    0.000000] east: owns process shell (child of init)
-    [    0.000000] east: owns process helper (orphaned)
-    [    0.000000] east: owns process updater (detached)
-    [    0.000000] east: owns process agent (child of init)
-    [    0.000000] east: owns shared memory cache
-    [    0.000000] west: owns nothing
-    [    0.000000] east: still in use
-    """
-}
-
-test "a refusal is reported, and the script goes on" {
-  script = """
-    login east shell
-    login east other
-    spawn ghost child
-    spawn shell shell
-    create init key secret
-    remove shell secret
-    remove shell nothing
-    reparent init shell
-    exit init
-    """
-  expect run(script) == """
-    [    0.000000] east: session 1 began with shell
-    [    0.000000] line 2: refused: the seat is in use
-    [    0.000000] line 3: refused: no process named ghost is running
-    [    0.000000] line 4: refused: the name shell is in use
-    [    0.000000] line 6: refused: secret belongs to another session
-    [    0.000000] line 7: refused: there's no object named nothing
-    [    0.000000] line 8: refused: shell can only adopt a younger process
-    [    0.000000] line 9: refused: the system never ends
-    [    0.000000] east: still in use
-    """
-}
 
 test "a line that makes no sense is a mistake" {
   expect run(each("fly", "login east", "exit a b")) fails Mistake.bad_command
@@ -150,234 +99,6 @@ test "a # inside a word is part of it" {
 
 test "a comment needn't be printable, or UTF-8" {
   expect words_of(concat(["show east # caf", [0xe9, 0x85], "\u{200f}\t#"])) == ["show", "east"]
-}
-
-test "a logout asks, waits, forces and clears, and only then lets the next visitor in" {
-  script = """
-    login east shell
-    spawn shell slow
-    spawn shell updater
-    trap slow
-    trap updater
-    detach updater
-    create shell shm cache
-    wait 1m
-    logout east
-    wait 500ms
-    exit slow
-    spawn updater heir
-    create updater sem lock
-    wait 1499999us
-    login east next
-    wait 1us
-    exit updater
-    login east shell
-    """
-  expect run(script) == """
-    [    0.000000] east: session 1 began with shell
-    [   60.000000] east: logged out, so every process is asked to exit
-    [   60.000000] east: shell exited
-    [   60.500000] east: slow exited
-    [   60.500000] line 12: refused: updater can't start a process after logout
-    [   61.999999] line 15: refused: the seat isn't ready
-    [   62.000000] east: lingered: process updater (detached), forced to exit
-    [   62.000000] east: lingered: shared memory cache, destroyed
-    [   62.000000] east: lingered: semaphore lock, destroyed
-    [   62.000000] east: ready 2s after logout: 2 exited, 1 forced, 2 destroyed, 0 transferred
-    [   62.000000] line 17: refused: no process named updater is running
-    [   62.000000] east: session 2 began with shell
-    [   62.000000] east: still in use
-    """
-}
-
-test "a seat is ready as soon as its last process exits, and the old timer harms nobody" {
-  script = """
-    login east shell
-    trap shell
-    logout east
-    wait 1s
-    exit shell
-    login east shell
-    trap shell
-    logout east
-    """
-  expect run(script).lines().filter(line => line.contains("ready")) == [
-    "[    1.000000] east: ready 1s after logout: 1 exited, 0 forced, 0 destroyed, 0 transferred",
-    "[    3.000000] east: ready 2s after logout: 0 exited, 1 forced, 0 destroyed, 0 transferred",
-  ]
-}
-
-test "with no grace, a process is forced at the logout" {
-  script = "login east shell\ntrap shell\nlogout east\nexit shell"
-  expect run(script, Policy { grace: 0s }).ends_with("no process named shell is running")
-}
-
-test "a logout at the end of time still gets its whole grace" {
-  script = "login east shell\ntrap shell\nwait 10000y\nlogout east"
-  expect run(script).contains("[315360000002.000000] east: ready 2s after logout")
-}
-
-test "only a visitor's open session can be logged out" {
-  expect run("logout system").ends_with("the system never ends")
-  expect run("logout east").ends_with("nobody is logged in there")
-  expect run("login east shell\nlogout east\nlogout east").ends_with("nobody is logged in there")
-}
-
-test "a save that moves gets time, and one that stalls or only pretends doesn't" {
-  script = """
-    login east writer
-    spawn writer stalled
-    spawn writer faker
-    save writer 300
-    save stalled 300
-    save faker 300
-    create writer tmp draft
-    logout east
-    wait 1.5s
-    write writer 100
-    write stalled 100
-    write stalled 100
-    write faker 0
-    wait 900ms
-    write writer 100
-    wait 900ms
-    write writer 100
-    """
-  expect run(script) == """
-    [    0.000000] east: session 1 began with writer
-    [    0.000000] east: logged out, so every process is asked to exit
-    [    1.500000] east: writer is saving, and has until 2.500000
-    [    1.500000] east: stalled is saving, and has until 2.500000
-    [    2.000000] east: lingered: process faker (child of writer, 300 bytes unsaved), forced to exit
-    [    2.400000] east: writer is saving, and has until 3.400000
-    [    2.500000] east: lingered: process stalled (child of writer, 100 bytes unsaved), forced to exit
-    [    3.300000] east: writer exited
-    [    3.300000] east: lingered: temporary file draft, destroyed
-    [    3.300000] east: ready 3.3s after logout: 1 exited, 2 forced, 1 destroyed, 0 transferred
-    """
-}
-
-test "neither an endless save nor a string of new ones gets past the final deadline" {
-  trickle = each(
-    "save hog 1000\n" + "wait 500ms\nwrite hog 1\n".repeat(40),
-    "save hog 1\nwait 500ms\nwrite hog 1\n".repeat(40),
-  )
-  report = run("login east hog\ntrap hog\nlogout east\n{trickle}")
-  expect report.contains("[   10.000000] east: ready 10s after logout: 0 exited, 1 forced")
-}
-
-test "a process that stays on after finishing its save isn't said to be saving" {
-  script = """
-    login east editor
-    trap editor
-    save editor 5
-    logout east
-    wait 1.5s
-    write editor 4
-    wait 500ms
-    write editor 1
-    """
-  expect run(script).lines().filter(line => line.contains("has until")) == [
-    "[    1.500000] east: editor is saving, and has until 2.500000",
-    "[    2.000000] east: editor finished its save, and has until 3.000000",
-  ]
-}
-
-test "an exit that abandons a save says what was left of it" {
-  script = """
-    login east editor
-    save editor 3000
-    logout east
-    wait 500ms
-    write editor 1000
-    exit editor
-    """
-  expect run(script) == """
-    [    0.000000] east: session 1 began with editor
-    [    0.000000] east: logged out, so every process is asked to exit
-    [    0.500000] east: editor exited with 2,000 bytes unsaved
-    [    0.500000] east: ready 500ms after logout: 1 exited, 0 forced, 0 destroyed, 0 transferred
-    """
-}
-
-test "only a save that's left unfinished after the logout is reported as lost" {
-  script = """
-    login east shell
-    spawn shell early
-    spawn shell done
-    spawn shell nearly
-    spawn shell stalled
-    save early 50
-    save done 10
-    save nearly 10
-    save stalled 7
-    exit early
-    logout east
-    wait 1s
-    write done 10
-    write nearly 9
-    exit nearly
-    """
-  expect run(script) == """
-    [    0.000000] east: session 1 began with shell
-    [    0.000000] east: logged out, so every process is asked to exit
-    [    0.000000] east: shell exited
-    [    1.000000] east: done exited
-    [    1.000000] east: nearly exited with 1 byte unsaved
-    [    2.000000] east: lingered: process stalled (orphaned, 7 bytes unsaved), forced to exit
-    [    2.000000] east: ready 2s after logout: 3 exited, 1 forced, 0 destroyed, 0 transferred
-    """
-}
-
-test "a write that comes exactly at the deadline is too late" {
-  report = run("login east writer\nsave writer 2\nlogout east\nwait 2s\nwrite writer 1")
-  expect report.ends_with("line 5: refused: no process named writer is running")
-}
-
-test "a process isn't forced with a microsecond left, whatever makes its timer ring" {
-  script = """
-    login east idle
-    spawn idle first
-    spawn idle second
-    trap idle
-    save first 9
-    save second 9
-    logout east
-    wait 1000001us
-    write first 1
-    wait 1us
-    write second 1
-    wait 1m
-    """
-  expect run(script).lines().filter(line => line.contains("forced to exit")) == [
-    "[    2.000000] east: lingered: process idle (child of init), forced to exit",
-    "[    2.000001] east: lingered: process first (orphaned, 8 bytes unsaved), forced to exit",
-    "[    2.000002] east: lingered: process second (orphaned, 8 bytes unsaved), forced to exit",
-  ]
-}
-
-test "a save whose every write comes at the last microsecond still finishes" {
-  writes = "wait 999999us\nwrite slow 1\n".repeat(8)
-  report = run(
-    "login east slow\nsave slow 10\nlogout east\nwait 1999999us\nwrite slow 1\n{writes}"
-      + "wait 8us\nwrite slow 1"
-  )
-  expect report.ends_with(
-    "ready 9.999999s after logout: 1 exited, 0 forced, 0 destroyed, 0 transferred"
-  )
-}
-
-test "a write has to be part of a save" {
-  expect run("write init 1").ends_with("no save is under way")
-  expect run("save init 5\nwrite init 6").ends_with("that's more than is left to save")
-  expect run("save init 5\nsave init 5").ends_with("a save is already under way")
-}
-
-test "the largest save is counted to the byte" {
-  expect run("save init {1 << 56}\nwrite init {(1 << 56) - 1}\nshow system")
-    == "[    0.000000] system: owns process init (no parent, 1 byte unsaved)"
-  expect run("login east editor\nsave editor {1 << 56}\nlogout east\nexit editor").lines()[2]
-    == "[    0.000000] east: editor exited with 72,057,594,037,927,936 bytes unsaved"
 }
 
 test "a wait is rounded down to the microsecond" {
@@ -1479,100 +1200,16 @@ test "a logout or a renewal acts on the visitor that it names, and on nobody els
   expect day.finish() == expected_ending
 }
 
-fn everything_in(kernel: Kernel) -> List<events.Item> {
-  (kernel.visitor_tags() + [Tag(0)]).flat_map(tag => kernel.inventory(tag))
+// The audits in src/tests look inside a Runner with these.
+pub fn kernel_of(runner: Runner) -> read Kernel { runner.kernel }
+
+pub fn everything_in(runner: Runner) -> List<Item> {
+  (runner.kernel.visitor_tags() + [Tag(0)]).flat_map(tag => runner.kernel.inventory(tag))
 }
 
-// The model restates the rules, and would share a mistake in them. This only uses it to pick
-// commands, and looks at the real kernel for what would hurt a visitor.
-test "nothing but a pin outlasts the time allowed, and no approved job is lost" (seed: u64) {
-  var day = Day(seed, :plain, Policy { grace: 2s, extension: 2s, deadline: 5s })
-  var logouts = Map<Tag, Duration>()
-  while day.next_command() is some(command) {
-    jobs = everything_in(day.runner.kernel).filter(item => item.details is :approved_job)
-    left_behind = logouts.keys().flat_map(tag => day.runner.kernel.inventory(tag))
-    _ = day.run(command)
-
-    left = everything_in(day.runner.kernel).map(item => item.id)
-    expect command.starts_with("remove") or jobs.all(job => left.has(job.id))
-
-    // Once its visitor has gone, not even a remove can end one.
-    expect left_behind.all(item => item.details is not :approved_job or left.has(item.id))
-
-    for tag in day.runner.kernel.visitor_tags() {
-      if day.runner.kernel.session(tag).stage == :open { continue }
-      waited = day.runner.kernel.now - logouts.get_or_insert(tag, day.runner.kernel.now)
-      items = day.runner.kernel.inventory(tag)
-      if waited >= 5s { expect items.all(item => item.is_pinned) }
-      if items.is_empty() { expect day.runner.kernel.session(tag).stage == :ready }
-    }
-  }
-}
-
-// Returns none unless the name is a process that `show` would list.
-fn Runner.unsaved_bytes(self, name: Str) -> Int? {
-  match (try @shown(name)).details {
-    :process(_, unsaved_bytes) => unsaved_bytes
-    else => none
-  }
-}
-
-fn Runner.has_object(self, name: Str) -> Bool {
-  @shown(name) is some(item) and item.details is not :process(_, _)
-}
-
-fn Runner.shown(self, name: Str) -> events.Item? {
-  try everything_in(@kernel).first_where(item => @names.text(item.id) == name)
-}
-
-// Whether a line that has just been reported agrees with what `show` would list.
-fn Runner.bears_out(self, line: ReportLine) -> Bool {
-  match line.words() {
-    [name, "is", "saving,", ..] => @unsaved_bytes(name) is some(left) and left > 0
-    [name, "finished", "its", "save,", ..] => @unsaved_bytes(name) == 0
-    ["refused:", "there's", "no", "object", "named", name] => not @has_object(name)
-    ["refused:", "nothing", "is", "named", name] => @shown(name) is none
-    ["refused:", "the", "name", name, "is", "in", "use"] => @shown(name) is not none
-    ["refused:", name, "is", "pinned"] => @shown(name)?.is_pinned == true
-    ["refused:", name, "isn't", "pinned"] => @shown(name)?.is_pinned == false
-    ["refused:", name, "is", "already", "being", "destroyed"] =>
-      @has_object(name) and @shown(name)?.is_pinned == true
-    ["refused:", name, "is", "approved,", ..] => @shown(name)?.details == :approved_job
-    ["refused:", name, "isn't", "approved"] => @shown(name)?.details == :object(:job)
-    ["refused:", name, "isn't", "a", "print", "job"] =>
-      @shown(name)?.details is some(:object(kind)) and kind != :job
-
-    // A process that was forced while it was pinned is still listed.
-    ["refused:", "no", "process", "named", name, "is", "running"] =>
-      @unsaved_bytes(name) is none or @shown(name)?.is_pinned == true
-    else => true
-  }
-}
-
-// The model words its report as the program does, so the two could tell the same untruth.
-test "the report never contradicts what the sessions own" (seed: u64) {
-  var day = Day(seed, :plain, Policy { grace: 2s, extension: 3s, deadline: 9s })
-  while day.next_command() is some(command) {
-    report = day.run(command)
-    for line in read_report(report) { expect day.runner.bears_out(line) }
-  }
-}
-
-// However a save is cut short, the staff can tell. This looks at the printed lines, which the
-// proofs don't reach, and only uses the model to pick commands and to tell which savers stopped.
-test "a save that's cut short after a logout is reported with its size" (seed: u64) {
-  var day = Day(seed, :plain, Policy { grace: 2s, extension: 2s, deadline: 5s })
-  while day.next_command() is some(command) {
-    savers = day.model.things.filter(thing => thing.is_running() and thing.unsaved > 0)
-    report = day.run(command)
-    for saver in savers {
-      if day.runner.kernel.session(Tag(u32(saver.session))).stage == :open { continue }
-      if day.model.things.any(thing => thing.name == saver.name and thing.is_running()) { continue }
-      if command == "write {saver.name} {saver.unsaved}" { continue }
-      mentions = report.lines().filter(line => line.contains(" {saver.name} "))
-      expect mentions.any(line => line.contains(" {saver.unsaved} byte"))
-    }
-  }
+// Returns what `show` would list under this name, at any seat.
+pub fn shown(runner: Runner, name: Str) -> Item? {
+  try everything_in(runner).first_where(item => runner.names.text(item.id) == name)
 }
 
 // Returns what `show` would list for the three seats and the system.
