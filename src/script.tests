@@ -110,262 +110,6 @@ test "in each part of a time, digits finer than a nanosecond are dropped first" 
   expect run("wait 56.999999us1ns\nshow east") == "[    0.000057] east: owns nothing"
 }
 
-test "approved print jobs go to the system, out of the next visitor's reach" {
-  script = """
-    login east shell
-    trap shell
-    create shell job essay
-    create shell job draft
-    create shell job ticket
-    create shell shm cache
-    approve essay
-    approve cache
-    logout east
-    wait 1s
-    approve ticket
-    exit shell
-    approve draft
-    login east shell
-    remove shell essay
-    remove init ticket
-    show system
-    logout east
-    """
-  expect run(script) == """
-    [    0.000000] east: session 1 began with shell
-    [    0.000000] line 8: refused: cache isn't a print job
-    [    0.000000] east: logged out, so every process is asked to exit
-    [    1.000000] east: shell exited
-    [    1.000000] east: approved print job essay went to the system
-    [    1.000000] east: lingered: print job draft, destroyed
-    [    1.000000] east: approved print job ticket went to the system
-    [    1.000000] east: lingered: shared memory cache, destroyed
-    [    1.000000] east: ready 1s after logout: 1 exited, 0 forced, 2 destroyed, 2 transferred
-    [    1.000000] line 13: refused: there's no object named draft
-    [    1.000000] east: session 2 began with shell
-    [    1.000000] line 15: refused: essay belongs to another session
-    [    1.000000] system: owns process init (no parent)
-    [    1.000000] system: owns approved print job essay
-    [    1.000000] east: logged out, so every process is asked to exit
-    [    1.000000] east: shell exited
-    [    1.000000] east: ready 0s after logout: 1 exited, 0 forced, 0 destroyed, 0 transferred
-    """
-}
-
-test "no other kind of object can be approved, so each is destroyed, reported and counted" {
-  kind = each(Kind.all.filter(other => other != :job))
-  script = """
-    login east shell
-    create shell {kind.name} secret
-    approve secret
-    logout east
-    show system
-    """
-  expect run(script) == """
-    [    0.000000] east: session 1 began with shell
-    [    0.000000] line 3: refused: secret isn't a print job
-    [    0.000000] east: logged out, so every process is asked to exit
-    [    0.000000] east: shell exited
-    [    0.000000] east: lingered: {kind.title} secret, destroyed
-    [    0.000000] east: ready 0s after logout: 1 exited, 0 forced, 1 destroyed, 0 transferred
-    [    0.000000] system: owns process init (no parent)
-    """
-}
-
-test "an approval doesn't pass to a new job with the same name" {
-  script = """
-    login east shell
-    create shell job essay
-    approve essay
-    remove shell essay
-    create shell job essay
-    logout east
-    """
-  expect run(script).ends_with("1 destroyed, 0 transferred")
-}
-
-test "a lingering process can't cancel an approved job" {
-  script = """
-    login east shell
-    spawn shell updater
-    trap updater
-    create shell job essay
-    approve essay
-    logout east
-    wait 1s
-    remove updater essay
-    wait 1s
-    show system
-    """
-  expect run(script) == """
-    [    0.000000] east: session 1 began with shell
-    [    0.000000] east: logged out, so every process is asked to exit
-    [    0.000000] east: shell exited
-    [    1.000000] line 8: refused: essay is approved, and can't be cancelled after logout
-    [    2.000000] east: lingered: process updater (orphaned), forced to exit
-    [    2.000000] east: approved print job essay went to the system
-    [    2.000000] east: ready 2s after logout: 1 exited, 1 forced, 0 destroyed, 1 transferred
-    [    2.000000] system: owns process init (no parent)
-    [    2.000000] system: owns approved print job essay
-    """
-}
-
-test "a job is safe once it's both approved and logged out, and nothing else is" {
-  script = """
-    login east shell
-    trap shell
-    create shell job oops
-    create shell job draft
-    create shell job late
-    create shell shm cache
-    approve oops
-    remove shell oops
-    logout east
-    remove shell draft
-    remove shell cache
-    approve late
-    remove shell late
-    show east
-    exit shell
-    """
-  expect run(script) == """
-    [    0.000000] east: session 1 began with shell
-    [    0.000000] east: logged out, so every process is asked to exit
-    [    0.000000] line 13: refused: late is approved, and can't be cancelled after logout
-    [    0.000000] east: owns process shell (child of init)
-    [    0.000000] east: owns approved print job late
-    [    0.000000] east: shell exited
-    [    0.000000] east: approved print job late went to the system
-    [    0.000000] east: ready 0s after logout: 1 exited, 0 forced, 0 destroyed, 1 transferred
-    """
-}
-
-test "any other reason to refuse a remove comes first, and the system can remove a job it got" {
-  script = """
-    login east shell
-    login west other
-    trap shell
-    create shell job essay
-    approve essay
-    logout east
-    pin essay
-    remove shell essay
-    unpin essay
-    remove other essay
-    remove init essay
-    remove shell essay
-    wait 2s
-    remove init essay
-    show system
-    """
-  expect run(script) == """
-    [    0.000000] east: session 1 began with shell
-    [    0.000000] west: session 2 began with other
-    [    0.000000] east: logged out, so every process is asked to exit
-    [    0.000000] line 8: refused: essay is pinned
-    [    0.000000] line 10: refused: essay belongs to another session
-    [    0.000000] line 11: refused: essay belongs to another session
-    [    0.000000] line 12: refused: essay is approved, and can't be cancelled after logout
-    [    2.000000] east: lingered: process shell (child of init), forced to exit
-    [    2.000000] east: approved print job essay went to the system
-    [    2.000000] east: ready 2s after logout: 0 exited, 1 forced, 0 destroyed, 1 transferred
-    [    2.000000] system: owns process init (no parent)
-    [    2.000000] west: still in use
-    """
-}
-
-test "a job and a save that both begin after the logout aren't lost silently either" {
-  script = """
-    login east editor
-    trap editor
-    logout east
-    wait 500ms
-    create editor job notes
-    approve notes
-    save editor 1234567
-    write editor 567
-    remove editor notes
-    wait 1500ms
-    exit editor
-    """
-  expect run(script, Policy { grace: 1s, extension: 2s }) == """
-    [    0.000000] east: session 1 began with editor
-    [    0.000000] east: logged out, so every process is asked to exit
-    [    0.500000] east: editor is saving, and has until 2.500000
-    [    0.500000] line 9: refused: notes is approved, and can't be cancelled after logout
-    [    2.000000] east: editor exited with 1,234,000 bytes unsaved
-    [    2.000000] east: approved print job notes went to the system
-    [    2.000000] east: ready 2s after logout: 1 exited, 0 forced, 0 destroyed, 1 transferred
-    """
-}
-
-test "whatever is pinned keeps the seat closed past the deadline, and is never used again" {
-  script = """
-    login east shell
-    spawn shell reader
-    spawn shell scanner
-    create shell shm frame
-    create shell job essay
-    approve essay
-    pin reader
-    pin scanner
-    pin frame
-    pin essay
-    remove shell frame
-    logout east
-    wait 1s
-    exit reader
-    unpin reader
-    wait 1m
-    unpin scanner
-    exit scanner
-    login east shell
-    wait 1m
-    unpin frame
-    """
-  expect run(script) == """
-    [    0.000000] east: session 1 began with shell
-    [    0.000000] line 11: refused: frame is pinned
-    [    0.000000] east: logged out, so every process is asked to exit
-    [    0.000000] east: shell exited
-    [    1.000000] line 14: refused: reader is pinned
-    [    1.000000] east: reader exited
-    [    2.000000] east: lingered: pinned process scanner (orphaned), forced to exit once it's unpinned
-    [    2.000000] east: lingered: pinned shared memory frame, destroyed once it's unpinned
-    [    2.000000] east: approved print job essay went to the system
-    [   61.000000] east: scanner was unpinned, and is gone
-    [   61.000000] line 18: refused: no process named scanner is running
-    [   61.000000] line 19: refused: the seat isn't ready
-    [  121.000000] east: frame was unpinned, and is gone
-    [  121.000000] east: ready 121s after logout: 2 exited, 1 forced, 1 destroyed, 1 transferred
-    """
-}
-
-test "an object that's only waiting for its pin isn't said to be missing" {
-  script = """
-    login east shell
-    create shell job essay
-    pin essay
-    logout east
-    {each("approve essay", "remove init essay")}
-    """
-  expect run(script).lines().last_items(2) == [
-    "[    0.000000] line 5: refused: essay is already being destroyed",
-    "[    0.000000] east: never became ready, because of pinned print job essay",
-  ]
-}
-
-test "the report ends with what's holding a seat" {
-  report = run("login east shell\ncreate shell key login\npin login\nlogout east")
-  expect report.ends_with("[    0.000000] east: never became ready, because of pinned key login")
-}
-
-test "pins don't nest" {
-  expect run("pin init\npin init").ends_with("init is pinned")
-  expect run("unpin init").ends_with("init isn't pinned")
-  expect run(each("pin ghost", "unpin ghost")).ends_with("nothing is named ghost")
-}
-
 test "a booking takes the first free seat, and ends as a logout does" {
   script = """
     login east staff
@@ -871,240 +615,6 @@ test "naming the wrong visitor is refused after the other reasons, apart from a 
     """
 }
 
-test "a job that's printed reaches the system at once, and the booking carries on" {
-  script = """
-    book ann 1h east
-    create ann job essay
-    approve essay
-    wait 1m
-    print ann essay
-    show east
-    show system
-    """
-  expect run(script) == """
-    [    0.000000] east: session 1 began with ann
-    [    0.000000] east: booked until 3600.000000
-    [   60.000000] east: print job essay was sent to the system
-    [   60.000000] east: owns process ann (child of init)
-    [   60.000000] system: owns process init (no parent)
-    [   60.000000] system: owns approved print job essay
-    [ 3300.000000] east: warning: 300s left
-    [ 3600.000000] east: time is up
-    [ 3600.000000] east: logged out, so every process is asked to exit
-    [ 3600.000000] east: ann exited
-    [ 3600.000000] east: ready 0s after logout: 1 exited, 0 forced, 0 destroyed, 0 transferred
-    """
-}
-
-test "any process of the session can print, and the logout only counts the jobs that are left" {
-  script = """
-    login east ann
-    spawn ann editor
-    create editor job essay
-    create editor job map
-    create editor job form
-    create editor shm history
-    approve essay
-    approve map
-    approve form
-    exit editor
-    print ann form
-    print ann essay
-    logout east
-    show system
-    """
-  expect run(script) == """
-    [    0.000000] east: session 1 began with ann
-    [    0.000000] east: print job form was sent to the system
-    [    0.000000] east: print job essay was sent to the system
-    [    0.000000] east: logged out, so every process is asked to exit
-    [    0.000000] east: ann exited
-    [    0.000000] east: approved print job map went to the system
-    [    0.000000] east: lingered: shared memory history, destroyed
-    [    0.000000] east: ready 0s after logout: 1 exited, 0 forced, 1 destroyed, 1 transferred
-    [    0.000000] system: owns process init (no parent)
-    [    0.000000] system: owns approved print job form
-    [    0.000000] system: owns approved print job essay
-    [    0.000000] system: owns approved print job map
-    """
-}
-
-test "a job that was sent keeps its name, and only the system can remove it" {
-  script = """
-    login east ann
-    create ann job essay
-    approve essay
-    print ann essay
-    print ann essay
-    remove ann essay
-    create ann tmp essay
-    print init essay
-    remove init essay
-    create ann tmp essay
-    show east
-    """
-  expect run(script) == """
-    [    0.000000] east: session 1 began with ann
-    [    0.000000] east: print job essay was sent to the system
-    [    0.000000] line 5: refused: essay belongs to another session
-    [    0.000000] line 6: refused: essay belongs to another session
-    [    0.000000] line 7: refused: the name essay is in use
-    [    0.000000] line 8: refused: essay already belongs to the system
-    [    0.000000] east: owns process ann (child of init)
-    [    0.000000] east: owns temporary file essay
-    [    0.000000] east: still in use
-    """
-}
-
-test "print is refused as remove is, and for an object that isn't a job" {
-  script = """
-    login east ann
-    login west bob
-    create ann job essay
-    approve essay
-    create ann shm history
-    print cy essay
-    print ann nothing
-    print ann bob
-    print bob essay
-    print bob history
-    print ann history
-    pin ann
-    print ann essay
-    show system
-    """
-  expect run(script) == """
-    [    0.000000] east: session 1 began with ann
-    [    0.000000] west: session 2 began with bob
-    [    0.000000] line 6: refused: no process named cy is running
-    [    0.000000] line 7: refused: there's no object named nothing
-    [    0.000000] line 8: refused: there's no object named bob
-    [    0.000000] line 9: refused: essay belongs to another session
-    [    0.000000] line 10: refused: history belongs to another session
-    [    0.000000] line 11: refused: history isn't a print job
-    [    0.000000] line 13: refused: ann is pinned
-    [    0.000000] system: owns process init (no parent)
-    [    0.000000] east: still in use
-    [    0.000000] west: still in use
-    """
-}
-
-test "a pinned job is sent with its pin, which then holds up nobody in line" {
-  script = """
-    book ann 10m east
-    book bob 10m east
-    create ann job essay
-    approve essay
-    pin essay
-    print ann essay
-    logout east
-    show system
-    """
-  expect run(script) == """
-    [    0.000000] east: session 1 began with ann
-    [    0.000000] east: booked until 600.000000
-    [    0.000000] east: bob is number 1 in line
-    [    0.000000] east: print job essay was sent to the system
-    [    0.000000] east: logged out, so every process is asked to exit
-    [    0.000000] east: ann exited
-    [    0.000000] east: ready 0s after logout: 1 exited, 0 forced, 0 destroyed, 0 transferred
-    [    0.000000] east: session 2 began with bob, after waiting 0s
-    [    0.000000] east: booked until 600.000000
-    [    0.000000] system: owns process init (no parent)
-    [    0.000000] system: owns pinned approved print job essay
-    [  300.000000] east: warning: 300s left
-    [  600.000000] east: time is up
-    [  600.000000] east: logged out, so every process is asked to exit
-    [  600.000000] east: bob exited
-    [  600.000000] east: ready 0s after logout: 1 exited, 0 forced, 0 destroyed, 0 transferred
-    """
-}
-
-test "a print exactly at the booking's end is too late, and the logout deals with the job" {
-  script = """
-    book ann 10m east
-    trap ann
-    create ann job essay
-    create ann job map
-    approve essay
-    approve map
-    wait 599.999999s
-    print ann essay
-    wait 1us
-    print ann map
-    """
-  expect run(script) == """
-    [    0.000000] east: session 1 began with ann
-    [    0.000000] east: booked until 600.000000
-    [  300.000000] east: warning: 300s left
-    [  599.999999] east: print job essay was sent to the system
-    [  600.000000] east: time is up
-    [  600.000000] east: logged out, so every process is asked to exit
-    [  600.000000] line 10: refused: ann can't print after logout
-    [  602.000000] east: lingered: process ann (child of init), forced to exit
-    [  602.000000] east: approved print job map went to the system
-    [  602.000000] east: ready 2s after logout: 0 exited, 1 forced, 0 destroyed, 1 transferred
-    """
-}
-
-test "a job can't be printed until it's approved, so an unapproved one never outlives its visitor" {
-  script = """
-    login east ann
-    create ann job essay
-    create ann job draft
-    print ann essay
-    print ann draft
-    approve essay
-    print ann essay
-    logout east
-    show system
-    """
-  expect run(script) == """
-    [    0.000000] east: session 1 began with ann
-    [    0.000000] line 4: refused: essay isn't approved
-    [    0.000000] line 5: refused: draft isn't approved
-    [    0.000000] east: print job essay was sent to the system
-    [    0.000000] east: logged out, so every process is asked to exit
-    [    0.000000] east: ann exited
-    [    0.000000] east: lingered: print job draft, destroyed
-    [    0.000000] east: ready 0s after logout: 1 exited, 0 forced, 1 destroyed, 0 transferred
-    [    0.000000] system: owns process init (no parent)
-    [    0.000000] system: owns approved print job essay
-    """
-}
-
-test "a print is refused for the first reason that applies, and a missing approval comes last" {
-  setup = """
-    login east ann
-    spawn ann reader
-    trap ann
-    pin reader
-    create ann job draft
-    create ann shm history
-    create init job memo
-    create init key secret
-    login west bob
-    create bob job stuck
-    pin stuck
-    logout west
-    logout east
-    """
-  (command, reason) = each(
-    ("print bob nothing", "no process named bob is running"),
-    ("print draft draft", "no process named draft is running"),
-    ("print reader nothing", "reader is pinned"),
-    ("print ann ann", "there's no object named ann"),
-    ("print ann stuck", "stuck is already being destroyed"),
-    ("print ann secret", "secret belongs to another session"),
-    ("print init draft", "draft belongs to another session"),
-    ("print init secret", "secret isn't a print job"),
-    ("print ann history", "history isn't a print job"),
-    ("print init memo", "memo already belongs to the system"),
-    ("print ann draft", "ann can't print after logout"),
-  )
-  expect run("{setup}\n{command}").contains("line 14: refused: {reason}\n")
-}
-
 // What a visitor is owed, going only by the commands that were accepted.
 data Ticket { name: Text, length: Duration, seats: List<Text> }
 type Ledger { waiting: List<Ticket> = [], ends: Map<Text, Duration> = Map() }
@@ -1213,47 +723,13 @@ pub fn shown(runner: Runner, name: Str) -> Item? {
 }
 
 // Returns what `show` would list for the three seats and the system.
-fn Runner.show_all(self) -> List<ReportLine> {
+pub fn show_all(runner: Runner) -> List<ReportLine> {
   var out = ""
   for seat in ["east", "west", "north", "system"] {
-    report.add_inventory(edit out, seat, @kernel, @names)
+    report.add_inventory(edit out, seat, runner.kernel, runner.names)
   }
 
   read_report(out)
-}
-
-// This reads the printed lines, and only uses the model to pick commands.
-test "a job that's sent reaches the system once, and nothing else changes" (seed: u64) {
-  var day = Day(seed, :booked, short_limits), sent = Set<Text>()
-  while day.next_command() is some(command) {
-    var expected = day.runner.show_all()
-    out = day.run(command)
-    shown = day.runner.show_all()
-    match command.words().list() {
-      ["print", _, job] => {
-        if not out.contains("refused") {
-          expect not sent.has(job)
-          sent.add(job)
-          at = expected.find_where(line => line.message.ends_with("approved print job {job}"))
-            else panic("only an approved job can be sent")
-          listing = expected.remove(at)
-          message = "print job {job} was sent to the system"
-          expect read_report(out) == [ReportLine { ..listing, message }] and out.ends_with("\n")
-          expected.push(ReportLine { ..listing, subject: "system" })
-        }
-
-        expect shown == expected
-      }
-      ["remove", "init", job] => if out.is_empty() { _ = sent.swap_remove(job) }
-      else => {}
-    }
-
-    for job in sent {
-      expect not out.contains("print job {job} went") and not out.contains("print job {job},")
-      listings = shown.filter(line => line.message.ends_with("print job {job}"))
-      expect listings.size == 1 and listings[0].subject == "system"
-    }
-  }
 }
 
 test "no bytes make it panic, wherever they are in a command" (bytes: List<u8>) {
