@@ -1,6 +1,6 @@
 // How the tests get a script's report, and take it apart.
 import time
-import ../countdown { Policy }
+import ../countdown { Policy, Span }
 import ../script { Runner }
 
 // Runs a whole script, and returns the lines of its report.
@@ -9,6 +9,12 @@ pub fn run(script: Str, policy: Policy = Policy {}) -> Text {
   for line in script.lines() { runner.run_line(line, edit out) }
   runner.finish(edit out)
   out.trim_suffix("\n")
+}
+
+// Runs a whole script, and returns just the lines of its report that warn a visitor.
+pub fn warnings(script: Str, warning: Span = 5m) -> List<Text> {
+  lines = run(script, Policy { warning }).lines().map(line => copy line)
+  lines.filter(line => line.contains("warning"))
 }
 
 // One line of a report, which is printed as `[TIME] SUBJECT: MESSAGE`. The subject is a seat, or
