@@ -10,13 +10,13 @@ pub fn Kernel.book(edit self, visitor: Id, length: Length, seats: [Str]) {
 
   // The visitor gets the first of the seats that's free.
   claim every at in 0..seats.size {
-    is_first_free = (old self).has_no_session(seats[at])
-      and every earlier in 0..at { not (old self).has_no_session(seats[earlier]) }
+    is_first_free = (old self).is_free_seat(seats[at])
+      and every earlier in 0..at { not (old self).is_free_seat(seats[earlier]) }
     if succeeds and is_first_free { @has_just_sat_down(visitor, seats[at], length) }
   }
 
   // If none is, they wait for just those seats, behind all who were already waiting.
-  claim if succeeds and every seat in seats { not (old self).has_no_session(seat) } {
+  claim if succeeds and every seat in seats { not (old self).is_free_seat(seat) } {
     @lines.waiter(visitor) is some(waiter)
       and waiter.length == length
       and waiter.since == @now
@@ -105,7 +105,7 @@ fn Kernel.hand_over(edit self, tag: Tag) {
 }
 
 fn Kernel.seat_visitor(edit self, seat: Str, visitor: Id, length: Length, waited: Duration?) {
-  proved require @has_no_session(seat) and not @is_taken(visitor) and @is_enforcing()
+  proved require @is_free_seat(seat) and not @is_taken(visitor) and @is_enforcing()
   claim begins_one(seat, visitor, old self, self) and @has_just_sat_down(visitor, seat, length)
   claim reports_no_ending(old self, self) and only_added_timers(old self, self)
   claim @is_enforcing()
@@ -113,7 +113,7 @@ fn Kernel.seat_visitor(edit self, seat: Str, visitor: Id, length: Length, waited
   tag = @begin_session(seat, visitor, waited)
   @set_booking(tag, Booking.start(@now, length))
   prove begins_one(seat, visitor, old self, self)
-  prove @is_in_line()
+  prove @has_deadlines_in_order()
   prove @has_timers()
   prove @all_settled()
 }
@@ -152,8 +152,8 @@ fn Kernel.warn(edit self, tag: Tag, time: Duration) {
 
 fn Kernel.end_booking(edit self, tag: Tag, time: Duration) {
   proved require time >= @now and every timer in @timers.items() { timer.at >= time }
-  proved require @is_in_line() and @has_timers() and @all_settled()
-  claim @is_in_line() and @has_timers() and @all_settled()
+  proved require @has_deadlines_in_order() and @has_timers() and @all_settled()
+  claim @has_deadlines_in_order() and @has_timers() and @all_settled()
   claim if (old self).end_of(tag) == time.micros() and time <= longest_span {
     @now == time and @logout_time(tag) == time
   } else {

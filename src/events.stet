@@ -22,7 +22,7 @@ pub data Event { at: Duration, tag: Tag, change: Change }
 
 pub type Change =
   | queued(visitor: Id, number: Int)  // The tag is that of the session that has the seat.
-  | logged_in(leader: Id, waited: Duration?)
+  | logged_in(visitor: Id, waited: Duration?)
   | booked(Booking)
   | warned(left: Duration)
   | time_up
@@ -59,9 +59,10 @@ pub type Refusal =
   | not_pinned(Id)
   | name_in_use(Id)
   | other_session(Id)
+  | spawn_after_logout(Id)
   | cancel_after_logout(Id)
-  | already_with_system(Id)
   | print_after_logout(Id)
+  | already_with_system(Id)
   | not_approved(Id)
   | not_older(Id)
   | permanent
@@ -69,7 +70,6 @@ pub type Refusal =
   | seat_not_ready
   | not_logged_in
   | not_the_visitor(Id)
-  | closing(Id)
   | already_saving
   | not_saving
   | beyond_save

@@ -144,7 +144,7 @@ pub fn Kernel.new(policy: Policy) -> Kernel {
 }
 
 // Starts a session at a seat, with one process, which is a child of init.
-pub fn Kernel.login(edit self, seat: Str, leader: Id) {
+pub fn Kernel.login(edit self, seat: Str, visitor: Id) {
   // Nobody gets a seat while anything of the last visitor's exists.
   claim if succeeds and (old self).tag_at(seat) is some(previous) {
     every id: Id { @registry.tag_of(id) != previous }
@@ -153,7 +153,7 @@ pub fn Kernel.login(edit self, seat: Str, leader: Id) {
   // Nor is anything left of an earlier visitor's. The new session's process is all that's there.
   claim if succeeds {
     every id: Id {
-      (@registry.tag_of(id) is some(tag) and @seat_of(tag) == seat) == (id == leader)
+      (@registry.tag_of(id) is some(tag) and @seat_of(tag) == seat) == (id == visitor)
     }
   }
 
@@ -163,9 +163,9 @@ pub fn Kernel.login(edit self, seat: Str, leader: Id) {
     true
   }
 
-  claim succeeds == (is_free and not (old self).is_taken(leader))
-  claim if succeeds { @is_plain_process(leader) }
-  claim if succeeds { @tag_at(seat) is some(tag) and @visitor_of(tag) == leader }
+  claim succeeds == (is_free and not (old self).is_taken(visitor))
+  claim if succeeds { @is_plain_process(visitor) }
+  claim if succeeds { @tag_at(seat) is some(tag) and @visitor_of(tag) == visitor }
   claim identical(@bookings, old @bookings)
 
   if @tag_at(seat) is some(previous) {
@@ -176,8 +176,8 @@ pub fn Kernel.login(edit self, seat: Str, leader: Id) {
     }
   }
 
-  @check_unused(leader)
-  _ = @begin_session(seat, leader, waited: none)
+  @check_unused(visitor)
+  _ = @begin_session(seat, visitor, waited: none)
 }
 
 // A closing session can't start processes, so none can get away from its countdown by forking.
@@ -190,7 +190,7 @@ pub fn Kernel.spawn(edit self, parent: Id, child: Id) {
   claim changed_only(child, old @registry, @registry)
 
   tag = @caller_tag(parent)
-  if @session(tag).stage != :open { fail Refusal.closing(parent) }
+  if @session(tag).stage != :open { fail Refusal.spawn_after_logout(parent) }
   @check_unused(child)
   @admit(child, tag, :process(Process.new(parent)))
 }
@@ -210,7 +210,7 @@ pub fn Kernel.reparent(edit self, id: Id, parent: Id) {
   claim identical(@registry, old @registry)
 
   _ = @caller_tag(id)
-  if not @is_process(parent) { fail Refusal.no_process(parent) }
+  if not @is_running_process(parent) { fail Refusal.no_process(parent) }
   if not @is_older(parent, id) { fail Refusal.not_older(parent) }
   @process(id).set_parent(parent)
 }
@@ -259,7 +259,7 @@ pub fn Kernel.write(edit self, id: Id, bytes: Size) {
     prove outcome_of(id, old self, self) == Outcome { tag, id, fate: :exited }
     prove every other: Id { other == id or outcome_of(other, old self, self) is none }
     prove announces_readiness(old self, self)
-    prove @is_in_line()
+    prove @has_deadlines_in_order()
     prove @has_timers()
     prove every other: Tag { other == tag or @is_settled(other) }
     prove reports_all(old self, self)
@@ -280,9 +280,9 @@ pub fn Kernel.write(edit self, id: Id, bytes: Size) {
     }
 
     @registry.requeue(id, :running)
-    prove @is_in_line()
+    prove @has_deadlines_in_order()
     @report(tag, :extended(id, until, is_saving: @process(id).unsaved_bytes > 0))
-    prove @is_in_line()
+    prove @has_deadlines_in_order()
     prove @has_timers()
     prove @all_settled()
   }
@@ -302,7 +302,7 @@ pub fn Kernel.exit(edit self, id: Id) {
   tag = @caller_tag(id)
   if id == init { fail Refusal.permanent }
   @end_process(id)
-  prove @is_in_line()
+  prove @has_deadlines_in_order()
   prove @has_timers()
   prove every other: Id { other == id or outcome_of(other, old self, self) is none }
   prove reports_exit(id, old self, self)
@@ -423,11 +423,11 @@ pub fn Kernel.unpin(edit self, id: Id) {
   if @registry.is_in(id, :stuck) {
     _ = @registry.remove(id)
     @report(tag, :released(id))
-  } else if @is_process(id) and @obeys_exit_request(id) {
+  } else if @is_running_process(id) and @obeys_exit_request(id) {
     @end_process(id)
   }
 
-  prove @is_in_line()
+  prove @has_deadlines_in_order()
   prove @has_timers()
   prove reports_all(old self, self)
   @settle(tag)
@@ -484,10 +484,10 @@ fn Kernel.describe(self, id: Id) -> Item {
 fn Kernel.lineage(self, id: Id, recorded_parent: Id?) -> Lineage {
   if id == init { return :root }
   parent = recorded_parent else return :detached
-  if @is_process(parent) and @is_older(parent, id) { :child_of(parent) } else { :orphaned }
+  if @is_running_process(parent) and @is_older(parent, id) { :child_of(parent) } else { :orphaned }
 }
 
-fn Kernel.is_process(self, id: Id) -> Bool { @registry.is_in(id, :running) }
+fn Kernel.is_running_process(self, id: Id) -> Bool { @registry.is_in(id, :running) }
 
 fn Kernel.is_older(self, id: Id, other: Id) -> Bool { @entries[id].born < @entries[other].born }
 
@@ -498,7 +498,7 @@ fn Kernel.process(self, id: Id) -> edit Process {
 
 // Returns the session of a process that's making a call, or fails if it can't make one.
 fn Kernel.caller_tag(self, id: Id) -> Tag {
-  if not @is_process(id) { fail Refusal.no_process(id) }
+  if not @is_running_process(id) { fail Refusal.no_process(id) }
   @check_unpinned(id)
   @registry.tag_of(id) else panic("every entry in a queue has a tag")
 }
@@ -521,14 +521,14 @@ fn Kernel.check_unpinned(self, id: Id) {
   if @entries[id].is_pinned { fail Refusal.pinned(id) }
 }
 
-fn Kernel.begin_session(edit self, seat: Str, leader: Id, waited: Duration?) -> Tag {
-  proved require @has_no_session(seat) and not @is_taken(leader)
-  claim begins_one(seat, leader, old self, self) and @tag_at(seat) == result
+fn Kernel.begin_session(edit self, seat: Str, visitor: Id, waited: Duration?) -> Tag {
+  proved require @is_free_seat(seat) and not @is_taken(visitor)
+  claim begins_one(seat, visitor, old self, self) and @tag_at(seat) == result
   claim reports_no_ending(old self, self)
 
-  tag = @open_session(seat, leader)
-  @admit(leader, tag, :process(Process.new(init)))
-  @report(tag, :logged_in(leader, waited))
+  tag = @open_session(seat, visitor)
+  @admit(visitor, tag, :process(Process.new(init)))
+  @report(tag, :logged_in(visitor, waited))
   tag
 }
 

@@ -35,8 +35,8 @@ pub fn Kernel.logout(edit self, seat: Str, visitor: Id?) {
 
 fn Kernel.close_session(edit self, tag: Tag) {
   proved require @is_open(tag) and tag != system_tag
-  proved require @is_in_line() and @has_timers() and @all_settled()
-  claim @is_in_line() and @has_timers() and @all_settled()
+  proved require @has_deadlines_in_order() and @has_timers() and @all_settled()
+  claim @has_deadlines_in_order() and @has_timers() and @all_settled()
   claim @logout_time(tag) == @now and @now == old @now
   claim every id: Id {
     if (old @registry).holds(tag, :running, id) { @has_only_grace(id) }
@@ -94,14 +94,14 @@ fn Kernel.request_exits(edit self, tag: Tag) {
 fn Kernel.enforce_deadlines(edit self, tag: Tag, time: Duration) {
   proved require @logout_time(tag) is not none and time >= @now
   proved require every timer in @timers.items() { timer.at >= time }
-  proved require @is_in_line() and @none_due_before(tag, time)
+  proved require @has_deadlines_in_order() and @none_due_before(tag, time)
   claim @now <= time and @is_settled(tag)
   claim keeps_others_settled(tag, old self, self)
   claim if (old self).is_settled(tag) and not (old self).has_overdue(tag, @now) {
     is_spared(tag, old self, self)
   }
 
-  claim @is_in_line()
+  claim @has_deadlines_in_order()
   claim every timer in @timers.items() { timer.at > time or (old @timers).items().has(timer) }
   claim every timer in (old @timers).items() { @timers.items().has(timer) }
   claim every id: Id {
@@ -114,7 +114,7 @@ fn Kernel.enforce_deadlines(edit self, tag: Tag, time: Duration) {
   while @registry.first(tag, :running) is some(id) {
     invariant @now <= time and @timers == old @timers
     invariant identical(self, old self) or (old self).has_overdue(tag, @now)
-    invariant @is_in_line() and @none_due_before(tag, time)
+    invariant @has_deadlines_in_order() and @none_due_before(tag, time)
     invariant only_cleared(old self, self)
     invariant reports_all(old self, self)
     invariant spares_others(tag, old self, self)
@@ -189,7 +189,7 @@ fn Kernel.condemn(edit self, tag: Tag, id: Id) {
 fn Kernel.settle(edit self, tag: Tag) {
   claim @is_settled(tag) and keeps_others_settled(tag, old self, self)
   claim if (old self).is_settled(tag) { identical(self, old self) }
-  claim if (old self).is_in_line() { @is_in_line() }
+  claim if (old self).has_deadlines_in_order() { @has_deadlines_in_order() }
   claim if (old self).has_timers() { @has_timers() }
   claim every id: Id { @is_running(id) == (old self).is_running(id) }
   claim @now == old @now and @timers == old @timers

@@ -8,8 +8,8 @@ pub fn add_event(edit out: Text, event: Event, kernel: Kernel, names: Names) {
   begin_line(edit out, event.at, kernel.session(event.tag).seat)
   match event.change {
     :queued(visitor, number) => add_place(edit out, visitor, number, names)
-    :logged_in(leader, waited) => {
-      out.add("session {u32(event.tag)} began with {names.text(leader)}")
+    :logged_in(visitor, waited) => {
+      out.add("session {u32(event.tag)} began with {names.text(visitor)}")
       if waited is some(length) { out.add(", after waiting {length}") }
     }
     :booked(booking) => out.add("booked until {wide_timestamp(booking.end)}")
@@ -51,9 +51,10 @@ pub fn add_refusal(edit out: Text, at: Duration, line_number: Int, refusal: Refu
     :not_pinned(id) => "{names.text(id)} isn't pinned"
     :name_in_use(id) => "the name {names.text(id)} is in use"
     :other_session(id) => "{names.text(id)} belongs to another session"
+    :spawn_after_logout(id) => "{names.text(id)} can't start a process after logout"
     :cancel_after_logout(id) => "{names.text(id)} is approved, and can't be cancelled after logout"
-    :already_with_system(id) => "{names.text(id)} already belongs to the system"
     :print_after_logout(id) => "{names.text(id)} can't print after logout"
+    :already_with_system(id) => "{names.text(id)} already belongs to the system"
     :not_approved(id) => "{names.text(id)} isn't approved"
     :not_older(id) => "{names.text(id)} can only adopt a younger process"
     :permanent => "the system never ends"
@@ -61,7 +62,6 @@ pub fn add_refusal(edit out: Text, at: Duration, line_number: Int, refusal: Refu
     :seat_not_ready => "the seat isn't ready"
     :not_logged_in => "nobody is logged in there"
     :not_the_visitor(id) => "{names.text(id)} isn't the visitor at that seat"
-    :closing(id) => "{names.text(id)} can't start a process after logout"
     :already_saving => "a save is already under way"
     :not_saving => "no save is under way"
     :beyond_save => "that's more than is left to save"

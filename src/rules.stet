@@ -243,7 +243,7 @@ spec fn reports_exit(id: Id, before: Kernel, after: Kernel) -> Bool {
 spec fn Kernel.bears_out(self, tag: Tag, change: Change) -> Bool {
   match change {
     :queued(visitor, _) => @lines.has(visitor)
-    :logged_in(leader, _) => @registry.holds(tag, :running, leader)
+    :logged_in(visitor, _) => @registry.holds(tag, :running, visitor)
     :booked(booking) => @bookings.get(tag) == booking
     :warned(left) => @bookings.get(tag)?.end == @now.micros() + left.micros()
     :time_up => @bookings.get(tag)?.end == @now.micros()
@@ -286,7 +286,7 @@ spec fn Kernel.has_true_tally(self, tag: Tag) -> Bool {
 // Nobody is waiting for a seat that's free.
 pub spec fn Kernel.keeps_nobody_waiting(self) -> Bool {
   every id: Id {
-    every seat: Text { not (@lines.waits_for(id, seat) and @has_no_session(seat)) }
+    every seat: Text { not (@lines.waits_for(id, seat) and @is_free_seat(seat)) }
   }
 }
 

@@ -7,7 +7,11 @@ part of kernel
 pub spec fn Kernel.is_watchful(self) -> Bool { @is_enforcing() and @keeps_nobody_waiting() }
 
 spec fn Kernel.is_enforcing(self) -> Bool {
-  @is_open(system_tag) and @is_in_line() and @has_timers() and @all_settled() and @has_end_timers()
+  @is_open(system_tag)
+    and @has_deadlines_in_order()
+    and @has_timers()
+    and @all_settled()
+    and @has_end_timers()
 }
 
 // And all that's due by now has been done.
@@ -17,7 +21,7 @@ pub spec fn Kernel.is_on_schedule(self) -> Bool {
 
 // Each leaving process has a deadline and a reason to stay, and none is queued behind one whose
 // deadline is later.
-spec fn Kernel.is_in_line(self) -> Bool {
+spec fn Kernel.has_deadlines_in_order(self) -> Bool {
   (every id: Id {
     if @is_leaving(id) { @deadline(id) is not none and not @is_willing(id) }
   })
@@ -172,22 +176,22 @@ spec fn only_closed(before: Kernel, after: Kernel) -> Bool {
 }
 
 // A session has begun at the seat with one process, and nothing that was there has changed.
-spec fn begins_one(seat: Str, leader: Id, before: Kernel, after: Kernel) -> Bool {
+spec fn begins_one(seat: Str, visitor: Id, before: Kernel, after: Kernel) -> Bool {
   own = after.tag_at(seat) else return false
   u32(own) == before.sessions.size
     and after.sessions.size == before.sessions.size + 1
     and after.is_open(own)
     and after.seat_of(own) == seat
-    and after.visitor_of(own) == leader
-    and after.registry.tag_of(leader) == own
-    and after.is_plain_process(leader)
+    and after.visitor_of(own) == visitor
+    and after.registry.tag_of(visitor) == own
+    and after.is_plain_process(visitor)
     and (every other: Text { other == seat or after.tag_at(other) == before.tag_at(other) })
     and (every tag: Tag {
       tag == own
         or (after.sessions.get(u32(tag)) == before.sessions.get(u32(tag))
           and after.end_of(tag) == before.end_of(tag))
     })
-    and every id: Id { id == leader or is_untouched(id, before, after) }
+    and every id: Id { id == visitor or is_untouched(id, before, after) }
 }
 
 spec fn is_untouched(id: Id, before: Kernel, after: Kernel) -> Bool {
@@ -236,7 +240,7 @@ spec fn only_added_timers(before: Kernel, after: Kernel) -> Bool {
 spec fn Kernel.is_only_free_seat(self, tag: Tag) -> Bool {
   every id: Id {
     every seat: Text {
-      if @lines.waits_for(id, seat) and @has_no_session(seat) { @seat_of(tag) == seat }
+      if @lines.waits_for(id, seat) and @is_free_seat(seat) { @seat_of(tag) == seat }
     }
   }
 }

@@ -65,7 +65,7 @@ pub fn Runner.has_unready_seat(self) -> Bool {
 fn Runner.run_command(edit self, words: [Str], edit out: Text) {
   match words {
     [] => {}
-    ["login", seat, leader] => @kernel.login(seat, @names.id(leader))
+    ["login", seat, visitor] => @kernel.login(seat, @names.id(visitor))
     ["logout", seat] => @kernel.logout(seat, none)
     ["logout", seat, visitor] => @kernel.logout(seat, @names.id(visitor))
     ["book", visitor, length, _, ..] =>

@@ -14,7 +14,7 @@ spec fn Kernel.is_ready(self, tag: Tag) -> Bool {
 }
 
 // The seat has never been used, or its latest session is over.
-spec fn Kernel.has_no_session(self, seat: Str) -> Bool {
+spec fn Kernel.is_free_seat(self, seat: Str) -> Bool {
   if @tag_at(seat) is some(latest) { @is_ready(latest) } else { true }
 }
 

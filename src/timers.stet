@@ -31,7 +31,7 @@ pub fn Kernel.ring_next_timer(edit self) {
     :end => @end_booking(tag, at)
   }
 
-  prove @is_open(system_tag) and @is_in_line() and @all_settled()
+  prove @is_open(system_tag) and @has_deadlines_in_order() and @all_settled()
   prove @has_end_timers()
   prove spares_others(tag, old self, self)
   prove reports_all(old self, self)
