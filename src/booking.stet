@@ -1,5 +1,5 @@
 // How long a booked visitor may stay.
-import ./countdown { longest_span }
+import ./span { longest_span }
 
 // The time that one `book` or `renew` can ask for.
 pub type Length = Duration where 1s <= it <= 24h

@@ -1,22 +1,6 @@
 // How long a process may stay once its visitor has logged out.
-import cli
-
-// This is 10,000 years. Durations stop growing at about 36,000, so the clock plus two Spans is
-// exact.
-pub const longest_span = 87_600_000h
-
-// A length of time, or a reading of the script's clock.
-pub type Span = Duration where 0s <= it <= longest_span, "must be from 0s to 10,000 years"
-
-// The grace and the deadline are counted from the logout.
-pub data Policy {
-  grace: Span = 2s,      // the time that every process gets to exit
-  extension: Span = 1s,  // the time that a saving process gets after each write
-  deadline: Span = 10s,  // the time by which every process has been forced
-  warning: Span = 5m,    // the time left when a booked visitor is warned, or 0s for no warning
-} where grace <= deadline, "--grace is longer than --deadline"
-
-Policy is cli.Cli
+import ./policy { Policy }
+import ./span { Span }
 
 pub type Countdown { pub readonly deadline: Duration, pub readonly final_deadline: Duration }
   claim @deadline <= @final_deadline

@@ -5,11 +5,13 @@
 part desk, logout, rules, schedule, terms, timers
 
 import ./booking { Booking, Length }
-import ./countdown { Countdown, Policy, Span, longest_span }
+import ./countdown { Countdown }
 import ./events { Change, Details, Event, Item, Kind, Lineage, Refusal, Tally }
 import ./lines { Lines, Waiter, changed_only_waiter }
+import ./policy { Policy }
 import ./process { Process }
 import ./registry { Id, Queue, Registry, Tag, changed_only, is_unmoved }
+import ./span { Span, longest_span }
 
 // The system is a session too. It's there from the start with one process, and never ends.
 pub const system_seat = "system"

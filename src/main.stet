@@ -5,7 +5,7 @@
 import cli
 import io
 import system
-import ./countdown { Policy }
+import ./policy { Policy }
 import ./script { Mistake, Runner }
 
 // Runs scripted sessions, and reports what lingered and when each seat became ready.

@@ -1,8 +1,9 @@
 // What the kernel knows about one process. Its session isn't here but in the registry, so nothing
 // that's done to a Process can change it.
-import ./countdown { Countdown, Span }
+import ./countdown { Countdown }
 import ./events { Refusal }
 import ./registry { Id }
+import ./span { Span }
 
 pub type Process {
   pub readonly parent: Id?,  // This is none once the process has detached.

@@ -2,11 +2,12 @@
 import cli
 import time
 import ./booking { Length }
-import ./countdown { Policy, Span }
 import ./events { Kind, Refusal }
 import ./kernel { Kernel }
 import ./names { Names }
+import ./policy { Policy }
 import ./report
+import ./span { Span }
 
 // A line that makes no sense, which ends the run. A Refusal is only reported.
 pub table Mistake | message: Str {

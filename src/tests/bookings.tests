@@ -1,5 +1,5 @@
 // A booking's time, its warning and its renewals (rule 9 in NOTES.md).
-import ../countdown { Policy }
+import ../policy { Policy }
 import ../script { Mistake }
 import ./reports { run, warnings }
 

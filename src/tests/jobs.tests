@@ -1,6 +1,6 @@
 // What a logout does with print jobs (rule 5 in NOTES.md). printing.tests has `print`.
-import ../countdown { Policy }
 import ../events { Kind }
+import ../policy { Policy }
 import ./reports { run }
 
 test "approved print jobs go to the system, out of the next visitor's reach" {

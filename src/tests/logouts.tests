@@ -1,5 +1,5 @@
 // The stages of a logout, and when its seat is ready (rules 1 and 3 in NOTES.md).
-import ../countdown { Policy }
+import ../policy { Policy }
 import ../registry { Tag }
 import ../script { everything_in, kernel_of }
 import ./random_days { Day }

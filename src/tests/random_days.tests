@@ -5,9 +5,9 @@
 // mistake. An audit therefore looks for harm in what the program prints or owns, and doesn't ask
 // the model for the right answer.
 import random
-import ../countdown { Policy }
 import ../events { Kind }
 import ../model { Limits, Model, Thing }
+import ../policy { Policy }
 import ../script { Runner }
 
 const commands_in_a_day = 300

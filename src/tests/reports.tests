@@ -1,7 +1,8 @@
 // How the tests get a script's report, and take it apart.
 import time
-import ../countdown { Policy, Span }
+import ../policy { Policy }
 import ../script { Runner }
+import ../span { Span }
 
 // Runs a whole script, and returns the lines of its report.
 pub fn run(script: Str, policy: Policy = Policy {}) -> Text {

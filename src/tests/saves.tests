@@ -1,5 +1,5 @@
 // Who gets extra time for a save, and how a lost one is reported (rules 2, 3 and 7 in NOTES.md).
-import ../countdown { Policy }
+import ../policy { Policy }
 import ../registry { Tag }
 import ../script { kernel_of }
 import ./random_days { Day }

@@ -1,5 +1,5 @@
 // What a session owns, and that the report tells the truth about it (rules 4 and 7 in NOTES.md).
-import ../countdown { Policy }
+import ../policy { Policy }
 import ../script { Runner, shown }
 import ./random_days { Day }
 import ./reports { ReportLine, read_report, run }

@@ -1,5 +1,5 @@
 // A `logout` or a `renew` that names its visitor (rule 10 in NOTES.md).
-import ../countdown { Policy }
+import ../policy { Policy }
 import ../script { Runner }
 import ./random_days { Day, short_limits }
 import ./reports { read_report, run }

@@ -1,6 +1,6 @@
 // The lines for the seats, and who gets a seat when it's ready (rule 8 in NOTES.md).
 import time
-import ../countdown { Policy }
+import ../policy { Policy }
 import ../script { kernel_of }
 import ./random_days { Day, short_limits }
 import ./reports { ReportLine, read_report, run, warnings }
