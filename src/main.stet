@@ -6,7 +6,8 @@ import cli
 import io
 import system
 import ./policy { Policy }
-import ./script { Mistake, Runner }
+import ./script { Runner }
+import ./syntax { Mistake }
 
 // Runs scripted sessions, and reports what lingered and when each seat became ready.
 data Options {

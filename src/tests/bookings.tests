@@ -1,6 +1,6 @@
 // A booking's time, its warning and its renewals (rule 9 in NOTES.md).
 import ../policy { Policy }
-import ../script { Mistake }
+import ../syntax { Mistake }
 import ./reports { run, warnings }
 
 test "a booking takes the first free seat, and ends as a logout does" {
