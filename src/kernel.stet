@@ -2,7 +2,11 @@
 //
 // It uses no ports. Each call either takes effect or fails with a Refusal, and what's worth
 // reporting is left in `events`.
-part desk, logout, rules, schedule, terms, timers
+//
+// This file has the state, the claims that every call keeps, and the helpers that the calls share.
+// The calls are in the first line of parts, and the second has what only the proofs use.
+part desk, listings, login, logout, object_calls, pins, process_calls, timers
+part rules, schedule, terms
 
 import ./booking { Booking, Length }
 import ./countdown { Countdown }
@@ -145,301 +149,6 @@ pub fn Kernel.new(policy: Policy) -> Kernel {
   kernel
 }
 
-// Starts a session at a seat, with one process, which is a child of init.
-pub fn Kernel.login(edit self, seat: Str, visitor: Id) {
-  // Nobody gets a seat while anything of the last visitor's exists.
-  claim if succeeds and (old self).tag_at(seat) is some(previous) {
-    every id: Id { @registry.tag_of(id) != previous }
-  }
-
-  // Nor is anything left of an earlier visitor's. The new session's process is all that's there.
-  claim if succeeds {
-    every id: Id {
-      (@registry.tag_of(id) is some(tag) and @seat_of(tag) == seat) == (id == visitor)
-    }
-  }
-
-  spec is_free = if (old self).tag_at(seat) is some(previous) {
-    (old self).is_ready(previous)
-  } else {
-    true
-  }
-
-  claim succeeds == (is_free and not (old self).is_taken(visitor))
-  claim if succeeds { @is_plain_process(visitor) }
-  claim if succeeds { @tag_at(seat) is some(tag) and @visitor_of(tag) == visitor }
-  claim identical(@bookings, old @bookings)
-
-  if @tag_at(seat) is some(previous) {
-    match @session(previous).stage {
-      :open => fail Refusal.seat_in_use
-      :closing => fail Refusal.seat_not_ready
-      :ready => {}
-    }
-  }
-
-  @check_unused(visitor)
-  _ = @begin_session(seat, visitor, waited: none)
-}
-
-// A closing session can't start processes, so none can get away from its countdown by forking.
-pub fn Kernel.spawn(edit self, parent: Id, child: Id) {
-  claim succeeds
-    == ((old self).can_act(parent)
-      and not (old self).is_leaving(parent)
-      and not (old self).is_taken(child))
-  claim if succeeds { @inherited(child, from: parent) and @is_plain_process(child) }
-  claim changed_only(child, old @registry, @registry)
-
-  tag = @caller_tag(parent)
-  if @session(tag).stage != :open { fail Refusal.spawn_after_logout(parent) }
-  @check_unused(child)
-  @admit(child, tag, :process(Process.new(parent)))
-}
-
-pub fn Kernel.detach(edit self, id: Id) {
-  claim succeeds == (old self).can_act(id)
-  claim identical(@registry, old @registry)
-
-  _ = @caller_tag(id)
-  @process(id).set_parent(none)
-}
-
-// Gives a process a new parent, in any session. As with a subreaper, that has to be an older
-// process, which rules out cycles without a walk up the tree.
-pub fn Kernel.reparent(edit self, id: Id, parent: Id) {
-  claim if succeeds { (old self).can_act(id) }
-  claim identical(@registry, old @registry)
-
-  _ = @caller_tag(id)
-  if not @is_running_process(parent) { fail Refusal.no_process(parent) }
-  if not @is_older(parent, id) { fail Refusal.not_older(parent) }
-  @process(id).set_parent(parent)
-}
-
-// Makes a process stay when it's asked to exit, until it exits by itself or is forced.
-pub fn Kernel.trap(edit self, id: Id) {
-  claim succeeds == (old self).can_act(id)
-  claim if succeeds { @traps(id) }
-  claim changed_only_entry(id, old self, self)
-
-  _ = @caller_tag(id)
-  @process(id).trap()
-}
-
-// Begins a save. Until that's written, the process puts off any request to exit.
-pub fn Kernel.save(edit self, id: Id, bytes: Size) {
-  claim succeeds == ((old self).can_act(id) and (old self).unsaved_bytes(id) == 0)
-  claim if succeeds { @unsaved_bytes(id) == bytes }
-  claim changed_only_entry(id, old self, self)
-
-  _ = @caller_tag(id)
-  @process(id).begin_save(bytes)
-}
-
-pub fn Kernel.write(edit self, id: Id, bytes: Size) {
-  proved require @is_on_schedule()
-  spec unsaved = (old self).unsaved_bytes(id)
-  claim succeeds == ((old self).can_act(id) and unsaved > 0 and bytes <= unsaved)
-  claim if succeeds { @unsaved_bytes(id) == unsaved - bytes }
-
-  // Progress earns one extension from now, up to the final deadline, and only for the writer.
-  claim if succeeds and (old self).countdown(id) is some(was) {
-    earned = min(@now + @policy.extension, was.final_deadline)
-    @deadline(id) == if bytes > 0 { max(was.deadline, earned) } else { was.deadline }
-  }
-
-  claim spares_other_entries(id, old self, self) and stays_in_session_of(id, old self, self)
-
-  tag = @caller_tag(id)
-  (now, extension) = (Span(@now), @policy.extension)
-  new_deadline = @process(id).write(bytes, now, extension)
-  spec written = @countdown(id)
-  if @obeys_exit_request(id) {
-    prove @is_closing(tag) and @is_willing(id)
-    @end_process(id)
-    prove outcome_of(id, old self, self) == Outcome { tag, id, fate: :exited }
-    prove every other: Id { other == id or outcome_of(other, old self, self) is none }
-    prove announces_readiness(old self, self)
-    prove @has_deadlines_in_order()
-    prove @has_timers()
-    prove every other: Tag { other == tag or @is_settled(other) }
-    prove reports_all(old self, self)
-    @settle(tag)
-    prove spares_others(tag, old self, self)
-    prove cuts_nobody_off(old self, self)
-    prove reports_all(old self, self)
-    spec ready = self
-    @hand_over(tag)
-    prove @entries.get(id) == ready.entries.get(id)
-    prove @countdown(id) == written and @now == old @now and @policy == old @policy
-    proof handover_keeps_the_rules(old self, ready, self)
-  } else if new_deadline is some(until) {
-    // Every extension is the same length, so the newest ends last, and the queue stays in order.
-    prove @deadline(id) == until and @is_leaving(id)
-    prove every other: Id {
-      if @registry.holds(tag, :running, other) { @deadline(other) is some(at) and at <= until }
-    }
-
-    @registry.requeue(id, :running)
-    prove @has_deadlines_in_order()
-    @report(tag, :extended(id, until, is_saving: @process(id).unsaved_bytes > 0))
-    prove @has_deadlines_in_order()
-    prove @has_timers()
-    prove @all_settled()
-  }
-}
-
-// Ends a process. Its children and its objects stay behind.
-pub fn Kernel.exit(edit self, id: Id) {
-  proved require @is_on_schedule()
-  claim succeeds == ((old self).can_act(id) and id != init)
-  claim if succeeds { not @exists(id) and reports_exit(id, old self, self) }
-  claim every other: Id {
-    other == id or (old @lines).has(other) or @is_running(other) == (old self).is_running(other)
-  }
-
-  claim stays_in_session_of(id, old self, self)
-
-  tag = @caller_tag(id)
-  if id == init { fail Refusal.permanent }
-  @end_process(id)
-  prove @has_deadlines_in_order()
-  prove @has_timers()
-  prove every other: Id { other == id or outcome_of(other, old self, self) is none }
-  prove reports_exit(id, old self, self)
-  @settle(tag)
-  prove spares_others(tag, old self, self)
-  prove reports_exit(id, old self, self)
-  spec ready = self
-  @hand_over(tag)
-  proof handover_keeps_the_rules(old self, ready, self)
-}
-
-pub fn Kernel.create(edit self, creator: Id, kind: Kind, id: Id) {
-  claim succeeds == ((old self).can_act(creator) and not (old self).is_taken(id))
-  claim if succeeds { @inherited(id, from: creator) and @kind_of(id) == kind }
-  claim changed_only(id, old @registry, @registry)
-
-  tag = @caller_tag(creator)
-  @check_unused(id)
-  @admit(id, tag, :object(kind))
-}
-
-// Destroys an object, which any process of the same session may do. But once the visitor has logged
-// out, an approved print job has to stay for the system.
-pub fn Kernel.remove(edit self, caller: Id, id: Id) {
-  claim changed_only(id, old @registry, @registry) and identical(@entries, old @entries)
-  claim @events == old @events
-  spec is_removable = (old @registry).queue_of(id) == :objects
-    and not (old self).is_pinned(id)
-    and not ((old self).is_approved(id) and (old self).is_leaving(caller))
-  claim succeeds
-    == ((old self).can_act(caller) and (old self).inherited(id, from: caller) and is_removable)
-  claim if succeeds { not @exists(id) }
-
-  tag = @caller_tag(caller)
-  @check_object(id)
-  if @registry.tag_of(id) != tag { fail Refusal.other_session(id) }
-  @check_unpinned(id)
-  if @entries[id].body is :approved_job and @session(tag).stage != :open {
-    fail Refusal.cancel_after_logout(id)
-  }
-
-  _ = @registry.remove(id)
-}
-
-// Approves a print job, as the staff do once it's paid for. It then outlives its session.
-pub fn Kernel.approve(edit self, id: Id) {
-  claim succeeds == ((old @registry).queue_of(id) == :objects and (old self).kind_of(id) == :job)
-  claim if succeeds { @has_approved_job(id) }
-  claim every other: Id {
-    other == id or @has_approved_job(other) == (old self).has_approved_job(other)
-  }
-
-  @check_object(id)
-  edit body = @entries[id].body
-  if body is not (:object(:job) | :approved_job) { fail Refusal.not_a_job(id) }
-  body = :approved_job
-}
-
-// Sends a print job to the system at once, which any process of its session may do until the
-// logout. It has to be approved, since nothing else may outlive a session.
-pub fn Kernel.print(edit self, caller: Id, id: Id) {
-  spec is_sendable = (old self).has_approved_job(id)
-    and (old @registry).tag_of(id) != system_tag
-    and not (old self).is_leaving(caller)
-  claim succeeds
-    == ((old self).can_act(caller) and (old self).inherited(id, from: caller) and is_sendable)
-  claim if succeeds {
-    @registry.holds(system_tag, :objects, id) and @registry.is_last(id)
-  }
-
-  // Nothing changes but the job's owner, and the report.
-  claim changed_only(id, old @registry, @registry)
-  claim identical(self, Kernel { ..old self, registry: @registry, events: @events })
-
-  tag = @caller_tag(caller)
-  @check_object(id)
-  if @registry.tag_of(id) != tag { fail Refusal.other_session(id) }
-  body = @entries[id].body
-  if body is not (:object(:job) | :approved_job) { fail Refusal.not_a_job(id) }
-  if tag == system_tag { fail Refusal.already_with_system(id) }
-  if @session(tag).stage != :open { fail Refusal.print_after_logout(caller) }
-  if body is not :approved_job { fail Refusal.not_approved(id) }
-
-  _ = @registry.remove(id)
-  @registry.add(id, system_tag, :objects)
-  @report(tag, :sent(id))
-  prove every other: Id { other == id or is_unmoved(other, old @registry, @registry) }
-  prove every other: Tag { not @is_closing(other) or is_spared(other, old self, self) }
-  prove every other: Tag { not (old self).is_settled(other) or @is_settled(other) }
-}
-
-// A device takes hold of a process or an object, as in an uninterruptible read or a DMA transfer.
-// Until it lets go, the entry can't be freed, and a process can't run.
-pub fn Kernel.pin(edit self, id: Id) {
-  claim succeeds == ((old self).exists(id) and not (old self).is_pinned(id))
-  claim if succeeds { @is_pinned(id) }
-  claim identical(@registry, old @registry) and changed_only_entry(id, old self, self)
-
-  if @registry.tag_of(id) is none { fail Refusal.no_entry(id) }
-  @check_unpinned(id)
-  @entries[id].is_pinned = true
-}
-
-pub fn Kernel.unpin(edit self, id: Id) {
-  proved require @is_on_schedule()
-  claim succeeds == ((old self).exists(id) and (old self).is_pinned(id))
-  claim if succeeds { not @is_pinned(id) }
-  claim every other: Id {
-    if (old self).exists(other) and @is_pinned(other) { @exists(other) }
-  }
-
-  claim spares_other_entries(id, old self, self)
-  claim stays_in_session_of(id, old self, self)
-
-  tag = @registry.tag_of(id) else fail Refusal.no_entry(id)
-  if not @entries[id].is_pinned { fail Refusal.not_pinned(id) }
-  @entries[id].is_pinned = false
-  if @registry.is_in(id, :stuck) {
-    _ = @registry.remove(id)
-    @report(tag, :released(id))
-  } else if @is_running_process(id) and @obeys_exit_request(id) {
-    @end_process(id)
-  }
-
-  prove @has_deadlines_in_order()
-  prove @has_timers()
-  prove reports_all(old self, self)
-  @settle(tag)
-  prove spares_others(tag, old self, self)
-  prove reports_all(old self, self)
-  spec ready = self
-  @hand_over(tag)
-  proof handover_keeps_the_rules(old self, ready, self)
-}
-
 pub fn Kernel.clear_events(edit self) {
   claim @events.is_empty() and @cleared_events == old @cleared_events + old @events
   claim identical(@registry, old @registry) and @sessions == old @sessions
@@ -452,42 +161,6 @@ pub fn Kernel.session(self, tag: Tag) -> read Session { @sessions[u32(tag)] }
 
 // Returns the latest session at a seat, or none if nobody has logged in there.
 pub fn Kernel.tag_at(self, seat: Str) -> Tag? { try @seats.get(seat) }
-
-// Lists the latest session at each visitor's seat, in the order that the seats were first used.
-pub fn Kernel.visitor_tags(self) -> List<Tag> { @seats.values().filter(tag => tag != system_tag) }
-
-// Lists all that a session owns.
-pub fn Kernel.inventory(self, tag: Tag) -> List<Item> {
-  var items = List<Item>()
-  for queue in Queue.all {
-    var cursor = @registry.first(tag, queue)
-    while cursor is some(id) {
-      items.push(@describe(id))
-      cursor = @registry.next(id)
-    }
-  }
-
-  items
-}
-
-fn Kernel.describe(self, id: Id) -> Item {
-  entry = @entries[id]
-  details: Details = match entry.body {
-    :process(process) => :process(@lineage(id, process.parent), process.unsaved_bytes)
-    :object(kind) => :object(kind)
-    :approved_job => :approved_job
-  }
-
-  Item { id, details, is_pinned: entry.is_pinned }
-}
-
-// An exit doesn't visit the children, who may be in other sessions. Instead, a child can tell that
-// its parent has gone, since anything that took over the parent's id is younger than the child.
-fn Kernel.lineage(self, id: Id, recorded_parent: Id?) -> Lineage {
-  if id == init { return :root }
-  parent = recorded_parent else return :detached
-  if @is_running_process(parent) and @is_older(parent, id) { :child_of(parent) } else { :orphaned }
-}
 
 fn Kernel.is_running_process(self, id: Id) -> Bool { @registry.is_in(id, :running) }
 
@@ -505,11 +178,6 @@ fn Kernel.caller_tag(self, id: Id) -> Tag {
   @registry.tag_of(id) else panic("every entry in a queue has a tag")
 }
 
-fn Kernel.check_object(self, id: Id) {
-  if @registry.is_in(id, :stuck) and @entries[id].body is :object(_) { fail Refusal.condemned(id) }
-  if not @registry.is_in(id, :objects) { fail Refusal.no_object(id) }
-}
-
 fn Kernel.check_unused(self, id: Id) {
   if @registry.tag_of(id) is not none or @lines.has(id) { fail Refusal.name_in_use(id) }
 }
@@ -521,26 +189,6 @@ fn Kernel.check_visitor(self, tag: Tag, visitor: Id?) {
 
 fn Kernel.check_unpinned(self, id: Id) {
   if @entries[id].is_pinned { fail Refusal.pinned(id) }
-}
-
-fn Kernel.begin_session(edit self, seat: Str, visitor: Id, waited: Duration?) -> Tag {
-  proved require @is_free_seat(seat) and not @is_taken(visitor)
-  claim begins_one(seat, visitor, old self, self) and @tag_at(seat) == result
-  claim reports_no_ending(old self, self)
-
-  tag = @open_session(seat, visitor)
-  @admit(visitor, tag, :process(Process.new(init)))
-  @report(tag, :logged_in(visitor, waited))
-  tag
-}
-
-fn Kernel.open_session(edit self, seat: Str, visitor: Id) -> Tag {
-  proved require if @tag_at(seat) is some(previous) { @is_ready(previous) }
-
-  tag = @registry.new_tag()
-  @sessions.push(Session { seat, visitor })
-  @seats[seat] = tag
-  tag
 }
 
 fn Kernel.admit(edit self, id: Id, tag: Tag, body: Body) {
