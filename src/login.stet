@@ -15,13 +15,7 @@ pub fn Kernel.login(edit self, seat: Str, visitor: Id) {
     }
   }
 
-  spec is_free = if (old self).tag_at(seat) is some(previous) {
-    (old self).is_ready(previous)
-  } else {
-    true
-  }
-
-  claim succeeds == (is_free and not (old self).is_taken(visitor))
+  claim succeeds == ((old self).is_free_seat(seat) and not (old self).is_taken(visitor))
   claim if succeeds { @is_plain_process(visitor) }
   claim if succeeds { @tag_at(seat) is some(tag) and @visitor_of(tag) == visitor }
   claim identical(@bookings, old @bookings)
@@ -50,7 +44,7 @@ fn Kernel.begin_session(edit self, seat: Str, visitor: Id, waited: Duration?) ->
 }
 
 fn Kernel.open_session(edit self, seat: Str, visitor: Id) -> Tag {
-  proved require if @tag_at(seat) is some(previous) { @is_ready(previous) }
+  proved require @is_free_seat(seat)
 
   tag = @registry.new_tag()
   @sessions.push(Session { seat, visitor })

@@ -166,8 +166,7 @@ fn Kernel.clear_object(edit self, tag: Tag, id: Id) {
   claim reports_all(old self, self)
 
   if @entries[id].body is :approved_job {
-    _ = @registry.remove(id)
-    @registry.add(id, system_tag, :objects)
+    @give_to_system(id)
     @report(tag, :transferred(id))
   } else {
     @condemn(tag, id)

@@ -24,8 +24,7 @@ pub fn Kernel.remove(edit self, caller: Id, id: Id) {
   claim if succeeds { not @exists(id) }
 
   tag = @caller_tag(caller)
-  @check_object(id)
-  if @registry.tag_of(id) != tag { fail Refusal.other_session(id) }
+  @check_own_object(tag, id)
   @check_unpinned(id)
   if @entries[id].body is :approved_job and @session(tag).stage != :open {
     fail Refusal.cancel_after_logout(id)
@@ -43,9 +42,8 @@ pub fn Kernel.approve(edit self, id: Id) {
   }
 
   @check_object(id)
-  edit body = @entries[id].body
-  if body is not (:object(:job) | :approved_job) { fail Refusal.not_a_job(id) }
-  body = :approved_job
+  @check_job(id)
+  @entries[id].body = :approved_job
 }
 
 // Sends a print job to the system at once, which any process of its session may do until the
@@ -65,23 +63,37 @@ pub fn Kernel.print(edit self, caller: Id, id: Id) {
   claim identical(self, Kernel { ..old self, registry: @registry, events: @events })
 
   tag = @caller_tag(caller)
-  @check_object(id)
-  if @registry.tag_of(id) != tag { fail Refusal.other_session(id) }
-  body = @entries[id].body
-  if body is not (:object(:job) | :approved_job) { fail Refusal.not_a_job(id) }
+  @check_own_object(tag, id)
+  @check_job(id)
   if tag == system_tag { fail Refusal.already_with_system(id) }
   if @session(tag).stage != :open { fail Refusal.print_after_logout(caller) }
-  if body is not :approved_job { fail Refusal.not_approved(id) }
+  if @entries[id].body is not :approved_job { fail Refusal.not_approved(id) }
 
-  _ = @registry.remove(id)
-  @registry.add(id, system_tag, :objects)
+  @give_to_system(id)
   @report(tag, :sent(id))
   prove every other: Id { other == id or is_unmoved(other, old @registry, @registry) }
   prove every other: Tag { not @is_closing(other) or is_spared(other, old self, self) }
   prove every other: Tag { not (old self).is_settled(other) or @is_settled(other) }
 }
 
+// This is the only way that anything changes session.
+fn Kernel.give_to_system(edit self, job: Id) {
+  proved require @has_approved_job(job)
+
+  _ = @registry.remove(job)
+  @registry.add(job, system_tag, :objects)
+}
+
 fn Kernel.check_object(self, id: Id) {
   if @registry.is_in(id, :stuck) and @entries[id].body is :object(_) { fail Refusal.condemned(id) }
   if not @registry.is_in(id, :objects) { fail Refusal.no_object(id) }
+}
+
+fn Kernel.check_own_object(self, tag: Tag, id: Id) {
+  @check_object(id)
+  if @registry.tag_of(id) != tag { fail Refusal.other_session(id) }
+}
+
+fn Kernel.check_job(self, id: Id) {
+  if @entries[id].body is not (:object(:job) | :approved_job) { fail Refusal.not_a_job(id) }
 }
