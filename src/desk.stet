@@ -113,9 +113,7 @@ fn Kernel.seat_visitor(edit self, seat: Str, visitor: Id, length: Length, waited
   tag = @begin_session(seat, visitor, waited)
   @set_booking(tag, Booking.start(@now, length))
   prove begins_one(seat, visitor, old self, self)
-  prove @has_deadlines_in_order()
-  prove @has_timers()
-  prove @all_settled()
+  prove @is_enforcing_logouts()
 }
 
 fn Kernel.set_booking(edit self, tag: Tag, booking: Booking) {
@@ -152,8 +150,8 @@ fn Kernel.warn(edit self, tag: Tag, time: Duration) {
 
 fn Kernel.end_booking(edit self, tag: Tag, time: Duration) {
   proved require time >= @now and every timer in @timers.items() { timer.at >= time }
-  proved require @has_deadlines_in_order() and @has_timers() and @all_settled()
-  claim @has_deadlines_in_order() and @has_timers() and @all_settled()
+  proved require @is_enforcing_logouts()
+  claim @is_enforcing_logouts()
   claim if (old self).end_of(tag) == time.micros() and time <= longest_span {
     @now == time and @logout_time(tag) == time
   } else {

@@ -6,7 +6,7 @@
 // This file has the state, the claims that every call keeps, and the helpers that the calls share.
 // The calls are in the first line of parts, and the second has what only the proofs use.
 part desk, listings, login, logout, object_calls, pins, process_calls, timers
-part rules, schedule, terms
+part lemmas, rules, schedule, terms
 
 import ./booking { Booking, Length }
 import ./countdown { Countdown }

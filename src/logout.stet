@@ -28,15 +28,13 @@ pub fn Kernel.logout(edit self, seat: Str, visitor: Id?) {
   if @session(tag).stage != :open { fail Refusal.not_logged_in }
   @check_visitor(tag, visitor)
   @close_session(tag)
-  spec ready = self
   @hand_over(tag)
-  proof handover_keeps_the_rules(old self, ready, self)
 }
 
 fn Kernel.close_session(edit self, tag: Tag) {
   proved require @is_open(tag) and tag != system_tag
-  proved require @has_deadlines_in_order() and @has_timers() and @all_settled()
-  claim @has_deadlines_in_order() and @has_timers() and @all_settled()
+  proved require @is_enforcing_logouts()
+  claim @is_enforcing_logouts()
   claim @logout_time(tag) == @now and @now == old @now
   claim every id: Id {
     if (old @registry).holds(tag, :running, id) { @has_only_grace(id) }

@@ -34,13 +34,7 @@ pub fn Kernel.unpin(edit self, id: Id) {
     @end_process(id)
   }
 
-  prove @has_deadlines_in_order()
-  prove @has_timers()
-  prove reports_all(old self, self)
+  prove touches_one(tag, id, old self, self) and reports_all(old self, self)
   @settle(tag)
-  prove spares_others(tag, old self, self)
-  prove reports_all(old self, self)
-  spec ready = self
   @hand_over(tag)
-  proof handover_keeps_the_rules(old self, ready, self)
 }

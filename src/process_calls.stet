@@ -73,39 +73,22 @@ pub fn Kernel.write(edit self, id: Id, bytes: Size) {
   tag = @caller_tag(id)
   (now, extension) = (Span(@now), @policy.extension)
   new_deadline = @process(id).write(bytes, now, extension)
-  spec written = @countdown(id)
   if @obeys_exit_request(id) {
-    prove @is_closing(tag) and @is_willing(id)
     @end_process(id)
-    prove outcome_of(id, old self, self) == Outcome { tag, id, fate: :exited }
-    prove every other: Id { other == id or outcome_of(other, old self, self) is none }
-    prove announces_readiness(old self, self)
-    prove @has_deadlines_in_order()
-    prove @has_timers()
-    prove every other: Tag { other == tag or @is_settled(other) }
-    prove reports_all(old self, self)
+    prove touches_one(tag, id, old self, self) and reports_all(old self, self)
     @settle(tag)
-    prove spares_others(tag, old self, self)
-    prove cuts_nobody_off(old self, self)
-    prove reports_all(old self, self)
-    spec ready = self
     @hand_over(tag)
-    prove @entries.get(id) == ready.entries.get(id)
-    prove @countdown(id) == written and @now == old @now and @policy == old @policy
-    proof handover_keeps_the_rules(old self, ready, self)
   } else if new_deadline is some(until) {
-    // Every extension is the same length, so the newest ends last, and the queue stays in order.
-    prove @deadline(id) == until and @is_leaving(id)
-    prove every other: Id {
-      if @registry.holds(tag, :running, other) { @deadline(other) is some(at) and at <= until }
-    }
-
     @registry.requeue(id, :running)
-    prove @has_deadlines_in_order()
     @report(tag, :extended(id, until, is_saving: @process(id).unsaved_bytes > 0))
-    prove @has_deadlines_in_order()
-    prove @has_timers()
-    prove @all_settled()
+
+    // Every extension is the same length, so the newest ends last, and the queue stays in order.
+    prove @is_enforcing_logouts() by {
+      prove @deadline(id) == until and @is_leaving(id)
+      prove every other: Id {
+        if @registry.holds(tag, :running, other) { @deadline(other) is some(at) and at <= until }
+      }
+    }
   }
 }
 
@@ -123,14 +106,7 @@ pub fn Kernel.exit(edit self, id: Id) {
   tag = @caller_tag(id)
   if id == init { fail Refusal.permanent }
   @end_process(id)
-  prove @has_deadlines_in_order()
-  prove @has_timers()
-  prove every other: Id { other == id or outcome_of(other, old self, self) is none }
-  prove reports_exit(id, old self, self)
+  prove touches_one(tag, id, old self, self) and reports_exit(id, old self, self)
   @settle(tag)
-  prove spares_others(tag, old self, self)
-  prove reports_exit(id, old self, self)
-  spec ready = self
   @hand_over(tag)
-  proof handover_keeps_the_rules(old self, ready, self)
 }

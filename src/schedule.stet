@@ -7,11 +7,13 @@ part of kernel
 pub spec fn Kernel.is_watchful(self) -> Bool { @is_enforcing() and @keeps_nobody_waiting() }
 
 spec fn Kernel.is_enforcing(self) -> Bool {
-  @is_open(system_tag)
-    and @has_deadlines_in_order()
-    and @has_timers()
-    and @all_settled()
-    and @has_end_timers()
+  @is_open(system_tag) and @is_enforcing_logouts() and @has_end_timers()
+}
+
+// No logout has stalled. Each leaving process will be forced on time, and each session with none
+// left is as near to ready as its pins allow.
+spec fn Kernel.is_enforcing_logouts(self) -> Bool {
+  @has_deadlines_in_order() and @has_timers() and @all_settled()
 }
 
 // And all that's due by now has been done.
@@ -245,35 +247,21 @@ spec fn Kernel.is_only_free_seat(self, tag: Tag) -> Bool {
   }
 }
 
-// A call that has kept a rule as far as its seat's being ready still keeps it after the handover.
-proof fn handover_keeps_the_rules(start: Kernel, ready: Kernel, after: Kernel) {
-  require identical(ready.lines, start.lines) and keeps_the_past(start, ready)
-  require ready.entries.size == start.entries.size and ready.sessions.size == start.sessions.size
-  require every id: Id { start.exists(id) or not ready.exists(id) }
-  require only_seated(ready, after) and serves_in_turn(ready, after)
-  require reports_no_ending(ready, after)
-  claim keeps_the_past(start, after) and creates_nothing(start, after)
-  claim serves_in_turn(start, after)
-  claim if keeps_pins(start, ready) { keeps_pins(start, after) }
-  claim if keeps_countdowns(start, ready) { keeps_countdowns(start, after) }
-  claim if cuts_nobody_off(start, ready) { cuts_nobody_off(start, after) }
-  claim if clears_nothing_early(start, ready) { clears_nothing_early(start, after) }
-  claim if keeps_traps(start, ready) { keeps_traps(start, after) }
-  claim if begins_no_save(start, ready) { begins_no_save(start, after) }
-  claim if revives_nothing(start, ready) { revives_nothing(start, after) }
-  claim if keeps_tags(start, ready) { keeps_tags(start, after) }
-  claim if keeps_kinds(start, ready) { keeps_kinds(start, after) }
-  claim if approves_nothing(start, ready) { approves_nothing(start, after) }
-  claim if keeps_approved_jobs(start, ready) { keeps_approved_jobs(start, after) }
-  claim if delivers_approved_jobs(start, ready) { delivers_approved_jobs(start, after) }
-  claim if reports_all(start, ready) { reports_all(start, after) }
-  claim every id: Id {
-    if start.exists(id) and reports_exit(id, start, ready) { reports_exit(id, start, after) }
-  }
-
-  claim if keeps_bookings(start, ready) { keeps_bookings(start, after) }
-  claim if only_ends_on_time(start, ready) { only_ends_on_time(start, after) }
-  claim every tag: Tag {
-    if start.has_begun(tag) and is_spared(tag, start, ready) { is_spared(tag, start, after) }
-  }
+// What `write`, `exit` or `unpin` does before it settles the session. One entry has changed, and
+// unless it has gone, it keeps its place, its deadline and a reason to stay.
+spec fn touches_one(own: Tag, id: Id, before: Kernel, after: Kernel) -> Bool {
+  is_as_due = is_unmoved(id, before.registry, after.registry)
+    and after.deadline(id) == before.deadline(id)
+    and not (after.is_running(id) and after.is_willing(id))
+  before.registry.tag_of(id) == own
+    and (is_as_due or not after.exists(id))
+    and changed_only(id, before.registry, after.registry)
+    and changed_only_entry(id, before, after)
+    and keeps_the_past(before, after)
+    and after.now == before.now
+    and after.timers == before.timers
+    and every tag: Tag {
+      after.sessions.get(u32(tag))?.stage == before.sessions.get(u32(tag))?.stage
+        and (tag == own or after.sessions.get(u32(tag)) == before.sessions.get(u32(tag)))
+    }
 }

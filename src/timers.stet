@@ -24,6 +24,20 @@ pub fn Kernel.ring_next_timer(edit self) {
   claim (old self).next_timer() is some(at) and @now <= at
   claim spares_all_but_overdue(old self, self)
 
+  tag = @ring_first_timer()
+  @hand_over(tag)
+}
+
+// Does what the first timer is for, and returns its session. The claims say what all three kinds of
+// timer have in common, so that the handover is proved once and not for each of them.
+fn Kernel.ring_first_timer(edit self) -> Tag {
+  proved require @is_watchful()
+  claim (old self).next_timer() is some(at) and @now <= at
+  claim @is_enforcing() and @is_only_free_seat(result)
+  claim only_closed(old self, self) and spares_all_but_overdue(old self, self)
+  claim only_ends_on_time(old self, self) and keeps_bookings(old self, self)
+  claim reports_all(old self, self)
+
   Timer { at, tag, purpose } = @timers.pop(rings_first) else panic("no timer is set")
   match purpose {
     :deadline => @enforce_deadlines(tag, at)
@@ -31,14 +45,23 @@ pub fn Kernel.ring_next_timer(edit self) {
     :end => @end_booking(tag, at)
   }
 
-  prove @is_open(system_tag) and @has_deadlines_in_order() and @all_settled()
-  prove @has_end_timers()
+  prove @has_end_timers() by {
+    prove every timer in (old @timers).items() {
+      timer == Timer { at, tag, purpose } or @timers.items().has(timer)
+    }
+
+    prove every other: Tag {
+      @end_of(other) is none or @end_of(other) == (old self).end_of(other)
+    }
+
+    prove purpose != :end or at > longest_span or @end_of(tag) != at.micros()
+  }
+
   prove spares_others(tag, old self, self)
-  prove reports_all(old self, self)
-  prove @is_only_free_seat(tag)
-  spec ready = self
-  @hand_over(tag)
-  proof handover_keeps_the_rules(old self, ready, self)
+  prove reports_all(old self, self) by { cases purpose }
+  prove only_closed(old self, self) by { cases purpose }
+  prove spares_all_but_overdue(old self, self) by { cases purpose }
+  tag
 }
 
 pub fn Kernel.move_clock(edit self, time: Span) {
