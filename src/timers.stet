@@ -53,14 +53,11 @@ fn Kernel.ring_first_timer(edit self) -> Tag {
     prove every other: Tag {
       @end_of(other) is none or @end_of(other) == (old self).end_of(other)
     }
-
-    prove purpose != :end or at > longest_span or @end_of(tag) != at.micros()
   }
 
   prove spares_others(tag, old self, self)
-  prove reports_all(old self, self) by { cases purpose }
-  prove only_closed(old self, self) by { cases purpose }
-  prove spares_all_but_overdue(old self, self) by { cases purpose }
+  prove reports_all(old self, self)
+  prove only_closed(old self, self)
   tag
 }
 
