@@ -88,7 +88,8 @@ fn Kernel.is_free(self, seat: Str) -> Bool {
 }
 
 // Gives a session's seat to the first in its line, if it's free. Every call that can make a seat
-// ready ends with this, so a free seat never has a line.
+// ready ends with this, so a free seat never has a line. That the call's rules still hold afterward
+// is `handover_keeps_the_rules`.
 fn Kernel.hand_over(edit self, tag: Tag) {
   proved require @is_enforcing() and @is_only_free_seat(tag)
   claim @is_enforcing() and @keeps_nobody_waiting()
@@ -112,6 +113,8 @@ fn Kernel.seat_visitor(edit self, seat: Str, visitor: Id, length: Length, waited
 
   tag = @begin_session(seat, visitor, waited)
   @set_booking(tag, Booking.start(@now, length))
+
+  // The booking doesn't undo what began the session, which the prover is slow to see by itself.
   prove begins_one(seat, visitor, old self, self)
   prove @is_enforcing_logouts()
 }

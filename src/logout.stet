@@ -52,6 +52,7 @@ fn Kernel.close_session(edit self, tag: Tag) {
   session.logout_time = @now
   @report(tag, :logged_out)
 
+  // Each stage only claims its own part, so the prover needs these steps to join them up.
   prove reports_all(old self, self)
   @request_exits(tag)
   prove reports_all(old self, self)

@@ -71,6 +71,8 @@ pub fn Kernel.print(edit self, caller: Id, id: Id) {
 
   @give_to_system(id)
   @report(tag, :sent(id))
+
+  // The job left an open session, so no logout is disturbed. The prover needs that spelled out.
   prove every other: Id { other == id or is_unmoved(other, old @registry, @registry) }
   prove every other: Tag { not @is_closing(other) or is_spared(other, old self, self) }
   prove every other: Tag { not (old self).is_settled(other) or @is_settled(other) }

@@ -34,6 +34,7 @@ pub fn Kernel.unpin(edit self, id: Id) {
     @end_process(id)
   }
 
+  // The prover needs this step to apply the lemmas in lemmas.stet.
   prove touches_one(tag, id, old self, self) and reports_all(old self, self)
   @settle(tag)
   @hand_over(tag)

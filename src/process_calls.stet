@@ -75,6 +75,8 @@ pub fn Kernel.write(edit self, id: Id, bytes: Size) {
   new_deadline = @process(id).write(bytes, now, extension)
   if @obeys_exit_request(id) {
     @end_process(id)
+
+    // The prover needs this step to apply the lemmas in lemmas.stet.
     prove touches_one(tag, id, old self, self) and reports_all(old self, self)
     @settle(tag)
     @hand_over(tag)
@@ -106,6 +108,8 @@ pub fn Kernel.exit(edit self, id: Id) {
   tag = @caller_tag(id)
   if id == init { fail Refusal.permanent }
   @end_process(id)
+
+  // The prover needs this step to apply the lemmas in lemmas.stet.
   prove touches_one(tag, id, old self, self) and reports_exit(id, old self, self)
   @settle(tag)
   @hand_over(tag)

@@ -45,6 +45,7 @@ fn Kernel.ring_first_timer(edit self) -> Tag {
     :end => @end_booking(tag, at)
   }
 
+  // Only the timer that rang has gone, so each booking that's left still has the one for its end.
   prove @has_end_timers() by {
     prove every timer in (old @timers).items() {
       timer == Timer { at, tag, purpose } or @timers.items().has(timer)
@@ -55,6 +56,7 @@ fn Kernel.ring_first_timer(edit self) -> Tag {
     }
   }
 
+  // The prover needs these first, to find the other claims in good time.
   prove spares_others(tag, old self, self)
   prove reports_all(old self, self)
   prove only_closed(old self, self)
