@@ -36,6 +36,8 @@ These are the ones that neither SPEC.md nor README.md gives.
   approved until its objects are cleared.
 - A process that abandons its save with `exit` still counts as exited. An accepted `remove` prints
   nothing, and nor does an `exit` before the logout.
+- Only a print job can be approved. Neither an approval nor a trap can be taken back, and a job that
+  goes to the system is listed after the objects that are already there.
 - The system can't be logged out, and `init` can't exit.
 
 ### Pins
