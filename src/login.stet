@@ -30,6 +30,9 @@ pub fn Kernel.login(edit self, seat: Str, visitor: Id) {
 
   @check_unused(visitor)
   _ = @begin_session(seat, visitor, waited: none)
+
+  // Without this step, the prover needs its longest search to see that no logout is disturbed.
+  prove if (old self).is_enforcing_logouts() { @is_enforcing_logouts() }
 }
 
 fn Kernel.begin_session(edit self, seat: Str, visitor: Id, waited: Duration?) -> Tag {

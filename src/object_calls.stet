@@ -9,6 +9,9 @@ pub fn Kernel.create(edit self, creator: Id, kind: Kind, id: Id) {
   tag = @caller_tag(creator)
   @check_unused(id)
   @admit(id, tag, :object(kind))
+
+  // Without this step, the prover needs its longest search to see that no logout is disturbed.
+  prove if (old self).is_enforcing_logouts() { @is_enforcing_logouts() }
 }
 
 // Destroys an object, which any process of the same session may do. But once the visitor has logged

@@ -14,6 +14,9 @@ pub fn Kernel.spawn(edit self, parent: Id, child: Id) {
   if @session(tag).stage != :open { fail Refusal.spawn_after_logout(parent) }
   @check_unused(child)
   @admit(child, tag, :process(Process.new(parent)))
+
+  // Without this step, the prover needs its longest search to see that no logout is disturbed.
+  prove if (old self).is_enforcing_logouts() { @is_enforcing_logouts() }
 }
 
 pub fn Kernel.detach(edit self, id: Id) {
